@@ -1,0 +1,22 @@
+import ./spoilers { warning_for }
+
+test "every story that another gives away has a recap" {
+  book = each(Book.all)
+  everything = History.of(Book.all)
+  expect recaps_for(book, everything).map(recap => recap.story) == prerequisites(book.stories())
+}
+
+test "a recap leaves out the stories that haven't been heard" {
+  expect recaps_for(:last_ferry, History.of([:low_tide])).map(recap => recap.story) == [:low_tide]
+}
+
+test "outside its titles, no warning has a word of five letters or more from any ending" {
+  book = each(Book.all)
+  var warning = warning_for(book, History()) else return
+  for story in Story.all { warning = warning.replace(story.title, "") }
+  for ending in Story.all.filter_map(ending_of) {
+    for word in ending.replace(",", "").replace(".", "").split(' ') {
+      expect word.size < 5 or not warning.contains(word)
+    }
+  }
+}

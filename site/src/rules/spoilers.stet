@@ -1,0 +1,57 @@
+// Which endings a book would give away, and the warning that says so.
+import ../catalog/books { Book }
+import ../catalog/stories { Story, endings_told_in }
+import ../words/phrases { spoken_list }
+import ./history { History }
+
+// Whether a listener who plays `book` from its start is told how `story` ends before she has heard
+// it. A collection is harmless if it reads that story first, and isn't if it reads it too late.
+pub spec fn spoils(book: Book, story: Story, history: History) -> Bool {
+  not history.has_heard(story) and is_told_too_soon(story, book.stories())
+}
+
+pub spec fn is_told_too_soon(story: Story, tracks: [Story]) -> Bool {
+  any at in 0..tracks.size {
+    endings_told_in(tracks[at]).has(story) and not tracks[..at].has(story)
+  }
+}
+
+// The stories that should be heard before these tracks are played in order.
+pub fn prerequisites(tracks: [Story]) -> List<Story> {
+  claim every story: Story { result.has(story) == is_told_too_soon(story, tracks) }
+
+  Story.all.filter(story => ending_comes_first(story, tracks))
+}
+
+fn ending_comes_first(story: Story, tracks: [Story]) -> Bool {
+  claim result == is_told_too_soon(story, tracks)
+
+  for track in tracks {
+    if endings_told_in(track).has(story) { return true }
+    if track == story { return false }
+  }
+
+  false
+}
+
+pub fn spoiled_by(book: Book, history: History) -> List<Story> {
+  claim every story: Story { result.has(story) == spoils(book, story, history) }
+
+  prerequisites(book.stories()).filter(story => not history.has_heard(story))
+}
+
+pub fn warning_for(book: Book, history: History) -> Text? {
+  claim (result is none) == every story: Story { not spoils(book, story, history) }
+
+  // There's no room for plot in a warning, since only the titles vary.
+  claim if result is some(warning) {
+    warning
+      == "Spoiler warning: this book gives away the ending of "
+        + spoken_list(spoiled_by(book, history).map(story => Text(story.title)))
+        + ", which you haven't heard."
+  }
+
+  titles = spoiled_by(book, history).map(story => Text(story.title))
+  if titles.is_empty() { return none }
+  "Spoiler warning: this book gives away the ending of {spoken_list(titles)}, which you haven't heard."
+}
