@@ -1,0 +1,48 @@
+// A thread is what a listener follows through the catalog.
+import json { Json }
+import ../catalog/books { Book }
+import ../catalog/people { Detective, Narrator }
+import ../catalog/series { Series, volumes }
+import ../catalog/stories { Story }
+import ./history { History }
+
+pub type Thread = detective(Detective) | narrator(Narrator) | series(Series)
+pub Thread is Json
+
+pub const all_threads: List<Thread> = Detective.all.map(it => Thread.detective(it))
+  + Narrator.all.map(it => Thread.narrator(it))
+  + Series.all.map(it => Thread.series(it))
+
+pub fn Thread.title(self) -> Text {
+  match self {
+    :detective(detective) => detective.full_name
+    :narrator(narrator) => narrator.full_name
+    :series(series) => series.title
+  }
+}
+
+pub fn Thread.includes(self, book: Book) -> Bool {
+  match self {
+    :detective(detective) => book.stories().any(story => story.detectives.has(detective))
+    :narrator(narrator) => book.narrators().has(narrator)
+    :series(series) => volumes(series).has(book)
+  }
+}
+
+pub fn Thread.books(self) -> List<Book> { Book.all.filter(book => @includes(book)) }
+
+// Someone who follows a detective has no need of the other detectives' stories in an anthology.
+pub fn Thread.wants(self, story: Story, history: History) -> Bool {
+  if self is :detective(detective) and not story.detectives.has(detective) { return false }
+  not history.has_heard(story)
+}
+
+pub fn Thread.has_more_in(self, book: Book, history: History) -> Bool {
+  @includes(book) and book.stories().any(story => @wants(story, history))
+}
+
+pub fn Thread.books_to_come(self, history: History) -> List<Book> {
+  claim every book: Book { result.has(book) == @has_more_in(book, history) }
+
+  Book.all.filter(book => @has_more_in(book, history))
+}
