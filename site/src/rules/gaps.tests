@@ -1,0 +1,28 @@
+import ./suggestion { suggest }
+
+test "a jump from the first volume to the fourth accounts for the two between" {
+  expect gaps_before(:low_tide, :detective(:teague), History.of([:salt_ledger])) == [
+    Gap { book: :bell_under_water, reason: :unrecorded(:tapes_lost) },
+    Gap { book: :pilots_widow, reason: :would_spoil },
+  ]
+}
+
+test "an earlier volume with another narrator is a gap, unless it has been heard" {
+  history = History.of([:salt_ledger, :bell_under_water, :low_tide])
+  expect gaps_before(:last_ferry, :narrator(:brandt), history)
+    == [Gap { book: :pilots_widow, reason: :off_thread }]
+}
+
+test "a book is only said to be off the thread if it is" (thread: Thread, finished: List<Book>) {
+  history = History.of(finished)
+  next = suggest(thread, history) else return
+  for gap in gaps_before(next.book, thread, history) {
+    expect not history.has_finished(gap.book)
+    expect gap.reason != :off_thread or not thread.includes(gap.book)
+  }
+}
+
+test "at the end of a thread, only its unrecorded volumes are left" {
+  expect gaps_at_end(:series(:constable), History.of([:lamplighter, :wet_footprints]))
+    == [Gap { book: :whistle_in_the_fog, reason: :unrecorded(:in_studio) }]
+}
