@@ -1,0 +1,38 @@
+// All that the page saves about a listener.
+import json { Json }
+import ./history { Entry, History }
+import ./suggestion { suggest }
+import ./thread { Thread }
+
+pub data Listener { history: History, following: Thread }
+pub Listener is Json
+
+// A first visit begins with one novel heard, so that there's something to go on from.
+pub fn Listener.example() -> Listener {
+  Listener { history: History.of([:salt_ledger]), following: :detective(:teague) }
+}
+
+// If she has gone to another detective of her own accord, the suggestions go with her. A detour
+// that the page suggested isn't a change of heart, and a narrator or a series was her own choice.
+pub fn Listener.finish(edit self, entry: Entry) {
+  was_suggested = suggest(@following, @history)?.book == entry.listed_under()
+  @history.add(entry)
+  if @following is :detective(_) and not was_suggested and not @follows_detective_of(entry) {
+    @following = lead_of(entry)
+  }
+}
+
+// Taking back her only book with this detective also takes back the change that it made.
+pub fn Listener.take_back(edit self, entry: Entry) {
+  @history.remove(entry)
+  latest = @history.entries.last() else return
+  has_others = @history.entries.any(other => @follows_detective_of(other))
+  if @follows_detective_of(entry) and not has_others { @following = lead_of(latest) }
+}
+
+fn Listener.follows_detective_of(self, entry: Entry) -> Bool {
+  @following is :detective(followed)
+    and entry.stories().any(story => story.detectives.has(followed))
+}
+
+fn lead_of(entry: Entry) -> Thread { :detective(entry.stories()[0].detectives[0]) }

@@ -1,0 +1,21 @@
+test "finishing another detective's book follows them, until it's taken back" {
+  var listener = Listener.example()
+  listener.finish(:book(:wolf_note))
+  expect listener.following == :detective(:lark)
+  listener.take_back(:book(:wolf_note))
+  expect listener == Listener.example()
+}
+
+test "taking the suggestions never changes whom she follows, even on a detour" (thread: Thread) {
+  var listener = Listener { history: History(), following: thread }
+  while suggest(thread, listener.history) is some(next) {
+    listener.finish(:book(next.book))
+    expect listener.following == thread
+  }
+}
+
+test "a narrator that she chose stays chosen" {
+  var listener = Listener { history: History(), following: :narrator(:brandt) }
+  listener.finish(:book(:wolf_note))
+  expect listener.following == :narrator(:brandt)
+}

@@ -1,0 +1,72 @@
+// The sentences that explain a suggestion and its gaps. They're built from titles and names alone.
+import ../catalog/books { Book, recordings_of }
+import ../catalog/series { earlier_volumes, series_of }
+import ../catalog/stories { Story }
+import ../rules/gaps { Gap }
+import ../rules/history { History }
+import ../rules/spoilers { spoiled_by }
+import ../rules/suggestion { Suggestion }
+import ../rules/thread { Thread }
+import ./phrases { spoken_list }
+
+pub fn reason_for(next: Suggestion, thread: Thread, history: History) -> Text {
+  match next.purpose {
+    :on_thread => "{promise_of(thread)} {step_in_series(next.book, history)}"
+    :stands_in_for(missing) =>
+      "{missing.title()} has no recording of its own, but it's in this collection."
+    :clears_the_way_for(later) =>
+      "This is a detour. Hear it before {later.title()}, which would spoil it."
+  }
+}
+
+fn promise_of(thread: Thread) -> Text {
+  match thread {
+    :detective(detective) => "{detective.full_name} is on the case."
+    :narrator(narrator) => "It's in the voice of {narrator.full_name}."
+    :series(_) => "It's in the series that you follow."
+  }
+}
+
+fn step_in_series(book: Book, history: History) -> Text {
+  series = series_of(book) else return new_stories_in(book, history)
+  previous = earlier_volumes(book).last() else return "It begins {series.title}."
+  if history.has_finished(previous) { return "It's the sequel to {previous.title()}." }
+  "It skips ahead in {series.title}."
+}
+
+fn new_stories_in(collection: Book, history: History) -> Text {
+  total = collection.stories().size
+  fresh = total - history.heard_count(collection)
+  if fresh == total { return "All {total} of its stories are new to you." }
+  "{fresh} of its {total} stories {if fresh == 1 { "is" } else { "are" }} new to you."
+}
+
+pub fn explain(gap: Gap, thread: Thread, history: History) -> Text {
+  match gap.reason {
+    :unrecorded(absence) => "{absence.explanation}{other_editions(gap.book, history)}"
+    :would_spoil => "It's held back, because it gives away {titles(spoiled_by(gap.book, history))}."
+    :off_thread => "It comes earlier in the series, but {why_off(thread)}."
+  }
+}
+
+fn why_off(thread: Thread) -> Text {
+  match thread {
+    :detective(detective) => "{detective.full_name} isn't in it"
+    :narrator(narrator) => "{narrator.full_name} doesn't read it"
+    :series(series) => "it isn't part of {series.title}"
+  }
+}
+
+fn other_editions(missing: Book, history: History) -> Text {
+  var sentences = ""
+  for story in missing.stories() {
+    if history.has_heard(story) { continue }
+    edition = recordings_of(story).first() else continue
+    what = if missing.is_collection() { story.title } else { "it" }
+    sentences.add(" You can hear {what} in {edition.title()}.")
+  }
+
+  sentences
+}
+
+fn titles(stories: [Story]) -> Text { spoken_list(stories.map(story => Text(story.title))) }

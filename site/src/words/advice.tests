@@ -1,0 +1,32 @@
+import ../rules/suggestion { suggest }
+
+fn reason(thread: Thread, finished: [Book]) -> Text? {
+  history = History.of(finished)
+  reason_for(try suggest(thread, history), thread, history)
+}
+
+expect reason(:detective(:lark), []) == "Ida Lark is on the case. It begins The Tuner's Cases."
+
+expect reason(:narrator(:sato), [:wolf_note])
+  == "It's in the voice of June Sato. It's the sequel to The Wolf Note."
+
+expect reason(:detective(:obi), [:empty_berth, :signal_at_danger, :snow_on_the_line])
+  == "Felix Obi is on the case. 2 of its 3 stories are new to you."
+
+expect reason(:series(:night_train), [:empty_berth, :signal_at_danger])
+  == "Snow on the Line has no recording of its own, but it's in this collection."
+
+expect reason(:series(:night_train), [:empty_berth, :signal_at_danger, :left_luggage])
+  == "This is a detour. Hear it before The Midnight Connection, which would spoil it."
+
+test "an unrecorded collection points to the recordings of its unheard stories" {
+  gap = Gap { book: :winter_casebook, reason: :unrecorded(:no_rights) }
+  expect explain(gap, :detective(:teague), History.of([:small_catches]))
+    == "The publisher hasn't released the audio rights. You can hear The Slow Metronome in A Table for Three."
+}
+
+test "a volume that's skipped for its narrator says so" {
+  gap = Gap { book: :pilots_widow, reason: :off_thread }
+  expect explain(gap, :narrator(:brandt), History())
+    == "It comes earlier in the series, but Colm Brandt doesn't read it."
+}
