@@ -2,6 +2,7 @@ import icons { Icon }
 import ../catalog/blurbs { blurb }
 import ../catalog/books { Book }
 import ../words/facts { audio_details, byline }
+import ./cover { Cover }
 
 // One book, in the order in which it's best heard. Any warning comes straight after the title.
 pub view BookSummary(book: Book, warning: Text?, lead_in: Str = "", children: view()) {
@@ -18,5 +19,6 @@ pub view BookSummary(book: Book, warning: Text?, lead_in: Str = "", children: vi
       <p class="blurb">{blurb(book)}</p>
       children()
     </div>
+    <Cover book={book}/>
   </div>
 }
