@@ -6,6 +6,7 @@
   --font-size: 1.0625rem;
   --font-heading: "Iowan Old Style", "Palatino Linotype", Palatino, Georgia, "Liberation Serif", serif;
   --radius: 8px;
+  --gutter: max(1.25rem, (100vw - 74rem) / 2);
   --paper: light-dark(#faf5ea, #1a1713);
   --panel: light-dark(#fffdf8, #25211b);
   --rule: light-dark(#d9cfba, #484034);
@@ -32,3 +33,12 @@ button, .button, select { min-height: 2.75rem }
 /* The focus has to be easy to find for someone who has a little sight. */
 :focus-visible { outline: 3px solid var(--foreground); outline-offset: 3px }
 h1:focus-visible { outline: none; box-shadow: -0.6rem 0 var(--paper), -0.85rem 0 var(--primary-text) }
+
+.frame { padding: 1.75rem var(--gutter) 5rem }
+main { display: grid; grid-template-columns: minmax(0, 1fr); gap: 1.75rem; align-content: start }
+
+.listings {
+  display: grid;
+  grid-template-columns: repeat(auto-fit, minmax(min(100%, 20rem), 1fr));
+  gap: 1.75rem 2.5rem;
+}

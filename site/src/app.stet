@@ -1,10 +1,33 @@
 import site
 import widgets/toasts
+import ./rules/place { Place }
+import ./state/navigation
+import ./views/book_screen { BookScreen }
+import ./views/masthead { Masthead }
 import ./views/next_screen { NextScreen }
 
 const config = site.Config { base: "./" }
 
 view Page() {
-  <main class="flow"><NextScreen/></main>
-  <toasts.ToastList/>
+  <div id="top">
+    <title>"{navigation.here?.title() else "Not found"} – The Next Book to Hear"</title>
+    <Masthead/>
+    <div class="frame">
+      <main><Screen key={navigation.here?.slug() else ""} shown={navigation.here}/></main>
+    </div>
+    <toasts.ToastList/>
+  </div>
+}
+
+view Screen(shown: Place?) {
+  match shown {
+    some(:next) => <NextScreen/>
+    some(:book(book)) => <BookScreen book={book}/>
+    else => <NotFound/>
+  }
+}
+
+view NotFound() {
+  <h1 id="heading" tabindex="-1">"That isn't in the catalog"</h1>
+  <p><a href={Place.next.address()}>"Go to your next book"</a></p>
 }

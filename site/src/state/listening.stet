@@ -20,6 +20,14 @@ pub fn finish(entry: Entry) {
   change("{entry.title()} is marked as heard.", listener => listener.finish(entry))
 }
 
+pub fn take_back(entry: Entry) {
+  change("{entry.title()} is off your history.", listener => listener.take_back(entry))
+}
+
+pub fn toggle(entry: Entry) {
+  if @heard.entries.has(entry) { take_back(entry) } else { finish(entry) }
+}
+
 pub fn follow(chosen: Thread) { change("", listener => listener.following = chosen) }
 
 pub fn undo_last_change() {

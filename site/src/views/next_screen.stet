@@ -1,10 +1,12 @@
 // The first screen: one suggestion, why it was chosen, and what it passes over.
 import icons { Icon }
 import ../rules/gaps { Gap, gaps_at_end, gaps_before }
+import ../rules/place { Place }
 import ../rules/suggestion { Suggestion }
 import ../state/listening
 import ../words/advice { explain, reason_for }
 import ./book_summary { BookSummary }
+import ./links { BookRow, Listing }
 
 pub view NextScreen() {
   if listening.next is some(next) {
@@ -37,18 +39,16 @@ view Suggested(next: Suggestion) {
       <button class="primary" on.click={finish()}>
         <Icon name={icons.check}/>"Mark as heard"
       </button>
+      <a class="button" href={Place.book(next.book).address()}>"Explore this book"</a>
     </div>
   </BookSummary>
 }
 
 view Gaps(heading: Str, passed: [Gap]) {
   if passed.is_empty() { return }
-  <section id="gaps">
-    <h2>{heading}</h2>
-    <ul>
-      for gap in passed {
-        <li>"{gap.book.title()}. {explain(gap, listening.following, listening.heard)}"</li>
-      }
-    </ul>
-  </section>
+  <Listing id="gaps" heading={heading}>
+    for gap in passed {
+      <BookRow book={gap.book} note={explain(gap, listening.following, listening.heard)}/>
+    }
+  </Listing>
 }

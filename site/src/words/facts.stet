@@ -1,6 +1,7 @@
 // What the catalog says about a book, whoever is listening.
 import ../catalog/books { Book }
-import ../catalog/series { earlier_volumes, series_of, volumes }
+import ../catalog/people { Detective }
+import ../catalog/series { Crossover, earlier_volumes, series_of, volumes }
 import ./phrases { spoken_length, spoken_list }
 
 pub fn place_in_series(book: Book) -> Text {
@@ -21,6 +22,14 @@ pub fn audio_details(book: Book) -> Text {
     }
     :missing(absence) => "Not recorded. {absence.explanation}"
   }
+}
+
+pub fn crossover_note(crossover: Crossover) -> Text {
+  "{names_of(crossover.shared)}, in {crossover.series.title}."
+}
+
+pub fn names_of(detectives: [Detective]) -> Text {
+  spoken_list(detectives.map(detective => Text(detective.full_name)))
 }
 
 expect byline(:low_tide) == "Book 4 of 5 in The Harbor Mysteries, by Edith Carrow, 1991."

@@ -1,0 +1,36 @@
+// The address says where the listener is, and the trail follows it. So links, shortcuts and the
+// browser's own Back and Forward all take the same path.
+import router
+import storage
+import ../rules/place { Place, read_address }
+import ../rules/trail { Trail }
+
+live saved = storage.slot("trail", Trail(), area: :session)
+var is_first_screen = true
+
+pub live walked = @saved.value
+
+// This is none if the address names nothing in the catalog.
+pub live here: Place? = read_address(router.fragment())?.place
+
+task follow_address {
+  restart on router.fragment()
+
+  if read_address(router.fragment()) is some(address) {
+    @saved.change(it => it.arrive(address.place, address.stop))
+
+    // Replacing the address starts this task again.
+    if address.stop != @walked.position {
+      return router.replace(address.place.address_at(@walked.position))
+    }
+  }
+
+  // A screen reader starts at the top of a page that has just loaded, and needs no help.
+  if not @is_first_screen { go_to_heading() }
+  @is_first_screen = false
+}
+
+pub fn go_to_heading() {
+  Window.focus("heading")
+  Window.scroll_to("top")
+}

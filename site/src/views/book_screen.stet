@@ -1,0 +1,61 @@
+// One book, and short lists of where it leads.
+import icons { Icon }
+import ../catalog/books { Book }
+import ../catalog/series { crossovers, sequels }
+import ../rules/spoilers { warning_for }
+import ../state/listening
+import ../words/facts { crossover_note }
+import ./book_summary { BookSummary }
+import ./links { BookRow, Listing, ThreadLink }
+
+pub view BookScreen(book: Book) {
+  is_marked = listening.heard.entries.has(:book(book))
+
+  <BookSummary book={book} warning={warning_for(book, listening.heard)}>
+    <div class="row">
+      <button class.primary={not is_marked} on.click={listening.toggle(:book(book))}>
+        <Icon name={if is_marked { icons.x } else { icons.check }}/>
+        if is_marked { "Remove from history" } else { "Mark as heard" }
+      </button>
+    </div>
+  </BookSummary>
+  <div class="listings">
+    if not book.is_collection() { <Sequels book={book}/> }
+    <Crossovers book={book}/>
+    <Narrators book={book}/>
+    <Listing id="detectives" heading="Detectives">
+      for detective in book.detectives() { <li><ThreadLink to={:detective(detective)}/></li> }
+    </Listing>
+  </div>
+}
+
+view Sequels(book: Book) {
+  <Listing id="sequels" heading="Sequels">
+    for sequel in sequels(book) { <BookRow book={sequel}/> }
+    if sequels(book).is_empty() {
+      <li class="muted">"None. This is the last of its series."</li>
+    }
+  </Listing>
+}
+
+view Crossovers(book: Book) {
+  found = crossovers(book)
+
+  <Listing id="crossovers" heading="Crossovers">
+    for crossover in found {
+      <BookRow book={crossover.book} note={crossover_note(crossover)}/>
+    }
+    if found.is_empty() {
+      <li class="muted">"None. No other series shares its detectives."</li>
+    }
+  </Listing>
+}
+
+view Narrators(book: Book) {
+  <Listing id="narrators" heading="Narrators">
+    for narrator in book.narrators() {
+      <li><ThreadLink to={:narrator(narrator)}/><div class="muted">{narrator.about}</div></li>
+    }
+    if not book.is_recorded() { <li class="muted">"None, since there's no recording."</li> }
+  </Listing>
+}

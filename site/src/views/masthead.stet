@@ -1,0 +1,20 @@
+import icons { Icon }
+import ../rules/place { Place }
+import ../state/navigation
+
+pub view Masthead() {
+  <header>
+    // The address has no room for a second fragment, so this link moves the focus itself.
+    <a class="skip" href="#heading" on.click.prevent={navigation.go_to_heading()}>
+      "Skip to the content"
+    </a>
+    <span class="name"><Icon name={icons.headphones}/>"The Next Book to Hear"</span>
+    <nav aria-label="Main">
+      for item in [Place.next] key item.slug() {
+        <a href={item.address()} aria-current={if navigation.here == item { "page" }}>
+          {item.title()}
+        </a>
+      }
+    </nav>
+  </header>
+}
