@@ -89,3 +89,10 @@ pub fn recordings_of(story: Story) -> List<Book> {
 pub fn first_edition(story: Story) -> Book {
   books_holding(story).first() else panic("every story is in a book")
 }
+
+// Where to send someone for a story, which is to a recording if there is one.
+pub fn best_edition(story: Story) -> Book { recordings_of(story).first() else first_edition(story) }
+
+pub fn shared_stories(first: Book, second: Book) -> List<Story> {
+  first.stories().filter(story => second.stories().has(story))
+}

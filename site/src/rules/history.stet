@@ -7,6 +7,12 @@ import ../catalog/stories { Story }
 pub type Entry = book(Book) | story(Story)
 pub Entry is Json
 
+// A story that's also a book by itself is entered as that book, so that it can't be listed twice.
+pub fn Entry.for_story(story: Story) -> Entry {
+  edition = first_edition(story)
+  if edition.is_collection() { :story(story) } else { :book(edition) }
+}
+
 pub fn Entry.stories(self) -> List<Story> {
   match self {
     :book(book) => book.stories()

@@ -29,3 +29,8 @@ test "marking something twice is the same as marking it once" (books: List<Book>
   history.add(entry)
   expect history == once
 }
+
+test "the entry for one story counts as that story alone" {
+  story = each(Story.all)
+  expect Entry.for_story(story).stories() == [story]
+}

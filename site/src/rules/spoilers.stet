@@ -40,6 +40,13 @@ pub fn spoiled_by(book: Book, history: History) -> List<Story> {
   prerequisites(book.stories()).filter(story => not history.has_heard(story))
 }
 
+// The other books that would give away a story in this one.
+pub fn spoilers_of(book: Book, history: History) -> List<Book> {
+  Book.all.filter(other => {
+    other != book and spoiled_by(other, history).any(story => book.stories().has(story))
+  })
+}
+
 pub fn warning_for(book: Book, history: History) -> Text? {
   claim (result is none) == every story: Story { not spoils(book, story, history) }
 

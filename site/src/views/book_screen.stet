@@ -5,8 +5,11 @@ import ../catalog/series { crossovers, sequels }
 import ../rules/spoilers { warning_for }
 import ../state/listening
 import ../words/facts { crossover_note }
+import ../words/progress { book_progress }
 import ./book_summary { BookSummary }
 import ./links { BookRow, Listing, ThreadLink }
+import ./spoiler_links { GivenAwayBy, HearFirst, Recaps }
+import ./stories_inside { OtherEditions, StoriesInside }
 
 pub view BookScreen(book: Book) {
   is_marked = listening.heard.entries.has(:book(book))
@@ -17,15 +20,20 @@ pub view BookScreen(book: Book) {
         <Icon name={if is_marked { icons.x } else { icons.check }}/>
         if is_marked { "Remove from history" } else { "Mark as heard" }
       </button>
+      <p>{book_progress(book, listening.heard)}</p>
     </div>
+    <Recaps book={book}/>
   </BookSummary>
   <div class="listings">
-    if not book.is_collection() { <Sequels book={book}/> }
+    <HearFirst book={book}/>
+    if book.is_collection() { <StoriesInside collection={book}/> } else { <Sequels book={book}/> }
     <Crossovers book={book}/>
     <Narrators book={book}/>
     <Listing id="detectives" heading="Detectives">
       for detective in book.detectives() { <li><ThreadLink to={:detective(detective)}/></li> }
     </Listing>
+    <OtherEditions book={book}/>
+    <GivenAwayBy book={book}/>
   </div>
 }
 

@@ -1,4 +1,4 @@
-import test_tabs { css, open_tab, role }
+import test_tabs { css, open_tab }
 import ../helpers { open_having_heard }
 
 with test_tabs
@@ -29,7 +29,7 @@ test "an empty list says why it's empty" {
 
 test "a link puts the focus on the new book's title, with its warning next" {
   tab = open_having_heard([], "/#book-wolf_note")
-  tab.press_in(role(:link, "Eighty-Seven Keys, spoiler warning"), "enter")
+  tab.press_in(css("#sequels a", text: "Eighty-Seven Keys, spoiler warning"), "enter")
   expect tab.is_focused(css("h1", text: "Eighty-Seven Keys"))
   expect tab.has_text(css("h1 + #warning"), "the ending of The Wolf Note, which")
 }
@@ -48,4 +48,45 @@ test "an address that names nothing says so, and offers a way on" {
   tab = open_tab("/#book-moby_dick")
   tab.click("Go to your next book")
   expect tab.is_focused(css("h1", text: "Hear next: Low Tide at Noon"))
+}
+
+test "hearing one collection checks just the stories that another shares with it" {
+  tab = open_tab("/#book-small_catches")
+  tab.click("Mark as heard")
+  expect tab.texts(css("#editions li")) == [
+    "A Table for Three, partly heard It has The Herring Alibi and Tea at the Customs House.",
+    "The Winter Casebook, not recorded, partly heard It has The Borrowed Oar.",
+  ]
+  tab.click("A Table for Three, partly heard")
+  expect tab.is_visible("You've heard 2 of its 4 stories.")
+  expect tab.texts(css("#stories li:has(:checked)")) == [
+    "Tea at the Customs House With Marian Teague. Heard in Small Catches.",
+    "The Herring Alibi With Marian Teague. Heard in Small Catches.",
+  ]
+  expect tab.is_disabled("Heard The Herring Alibi") and tab.is_enabled("Heard The Fourth Chair")
+}
+
+test "marking one story lifts the warning about it, and clearing it brings that back" {
+  tab = open_tab("/#book-table_for_three")
+  expect tab.texts(css("#hear-first li")) == ["Small Catches It has The Herring Alibi."]
+  tab.press_in("Heard The Herring Alibi", "space")
+  expect tab.is_visible("You've heard 1 of its 4 stories.") and tab.count(css("#warning")) == 0
+  tab.press("space")
+  expect tab.is_visible("You haven't heard this.") and tab.count(css("#warning")) == 1
+}
+
+test "an unrecorded novella is heard by way of its collection" {
+  tab = open_tab("/#book-snow_on_the_line")
+  expect tab.texts(css("#given-away li")) == ["The Midnight Connection, spoiler warning"]
+  tab.click("Left Luggage")
+  tab.click("Mark as heard")
+  tab.back()
+  expect tab.is_visible("You've heard this in Left Luggage.") and tab.count(css("#given-away")) == 0
+}
+
+test "an ending is told only on request, and only for a book that she has heard" {
+  tab = open_having_heard([:low_tide], "/#book-last_ferry")
+  expect tab.texts(css(".recap")) == ["Remind me how Low Tide at Noon ended"]
+  tab.press_in(css("summary"), "enter")
+  expect tab.has_text(css(".recap"), "The magistrate altered the almanac")
 }

@@ -1,13 +1,12 @@
 // The sentences that explain a suggestion and its gaps. They're built from titles and names alone.
 import ../catalog/books { Book, recordings_of }
 import ../catalog/series { earlier_volumes, series_of }
-import ../catalog/stories { Story }
 import ../rules/gaps { Gap }
 import ../rules/history { History }
 import ../rules/spoilers { spoiled_by }
 import ../rules/suggestion { Suggestion }
 import ../rules/thread { Thread }
-import ./phrases { spoken_list }
+import ./facts { titles_of }
 
 pub fn reason_for(next: Suggestion, thread: Thread, history: History) -> Text {
   match next.purpose {
@@ -44,7 +43,8 @@ fn new_stories_in(collection: Book, history: History) -> Text {
 pub fn explain(gap: Gap, thread: Thread, history: History) -> Text {
   match gap.reason {
     :unrecorded(absence) => "{absence.explanation}{other_editions(gap.book, history)}"
-    :would_spoil => "It's held back, because it gives away {titles(spoiled_by(gap.book, history))}."
+    :would_spoil =>
+      "It's held back, because it gives away {titles_of(spoiled_by(gap.book, history))}."
     :off_thread => "It comes earlier in the series, but {why_off(thread)}."
   }
 }
@@ -68,5 +68,3 @@ fn other_editions(missing: Book, history: History) -> Text {
 
   sentences
 }
-
-fn titles(stories: [Story]) -> Text { spoken_list(stories.map(story => Text(story.title))) }

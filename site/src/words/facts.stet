@@ -2,6 +2,7 @@
 import ../catalog/books { Book }
 import ../catalog/people { Detective }
 import ../catalog/series { Crossover, earlier_volumes, series_of, volumes }
+import ../catalog/stories { Story }
 import ./phrases { spoken_length, spoken_list }
 
 pub fn place_in_series(book: Book) -> Text {
@@ -31,6 +32,8 @@ pub fn crossover_note(crossover: Crossover) -> Text {
 pub fn names_of(detectives: [Detective]) -> Text {
   spoken_list(detectives.map(detective => Text(detective.full_name)))
 }
+
+pub fn titles_of(stories: [Story]) -> Text { spoken_list(stories.map(story => Text(story.title))) }
 
 expect byline(:low_tide) == "Book 4 of 5 in The Harbor Mysteries, by Edith Carrow, 1991."
 expect byline(:table_for_three) == "A collection of 4 stories, 2000."
