@@ -42,3 +42,14 @@ main { display: grid; grid-template-columns: minmax(0, 1fr); gap: 1.75rem; align
   grid-template-columns: repeat(auto-fit, minmax(min(100%, 20rem), 1fr));
   gap: 1.75rem 2.5rem;
 }
+
+.intro { display: grid; gap: 0.9rem }
+.blurb { font: 1.4rem / 1.35 var(--font-heading) }
+
+.lead-in {
+  display: block;
+  margin-bottom: 0.25rem;
+  color: var(--primary-text);
+  font: italic 400 1.5rem var(--font-heading);
+  letter-spacing: 0;
+}

@@ -5,6 +5,7 @@ import ./state/navigation
 import ./views/book_screen { BookScreen }
 import ./views/masthead { Masthead }
 import ./views/next_screen { NextScreen }
+import ./views/thread_screen { ShelvesScreen, ThreadScreen }
 
 const config = site.Config { base: "./" }
 
@@ -23,6 +24,8 @@ view Screen(shown: Place?) {
   match shown {
     some(:next) => <NextScreen/>
     some(:book(book)) => <BookScreen book={book}/>
+    some(:thread(subject)) => <ThreadScreen subject={subject}/>
+    some(:shelves) => <ShelvesScreen/>
     else => <NotFound/>
   }
 }

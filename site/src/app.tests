@@ -1,4 +1,5 @@
 import test_tabs { css, open_tab }
+import ./helpers { open_having_heard }
 
 with test_tabs
 
@@ -57,4 +58,28 @@ test "the only spoiler comes late and with its warning, and the end lists what's
   tab.click("Mark as heard")
   expect tab.is_focused(css("h1", text: "You've heard every recording of Marian Teague"))
   expect tab.count(css("#gaps li")) == 3
+}
+
+test "each gap has its reason, and a long list of them is cut short until she asks" {
+  tab = open_having_heard([:salt_ledger, :low_tide], "/")
+  expect tab.texts(css("#gaps li")) == [
+    "A Bell Under Water, not recorded The master tapes were lost in a flood, so it's only in braille and print.",
+    "The Pilot's Widow, spoiler warning It's held back, because it gives away A Bell Under Water.",
+    "The Last Ferry Out, spoiler warning It's held back, because it gives away The Pilot's Widow.",
+    "Show 1 more",
+  ]
+  tab.press_in("Show 1 more", "enter")
+  expect tab.is_focused(css("#gaps a", text: "Signal at Danger, spoiler warning"))
+}
+
+test "choosing what to follow says the new suggestion aloud, with its warning" {
+  tab = open_having_heard([:salt_ledger, :low_tide], "/")
+  expect tab.is_visible("You last heard Low Tide at Noon.")
+  tab.type("Following", "The Harbor Mysteries")
+  expect tab.texts(css("h1")) == ["Hear next: The Pilot's Widow"]
+  expect tab.has_text(
+    css(".toast"),
+    "Hear next: The Pilot's Widow. Spoiler warning: this book gives away",
+  )
+  expect tab.is_visible("The Pilot's Widow, spoiler warning, hear next")
 }

@@ -21,6 +21,22 @@ pub fn Thread.title(self) -> Text {
   }
 }
 
+pub fn Thread.kind(self) -> Text {
+  match self {
+    :detective(_) => "Detective"
+    :narrator(_) => "Narrator"
+    :series(_) => "Series"
+  }
+}
+
+pub fn Thread.about(self) -> Text {
+  match self {
+    :detective(detective) => detective.about
+    :narrator(narrator) => narrator.about
+    :series(series) => "{series.about} By {series.author}."
+  }
+}
+
 pub fn Thread.includes(self, book: Book) -> Bool {
   match self {
     :detective(detective) => book.stories().any(story => story.detectives.has(detective))

@@ -6,6 +6,7 @@ import ../rules/history { Entry }
 import ../rules/listener { Listener }
 import ../rules/suggestion { suggest }
 import ../rules/thread { Thread }
+import ../words/advice { headline }
 
 // Undo forgets its steps when another tab saves, since it would otherwise erase that tab's work.
 live saved = storage.slot("listener", Listener.example(), on.outside_change: forget_steps())
@@ -14,21 +15,28 @@ var steps = undo.History<Listener>.new()
 pub live heard = @saved.value.history
 pub live following = @saved.value.following
 pub live next = suggest(@following, @heard)
+pub live is_example = @saved.found is none
 pub live can_undo = @steps.can_undo()
 
 pub fn finish(entry: Entry) {
-  change("{entry.title()} is marked as heard.", listener => listener.finish(entry))
+  before = change(listener => listener.finish(entry)) else return
+  announce("{entry.title()} is marked as heard.{turn_since(before)}", offers_undo: true)
 }
 
 pub fn take_back(entry: Entry) {
-  change("{entry.title()} is off your history.", listener => listener.take_back(entry))
+  before = change(listener => listener.take_back(entry)) else return
+  announce("{entry.title()} is off your history.{turn_since(before)}", offers_undo: true)
 }
 
 pub fn toggle(entry: Entry) {
   if @heard.entries.has(entry) { take_back(entry) } else { finish(entry) }
 }
 
-pub fn follow(chosen: Thread) { change("", listener => listener.following = chosen) }
+pub fn follow(chosen: Thread) {
+  if change(listener => listener.following = chosen) is none { return }
+  outlook = @next.map(headline) else "You've heard every recording."
+  announce("Now following {chosen.title()}. {outlook}", offers_undo: true)
+}
 
 pub fn undo_last_change() {
   var restored = copy @saved.value
@@ -37,23 +45,21 @@ pub fn undo_last_change() {
   announce("Your last change is undone.")
 }
 
-fn change(news: Str, make_change: pure fn(edit Listener)) {
-  (before, after) = @saved.change(listener => {
+// Saves a change as one step for Undo. Returns how things were, or none if they're no different.
+fn change(make_change: pure fn(edit Listener)) -> Listener? {
+  before = @saved.change(listener => {
     unchanged = copy listener
     make_change(edit listener)
-    (unchanged, copy listener)
+    unchanged
   })
 
-  if after == before { return }
-  turn = if after.following == before.following {
-    ""
-  } else {
-    "Now following {after.following.title()}."
-  }
-
+  if @saved.value == before { return none }
   @steps.record(before)
-  @saved.set(after)
-  announce("{news} {turn}".trim(), offers_undo: true)
+  before
+}
+
+fn turn_since(before: Listener) -> Text {
+  if @following == before.following { "" } else { " Now following {@following.title()}." }
 }
 
 fn forget_steps() {

@@ -30,6 +30,10 @@ task follow_address {
   @is_first_screen = false
 }
 
+pub fn go_to(destination: Place) {
+  if @here == destination { go_to_heading() } else { router.push(destination.address()) }
+}
+
 pub fn go_to_heading() {
   Window.focus("heading")
   Window.scroll_to("top")

@@ -9,7 +9,7 @@ test "a book lists its sequels, crossovers, narrators and detectives" {
   expect tab.texts(css("#sequels li")) == [
     "A Bell Under Water, not recorded",
     "The Pilot's Widow, spoiler warning",
-    "Low Tide at Noon",
+    "Low Tide at Noon, hear next",
     "The Last Ferry Out, spoiler warning",
   ]
   expect tab.texts(css("#crossovers li")) == [
@@ -38,7 +38,7 @@ test "a book can be marked and unmarked, and the button keeps the focus" {
   tab = open_tab("/#book-wolf_note")
   tab.press_in("Mark as heard", "enter")
   expect tab.is_visible("The Wolf Note is marked as heard. Now following Ida Lark.")
-  expect tab.texts(css("#sequels li"))[0] == "Eighty-Seven Keys"
+  expect tab.texts(css("#sequels li"))[0] == "Eighty-Seven Keys, hear next"
   tab.press("enter")
   expect tab.is_visible("The Wolf Note is off your history. Now following Marian Teague.")
   expect tab.is_focused("Mark as heard")

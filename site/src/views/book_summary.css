@@ -5,18 +5,7 @@
   align-items: start;
 }
 
-.summary-words { display: grid; gap: 1rem }
-
-.lead-in {
-  display: block;
-  margin-bottom: 0.25rem;
-  color: var(--primary-text);
-  font: italic 400 1.5rem var(--font-heading);
-  letter-spacing: 0;
-}
-
 .facts { color: var(--muted-foreground) }
-.blurb { font: 1.4rem / 1.35 var(--font-heading) }
 
 .spoiler-warning {
   display: flex;

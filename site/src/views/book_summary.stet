@@ -7,7 +7,7 @@ import ./cover { Cover }
 // One book, in the order in which it's best heard. Any warning comes straight after the title.
 pub view BookSummary(book: Book, warning: Text?, lead_in: Str = "", children: view()) {
   <div class="summary">
-    <div class="summary-words">
+    <div class="intro">
       <h1 id="heading" tabindex="-1" aria-describedby={if warning is not none { "warning" }}>
         if not lead_in.is_empty() { <span class="lead-in">"{lead_in}: "</span> }
         {book.title()}

@@ -21,11 +21,14 @@ pub view BookLink(book: Book) {
     <span class="book-words">
       <span class="book-title">{book.title()}</span>
       for tag in tags {
-        <span class="pause">","</span>" "<span class="tag tag-{tag.name}">{tag.label}</span>
+        <Pause/><span class="tag tag-{tag.name}">{tag.label}</span>
       }
+      if listening.next?.book == book { <Pause/><span class="tag tag-next">"hear next"</span> }
     </span>
   </a>
 }
+
+view Pause() { <span class="pause">","</span>" " }
 
 pub view BookRow(book: Book, note: Str = "") {
   <li>

@@ -3,40 +3,75 @@ import icons { Icon }
 import ../rules/gaps { Gap, gaps_at_end, gaps_before }
 import ../rules/place { Place }
 import ../rules/suggestion { Suggestion }
+import ../rules/thread { all_threads }
 import ../state/listening
+import ../state/navigation
 import ../words/advice { explain, reason_for }
 import ./book_summary { BookSummary }
 import ./links { BookRow, Listing }
+import ./series_map { SeriesMap }
+
+// A longer list is hard to keep in mind by ear, so the rest of it waits behind a button.
+const short_list_size = 3
 
 pub view NextScreen() {
+  (heard, following) = (listening.heard, listening.following)
+
+  <StartingPoint/>
   if listening.next is some(next) {
     <Suggested next={next}/>
     <Gaps
+      key={next.book}
       heading="What this skips, and why"
-      passed={gaps_before(next.book, listening.following, listening.heard)}
+      passed={gaps_before(next.book, following, heard)}
     />
   } else {
-    <h1 id="heading" tabindex="-1">
-      "You've heard every recording of {listening.following.title()}"
-    </h1>
-    <Gaps
-      heading="What's still unrecorded"
-      passed={gaps_at_end(listening.following, listening.heard)}
-    />
+    <div class="intro">
+      <h1 id="heading" tabindex="-1">"You've heard every recording of {following.title()}"</h1>
+      <p class="blurb">"Follow another detective, a narrator or a series to keep going."</p>
+    </div>
+    <Gaps heading="What's still unrecorded" passed={gaps_at_end(following, heard)}/>
   }
+  <SeriesMap heading="All of {following.title()}" shown={following.books()}/>
+}
+
+view StartingPoint() {
+  fn follow(title: Str) {
+    if all_threads.first_where(it => it.title() == title) is some(chosen) {
+      listening.follow(chosen)
+    }
+  }
+
+  <div class="starting-point">
+    <p>
+      if listening.heard.entries.last() is some(last) {
+        if listening.is_example { "Say that you've just finished " } else { "You last heard " }
+        <a href={Place.book(last.listed_under()).address()}>{last.title()}</a>"."
+      } else {
+        "You haven't marked anything as heard."
+      }
+    </p>
+    <label>
+      "Following"
+      <select value={listening.following.title()} on.change={follow(value)}>
+        for kind in Set.of(all_threads.map(it => it.kind())) {
+          <optgroup label={kind}>
+            for option in all_threads if option.kind() == kind key option.title() {
+              <option value={option.title()}>{option.title()}</option>
+            }
+          </optgroup>
+        }
+      </select>
+    </label>
+  </div>
 }
 
 view Suggested(next: Suggestion) {
-  fn finish() {
-    listening.finish(:book(next.book))
-    Window.focus("heading")
-  }
-
   // The key makes a new heading for each book, so that a screen reader says it when it's focused.
   <BookSummary key={next.book} book={next.book} warning={next.warning} lead_in="Hear next">
-    <p class="reason">{reason_for(next, listening.following, listening.heard)}</p>
+    <p>{reason_for(next, listening.following, listening.heard)}</p>
     <div class="row">
-      <button class="primary" on.click={finish()}>
+      <button class="primary" on.click={finish_suggestion()}>
         <Icon name={icons.check}/>"Mark as heard"
       </button>
       <a class="button" href={Place.book(next.book).address()}>"Explore this book"</a>
@@ -44,11 +79,28 @@ view Suggested(next: Suggestion) {
   </BookSummary>
 }
 
+pub fn finish_suggestion() {
+  book = listening.next?.book else return
+  listening.finish(:book(book))
+  navigation.go_to_heading()
+}
+
 view Gaps(heading: Str, passed: [Gap]) {
+  var limit = short_list_size
+
+  fn show_the_rest() {
+    @limit = Int.max_value()
+    await next_draw()
+    Window.focus_match("#gaps a", short_list_size)
+  }
+
   if passed.is_empty() { return }
   <Listing id="gaps" heading={heading}>
-    for gap in passed {
+    for at, gap in passed if at < @limit {
       <BookRow book={gap.book} note={explain(gap, listening.following, listening.heard)}/>
+    }
+    if passed.size > @limit {
+      <li><button on.click={await show_the_rest()}>"Show {passed.size - @limit} more"</button></li>
     }
   </Listing>
 }

@@ -8,6 +8,13 @@ import ../rules/suggestion { Suggestion }
 import ../rules/thread { Thread }
 import ./facts { titles_of }
 
+pub fn headline(next: Suggestion) -> Text {
+  claim if next.warning is some(warning) { result.ends_with(warning) }
+
+  opening = "Hear next: {next.book.title()}."
+  if next.warning is some(warning) { "{opening} {warning}" } else { opening }
+}
+
 pub fn reason_for(next: Suggestion, thread: Thread, history: History) -> Text {
   match next.purpose {
     :on_thread => "{promise_of(thread)} {step_in_series(next.book, history)}"

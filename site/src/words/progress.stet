@@ -22,4 +22,10 @@ pub fn story_note(story: Story, history: History) -> Text {
   "With {names_of(story.detectives)}.{where_heard}"
 }
 
+pub fn shelf_progress(shelf: [Book], history: History) -> Text {
+  heard = "You've heard {shelf.count(book => history.has_finished(book))} of {shelf.size} books."
+  missing = shelf.count(book => not book.is_recorded())
+  if missing == 0 { heard } else { "{heard} {missing.with_noun("has", "have")} no recording." }
+}
+
 fn titles(entries: [Entry]) -> Text { spoken_list(entries.map(entry => entry.title())) }

@@ -1,0 +1,12 @@
+.starting-point {
+  display: flex;
+  flex-wrap: wrap;
+  gap: 0.5rem 1.5rem;
+  align-items: center;
+  justify-content: space-between;
+  padding-bottom: 1rem;
+  border-bottom: 1px solid var(--rule);
+}
+
+label { display: flex; gap: 0.6rem; align-items: center; font-size: 1em }
+select { width: auto; min-width: 0; font-size: 1em }

@@ -1,0 +1,35 @@
+// A detective, a narrator or a series, with all of their books.
+import ../catalog/books { Book }
+import ../rules/place { Place }
+import ../rules/thread { Thread }
+import ../state/listening
+import ../state/navigation
+import ../words/progress { shelf_progress }
+import ./series_map { SeriesMap }
+
+pub view ThreadScreen(subject: Thread) {
+  fn follow() {
+    listening.follow(subject)
+    navigation.go_to(Place.next)
+  }
+
+  <div class="intro">
+    <h1 id="heading" tabindex="-1">
+      <span class="lead-in">"{subject.kind()}: "</span>{subject.title()}
+    </h1>
+    <p class="blurb">{subject.about()}</p>
+    <p>{shelf_progress(subject.books(), listening.heard)}</p>
+    <div class="row">
+      <button class="primary" on.click={follow()}>"Follow {subject.title()}"</button>
+    </div>
+  </div>
+  <SeriesMap heading="Books" shown={subject.books()}/>
+}
+
+pub view ShelvesScreen() {
+  <div class="intro">
+    <h1 id="heading" tabindex="-1">"All books"</h1>
+    <p>"{shelf_progress(Book.all, listening.heard)} Open a book to mark it as heard."</p>
+  </div>
+  <SeriesMap heading="By series" shown={Book.all}/>
+}
