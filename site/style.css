@@ -34,7 +34,27 @@ button, .button, select { min-height: 2.75rem }
 :focus-visible { outline: 3px solid var(--foreground); outline-offset: 3px }
 h1:focus-visible { outline: none; box-shadow: -0.6rem 0 var(--paper), -0.85rem 0 var(--primary-text) }
 
-.frame { padding: 1.75rem var(--gutter) 5rem }
+.frame {
+  display: grid;
+  grid-template-columns: minmax(0, 1fr);
+  gap: 2.5rem;
+  align-items: start;
+  padding: 1.5rem var(--gutter) 5rem;
+}
+
+.margin {
+  display: grid;
+  gap: 1rem;
+  padding: 1.1rem;
+  border: 1px solid var(--rule);
+  border-radius: var(--radius);
+  background: var(--panel);
+}
+
+@media (width >= 66rem) {
+  .frame { grid-template-columns: minmax(0, 1fr) 17rem }
+}
+
 main { display: grid; grid-template-columns: minmax(0, 1fr); gap: 1.75rem; align-content: start }
 
 .listings {

@@ -6,6 +6,7 @@ import ./views/book_screen { BookScreen }
 import ./views/masthead { Masthead }
 import ./views/next_screen { NextScreen }
 import ./views/thread_screen { ShelvesScreen, ThreadScreen }
+import ./views/trail_panel { TrailPanel }
 
 const config = site.Config { base: "./" }
 
@@ -15,6 +16,7 @@ view Page() {
     <Masthead/>
     <div class="frame">
       <main><Screen key={navigation.here?.slug() else ""} shown={navigation.here}/></main>
+      <div class="margin"><TrailPanel/></div>
     </div>
     <toasts.ToastList/>
   </div>

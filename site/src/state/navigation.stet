@@ -4,6 +4,7 @@ import router
 import storage
 import ../rules/place { Place, read_address }
 import ../rules/trail { Trail }
+import ./listening
 
 live saved = storage.slot("trail", Trail(), area: :session)
 var is_first_screen = true
@@ -32,6 +33,15 @@ task follow_address {
 
 pub fn go_to(destination: Place) {
   if @here == destination { go_to_heading() } else { router.push(destination.address()) }
+}
+
+pub fn retrace(step: Int) {
+  stop = @walked.position + step
+  match @walked.stops.get(stop) {
+    some(destination) => router.push(destination.address_at(stop))
+    none =>
+      listening.announce("This is the {if step < 0 { "start" } else { "end" }} of your trail.")
+  }
 }
 
 pub fn go_to_heading() {

@@ -1,7 +1,7 @@
 // One book, and short lists of where it leads.
 import icons { Icon }
 import ../catalog/books { Book }
-import ../catalog/series { crossovers, sequels }
+import ../catalog/series { crossovers, sequels, series_of }
 import ../rules/spoilers { warning_for }
 import ../state/listening
 import ../words/facts { crossover_note }
@@ -32,6 +32,11 @@ pub view BookScreen(book: Book) {
     <Listing id="detectives" heading="Detectives">
       for detective in book.detectives() { <li><ThreadLink to={:detective(detective)}/></li> }
     </Listing>
+    if series_of(book) is some(series) {
+      <Listing id="series" heading="Series">
+        <li><ThreadLink to={:series(series)}/><div class="muted">{series.about}</div></li>
+      </Listing>
+    }
     <OtherEditions book={book}/>
     <GivenAwayBy book={book}/>
   </div>

@@ -19,6 +19,7 @@ test "a book lists its sequels, crossovers, narrators and detectives" {
   ]
   expect tab.texts(css("#narrators a")) == ["Ruth Adeyemi"]
   expect tab.texts(css("#detectives a")) == ["Marian Teague", "Tom Baptiste"]
+  expect tab.texts(css("#series a")) == ["The Harbor Mysteries"]
 }
 
 test "an empty list says why it's empty" {

@@ -1,0 +1,65 @@
+import test_tabs { BrowserTab, css, open_tab }
+
+with test_tabs
+
+fn wander(tab: BrowserTab) {
+  tab.press_in("Explore this book", "enter")
+  tab.press_in(css("#sequels a"), "enter")
+  tab.press_in("The Lamplighter's Round", "enter")
+  tab.press_in("Colm Brandt", "enter")
+}
+
+fn is_at(tab: BrowserTab, heading: Str, stop: Str) -> Bool {
+  tab.is_focused(css("h1", text: heading)) and tab.texts(css("#trail-position")) == [stop]
+}
+
+test "the trail says how each stop was reached, and outlasts a reload" {
+  tab = open_tab("/")
+  wander(tab)
+  tab.reload()
+  expect tab.texts(css("#trail li")) == [
+    "Hear next",
+    "Low Tide at Noon",
+    "The Last Ferry Out a sequel",
+    "The Lamplighter's Round also with Marian Teague",
+    "Colm Brandt its narrator",
+  ]
+}
+
+test "she can retrace the trail by its buttons or its links, and lose none of it" {
+  tab = open_tab("/")
+  wander(tab)
+  expect tab.is_disabled("Forward")
+  tab.press_in("Back", "enter")
+  expect is_at(tab, "The Lamplighter's Round", "Stop 4 of 5.")
+  tab.press_in(css("#trail a", text: "Hear next"), "enter")
+  expect tab.is_disabled("Back")
+  tab.press_in("Forward", "enter")
+  expect is_at(tab, "Low Tide at Noon", "Stop 2 of 5.")
+}
+
+test "the browser's Back and Forward find the right visit to a place that's there twice" {
+  tab = open_tab("/")
+  wander(tab)
+  tab.click(css("#map a", text: "The Lamplighter's Round"))
+  tab.back()
+  tab.forward()
+  expect is_at(tab, "The Lamplighter's Round", "Stop 6 of 6.")
+  tab.back()
+  tab.back()
+  expect is_at(tab, "The Lamplighter's Round", "Stop 4 of 6.")
+}
+
+test "a link to where she already is adds no stop" {
+  tab = open_tab("/#books")
+  tab.press_in(css("header a", text: "All books"), "enter")
+  expect is_at(tab, "All books", "Stop 2 of 2.")
+}
+
+test "the trail still works when nothing can be saved" {
+  tab = open_tab("/")
+  tab.set_storage_full(true)
+  wander(tab)
+  tab.click("Back")
+  expect is_at(tab, "The Lamplighter's Round", "Stop 4 of 5.")
+}
