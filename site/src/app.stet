@@ -1,8 +1,10 @@
 import site
+import widgets/dialog
 import widgets/toasts
 import ./rules/place { Place }
 import ./state/navigation
 import ./views/book_screen { BookScreen }
+import ./views/history_screen { HistoryScreen }
 import ./views/masthead { Masthead }
 import ./views/next_screen { NextScreen }
 import ./views/thread_screen { ShelvesScreen, ThreadScreen }
@@ -18,6 +20,7 @@ view Page() {
       <main><Screen key={navigation.here?.slug() else ""} shown={navigation.here}/></main>
       <div class="margin"><TrailPanel/></div>
     </div>
+    <dialog.ConfirmDialog/>
     <toasts.ToastList/>
   </div>
 }
@@ -28,7 +31,8 @@ view Screen(shown: Place?) {
     some(:book(book)) => <BookScreen book={book}/>
     some(:thread(subject)) => <ThreadScreen subject={subject}/>
     some(:shelves) => <ShelvesScreen/>
-    else => <NotFound/>
+    some(:history) => <HistoryScreen/>
+    none => <NotFound/>
   }
 }
 

@@ -2,7 +2,7 @@
 import storage
 import extra/undo
 import widgets/toasts
-import ../rules/history { Entry }
+import ../rules/history { Entry, History }
 import ../rules/listener { Listener }
 import ../rules/suggestion { suggest }
 import ../rules/thread { Thread }
@@ -30,6 +30,11 @@ pub fn take_back(entry: Entry) {
 
 pub fn toggle(entry: Entry) {
   if @heard.entries.has(entry) { take_back(entry) } else { finish(entry) }
+}
+
+pub fn clear_history() {
+  if change(listener => listener.history = History()) is none { return }
+  announce("Your history is cleared.", offers_undo: true)
 }
 
 pub fn follow(chosen: Thread) {

@@ -2,7 +2,7 @@
 import ../catalog/books { Book }
 import ../catalog/stories { Story }
 import ../rules/history { Entry, History }
-import ./facts { names_of }
+import ./facts { names_of, place_in_series, titles_of }
 import ./phrases { spoken_list }
 
 pub fn book_progress(book: Book, history: History) -> Text {
@@ -26,6 +26,14 @@ pub fn shelf_progress(shelf: [Book], history: History) -> Text {
   heard = "You've heard {shelf.count(book => history.has_finished(book))} of {shelf.size} books."
   missing = shelf.count(book => not book.is_recorded())
   if missing == 0 { heard } else { "{heard} {missing.with_noun("has", "have")} no recording." }
+}
+
+pub fn entry_note(entry: Entry) -> Text {
+  match entry {
+    :book(book) if book.is_collection() => "Counts as {titles_of(book.stories())}."
+    :book(book) => "{place_in_series(book)}."
+    :story(_) => "One story from {entry.listed_under().title()}."
+  }
 }
 
 fn titles(entries: [Entry]) -> Text { spoken_list(entries.map(entry => entry.title())) }

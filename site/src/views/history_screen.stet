@@ -1,0 +1,64 @@
+// Everything that she has marked, with ways to correct it.
+import widgets/dialog
+import ../catalog/stories { Story }
+import ../rules/history { Entry }
+import ../rules/place { Place }
+import ../state/listening
+import ../state/navigation
+import ../words/progress { entry_note }
+import ./links { Listing }
+
+pub view HistoryScreen() {
+  entries = listening.heard.entries
+  count = Story.all.count(story => listening.heard.has_heard(story))
+
+  // Either button may disable itself, so each hands the focus on.
+  <div class="intro">
+    <h1 id="heading" tabindex="-1">"Your history"</h1>
+    <p>
+      "You've heard {count} of {Story.all.size} novels and stories. This is kept only in your browser."
+    </p>
+    <div class="row">
+      <button
+        disabled={not listening.can_undo}
+        on.click={
+          listening.undo_last_change()
+          navigation.go_to_heading()
+        }
+      >
+        "Undo the last change"
+      </button>
+      <button disabled={entries.is_empty()} on.click={await clear()}>"Clear the history"</button>
+    </div>
+  </div>
+  <Listing id="entries" heading="Newest first">
+    for at, entry in entries.reversed() key at { <EntryRow key={entry.title()} entry={entry}/> }
+    if entries.is_empty() {
+      <li>
+        "Nothing yet. " <a href={Place.shelves.address()}>"Choose a book that you've heard"</a>"."
+      </li>
+    }
+  </Listing>
+}
+
+fn clear() {
+  if await dialog.confirm("Clear your whole history?", accept: "Clear it", is_destructive: true) {
+    listening.clear_history()
+    navigation.go_to_heading()
+  }
+}
+
+view EntryRow(entry: Entry) {
+  fn remove() {
+    listening.take_back(entry)
+    Window.focus("entries-heading")
+  }
+
+  <li class="entry">
+    <div>
+      <a href={Place.book(entry.listed_under()).address()}>{entry.title()}</a>
+      <div class="muted">{entry_note(entry)}</div>
+    </div>
+    <button aria-label="Remove {entry.title()}" on.click={remove()}>"Remove"</button>
+  </li>
+}

@@ -1,0 +1,46 @@
+import test_tabs { css, open_blank_tab, open_tab }
+import ../helpers { open_having_heard }
+
+with test_tabs
+
+test "the history says what each entry counts as, and counts a shared story once" {
+  tab = open_having_heard([:wolf_note, :small_catches, :winter_casebook], "/#book-left_luggage")
+  tab.click("Heard The Wrong Hat")
+  tab.click("Your history")
+  expect tab.has_text(css("main"), "You've heard 7 of 23 novels and stories.")
+  expect tab.texts(css("#entries li > div")) == [
+    "The Wrong Hat One story from Left Luggage.",
+    "The Winter Casebook Counts as The Borrowed Oar, The Slow Metronome and The Frozen Buoy.",
+    "Small Catches Counts as The Herring Alibi, The Borrowed Oar and Tea at the Customs House.",
+    "The Wolf Note Book 1 of 3 in The Tuner's Cases.",
+  ]
+}
+
+test "a removed entry hands on the focus, and Undo puts it back in its place" {
+  tab = open_having_heard([:salt_ledger, :low_tide, :lamplighter], "/#history")
+  tab.press_in("Remove Low Tide at Noon", "enter")
+  expect tab.is_focused(css("#entries h2")) and tab.count(css("#entries a")) == 2
+  tab.click("Undo the last change")
+  expect tab.texts(css("#entries a"))
+    == ["The Lamplighter's Round", "Low Tide at Noon", "The Salt Ledger"]
+}
+
+test "clearing asks first, and then the suggestions start from the beginning" {
+  tab = open_tab("/#history")
+  tab.click("Clear the history")
+  tab.press("escape")
+  expect tab.texts(css("#entries a")) == ["The Salt Ledger"]
+  tab.click("Clear the history")
+  tab.click("Clear it")
+  expect tab.is_focused(css("h1")) and tab.is_visible("Choose a book that you've heard")
+  tab.visit("/")
+  expect tab.texts(css("h1")) == ["Hear next: The Salt Ledger"]
+}
+
+test "saved data that can't be read doesn't stop the page" {
+  tab = open_blank_tab()
+  tab.store(:local, "listener", "torn")
+  tab.store(:session, "trail", `{"stops":[],"position":3}`)
+  tab.visit("/")
+  expect tab.texts(css("h1, #trail-position")) == ["Hear next: Low Tide at Noon", "Stop 1 of 1."]
+}
