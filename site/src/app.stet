@@ -2,8 +2,10 @@ import site
 import widgets/dialog
 import widgets/toasts
 import ./rules/place { Place }
+import ./state/dialogs
 import ./state/navigation
 import ./views/book_screen { BookScreen }
+import ./views/finder { Finder }
 import ./views/history_screen { HistoryScreen }
 import ./views/masthead { Masthead }
 import ./views/next_screen { NextScreen }
@@ -20,6 +22,7 @@ view Page() {
       <main><Screen key={navigation.here?.slug() else ""} shown={navigation.here}/></main>
       <div class="margin"><TrailPanel/></div>
     </div>
+    if dialogs.current == :finder { <Finder on.close={dialogs.close()}/> }
     <dialog.ConfirmDialog/>
     <toasts.ToastList/>
   </div>

@@ -20,3 +20,11 @@ header :focus-visible { outline-color: #fdf6e6; outline-offset: 0 }
 
 .skip { position: absolute; top: 0.6rem; z-index: 1; background: #e9b44c; color: #15282c; font-weight: 700 }
 .skip:not(:focus) { top: -10rem }
+
+.tools { display: flex; flex-wrap: wrap; gap: 0.5rem }
+button { border: 1px solid #fdf6e680; background: none; color: inherit }
+button:hover { background: #fff2 }
+
+@media (width >= 66rem) {
+  .tools { margin-left: auto }
+}

@@ -1,5 +1,6 @@
 import icons { Icon }
 import ../rules/place { Place }
+import ../state/dialogs
 import ../state/navigation
 
 pub view Masthead() {
@@ -16,5 +17,8 @@ pub view Masthead() {
         </a>
       }
     </nav>
+    <div class="tools">
+      <button on.click={dialogs.open(:finder)}><Icon name={icons.search}/>"Find"</button>
+    </div>
   </header>
 }
