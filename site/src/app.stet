@@ -2,11 +2,13 @@ import site
 import widgets/dialog
 import widgets/toasts
 import ./rules/place { Place }
+import ./state/commands
 import ./state/dialogs
 import ./state/navigation
 import ./views/book_screen { BookScreen }
 import ./views/finder { Finder }
 import ./views/history_screen { HistoryScreen }
+import ./views/keys { KeyReminders, KeysDialog }
 import ./views/masthead { Masthead }
 import ./views/next_screen { NextScreen }
 import ./views/thread_screen { ShelvesScreen, ThreadScreen }
@@ -15,14 +17,15 @@ import ./views/trail_panel { TrailPanel }
 const config = site.Config { base: "./" }
 
 view Page() {
-  <div id="top">
+  <div id="top" on.keydown={commands.press(event)}>
     <title>"{navigation.here?.title() else "Not found"} – The Next Book to Hear"</title>
     <Masthead/>
     <div class="frame">
       <main><Screen key={navigation.here?.slug() else ""} shown={navigation.here}/></main>
-      <div class="margin"><TrailPanel/></div>
+      <div class="margin"><TrailPanel/><KeyReminders/></div>
     </div>
     if dialogs.current == :finder { <Finder on.close={dialogs.close()}/> }
+    if dialogs.current == :keys { <KeysDialog on.close={dialogs.close()}/> }
     <dialog.ConfirmDialog/>
     <toasts.ToastList/>
   </div>

@@ -48,6 +48,9 @@ pub fn undo_last_change() {
   if not @steps.undo(edit restored) { return announce("There's nothing to undo.") }
   @saved.set(restored)
   announce("Your last change is undone.")
+
+  // Whatever had the focus may have gone with the change.
+  Window.focus("heading")
 }
 
 // Saves a change as one step for Undo. Returns how things were, or none if they're no different.

@@ -3,6 +3,7 @@ import icons { Icon }
 import ../catalog/books { Book }
 import ../catalog/series { crossovers, sequels, series_of }
 import ../rules/spoilers { warning_for }
+import ../state/commands
 import ../state/listening
 import ../words/facts { crossover_note }
 import ../words/progress { book_progress }
@@ -16,7 +17,7 @@ pub view BookScreen(book: Book) {
 
   <BookSummary book={book} warning={warning_for(book, listening.heard)}>
     <div class="row">
-      <button class.primary={not is_marked} on.click={listening.toggle(:book(book))}>
+      <button class.primary={not is_marked} on.click={commands.mark_shown_book()}>
         <Icon name={if is_marked { icons.x } else { icons.check }}/>
         if is_marked { "Remove from history" } else { "Mark as heard" }
       </button>

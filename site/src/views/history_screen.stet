@@ -12,20 +12,13 @@ pub view HistoryScreen() {
   entries = listening.heard.entries
   count = Story.all.count(story => listening.heard.has_heard(story))
 
-  // Either button may disable itself, so each hands the focus on.
   <div class="intro">
     <h1 id="heading" tabindex="-1">"Your history"</h1>
     <p>
       "You've heard {count} of {Story.all.size} novels and stories. This is kept only in your browser."
     </p>
     <div class="row">
-      <button
-        disabled={not listening.can_undo}
-        on.click={
-          listening.undo_last_change()
-          navigation.go_to_heading()
-        }
-      >
+      <button disabled={not listening.can_undo} on.click={listening.undo_last_change()}>
         "Undo the last change"
       </button>
       <button disabled={entries.is_empty()} on.click={await clear()}>"Clear the history"</button>

@@ -19,6 +19,7 @@ pub view Masthead() {
     </nav>
     <div class="tools">
       <button on.click={dialogs.open(:finder)}><Icon name={icons.search}/>"Find"</button>
+      <button on.click={dialogs.open(:keys)}><Icon name={icons.keyboard}/>"Keys"</button>
     </div>
   </header>
 }

@@ -4,8 +4,8 @@ import ../rules/gaps { Gap, gaps_at_end, gaps_before }
 import ../rules/place { Place }
 import ../rules/suggestion { Suggestion }
 import ../rules/thread { all_threads }
+import ../state/commands
 import ../state/listening
-import ../state/navigation
 import ../words/advice { explain, reason_for }
 import ./book_summary { BookSummary }
 import ./links { BookRow, Listing }
@@ -71,18 +71,12 @@ view Suggested(next: Suggestion) {
   <BookSummary key={next.book} book={next.book} warning={next.warning} lead_in="Hear next">
     <p>{reason_for(next, listening.following, listening.heard)}</p>
     <div class="row">
-      <button class="primary" on.click={finish_suggestion()}>
+      <button class="primary" on.click={commands.mark_shown_book()}>
         <Icon name={icons.check}/>"Mark as heard"
       </button>
       <a class="button" href={Place.book(next.book).address()}>"Explore this book"</a>
     </div>
   </BookSummary>
-}
-
-pub fn finish_suggestion() {
-  book = listening.next?.book else return
-  listening.finish(:book(book))
-  navigation.go_to_heading()
 }
 
 view Gaps(heading: Str, passed: [Gap]) {

@@ -1,0 +1,86 @@
+// The keyboard's shortcuts. Each is only a quicker way to something that Tab and Enter can reach.
+import storage
+import widgets/shortcuts
+import ../catalog/books { Book }
+import ./dialogs
+import ./listening
+import ./navigation
+
+pub table Command | letter: Str | label: Str {
+  next            | "n"         | "Next book to hear"
+  explore         | "e"         | "Explore that book"
+  mark            | "m"         | "Mark as heard, or unmark"
+  undo            | "u"         | "Undo a change"
+  sequels         | "s"         | "Sequels or stories"
+  crossovers      | "c"         | "Crossovers"
+  narrators       | "v"         | "Voices who read it"
+  back            | "b"         | "Back along the trail"
+  forward         | "f"         | "Forward again"
+  trail           | "t"         | "The whole trail"
+  shelves         | "a"         | "All the books"
+  history         | "h"         | "History"
+  find            | "g"         | "Go to a name"
+  keys            | "k"         | "List all the keys"
+}
+
+live letters_setting = storage.slot("single-letters", true)
+var listener = shortcuts.Listener()
+
+pub live uses_single_letters = @letters_setting.value
+
+// A screen reader keeps single letters for itself while it reads, so these always work too.
+live chords = bindings("alt+shift+")
+pub live listed = if @uses_single_letters { bindings("") } else { @chords }
+
+fn bindings(modifiers: Str) -> List<shortcuts.Command<Command>> {
+  Command.all.map(id => shortcuts.Command { id, label: id.label, keys: "{modifiers}{id.letter}" })
+}
+
+pub fn use_single_letters(is_on: Bool) { @letters_setting.set(is_on) }
+
+pub fn press(key: KeyEvent) {
+  command = @listener.press(key, @listed + @chords) else return
+
+  // A key that's held a little too long mustn't mark a whole shelf of books.
+  if not key.repeat { run(command) }
+}
+
+fn run(command: Command) {
+  match command {
+    :next => navigation.go_to(:next)
+    :explore => explore_suggestion()
+    :mark => mark_shown_book()
+    :undo => listening.undo_last_change()
+    :sequels => go_to_list(book => if book.is_collection() { "stories" } else { "sequels" })
+    :crossovers => go_to_list(_ => "crossovers")
+    :narrators => go_to_list(_ => "narrators")
+    :back => navigation.retrace(-1)
+    :forward => navigation.retrace(1)
+    :trail => Window.focus("trail-heading")
+    :shelves => navigation.go_to(:shelves)
+    :history => navigation.go_to(:history)
+    :find => dialogs.open(:finder)
+    :keys => dialogs.open(:keys)
+  }
+}
+
+fn explore_suggestion() {
+  book = listening.next?.book else return listening.announce("There's no suggestion just now.")
+  navigation.go_to(:book(book))
+}
+
+pub fn mark_shown_book() {
+  match (navigation.here, listening.next) {
+    (some(:book(book)), _) => listening.toggle(:book(book))
+    (some(:next), some(next)) => {
+      listening.finish(:book(next.book))
+      navigation.go_to_heading()
+    }
+    else => listening.announce("Open a book first.")
+  }
+}
+
+fn go_to_list(id_for: fn(Book) -> Text) {
+  some(:book(book)) = navigation.here else return listening.announce("Open a book first.")
+  Window.focus("{id_for(book)}-heading")
+}

@@ -1,0 +1,57 @@
+import test_tabs { css, open_tab }
+
+with test_tabs
+
+test "each letter goes where the list of keys says" {
+  tab = open_tab("/")
+  modifiers = each("", "alt+shift+")
+  for (letter, focused) in [
+    ("e", css("h1", text: "Low Tide at Noon")),
+    ("s", css("h2", text: "Sequels")),
+    ("c", css("h2", text: "Crossovers")),
+    ("v", css("h2", text: "Narrators")),
+    ("a", css("h1", text: "All books")),
+    ("b", css("h1", text: "Low Tide at Noon")),
+    ("f", css("h1", text: "All books")),
+    ("h", css("h1", text: "Your history")),
+    ("t", css("h2", text: "Your trail")),
+    ("n", css("h1", text: "Hear next: Low Tide at Noon")),
+    ("g", css("#finder")),
+  ] {
+    tab.press("{modifiers}{letter}")
+    expect tab.is_focused(focused)
+  }
+}
+
+test "a held M marks one book, and U takes it back" {
+  tab = open_tab("/")
+  tab.key_down("m")
+  tab.key_repeat("m")
+  tab.key_up("m")
+  expect tab.texts(css("h1")) == ["Hear next: The Lamplighter's Round"]
+  tab.press("u")
+  expect tab.is_focused(css("h1", text: "Hear next: Low Tide at Noon"))
+}
+
+test "a key that can do nothing says why" {
+  (letter, reply) = each(
+    ("b", "This is the start of your trail."),
+    ("f", "This is the end of your trail."),
+    ("u", "There's nothing to undo."),
+    ("s", "Open a book first."),
+  )
+  tab = open_tab("/")
+  tab.press(letter)
+  expect tab.is_visible(reply)
+}
+
+test "single letters can be turned off for good" {
+  tab = open_tab("/")
+  tab.press("k")
+  tab.click("Letters work by themselves")
+  tab.reload()
+  tab.press("m")
+  expect tab.texts(css("h1")) == ["Hear next: Low Tide at Noon"]
+  tab.press("alt+shift+m")
+  expect tab.texts(css("h1")) == ["Hear next: The Lamplighter's Round"]
+}
