@@ -5,6 +5,7 @@ import ./rules/place { Place }
 import ./state/commands
 import ./state/dialogs
 import ./state/navigation
+import ./state/voice { BrowserSpeech, Speech }
 import ./views/book_screen { BookScreen }
 import ./views/finder { Finder }
 import ./views/history_screen { HistoryScreen }
@@ -16,8 +17,10 @@ import ./views/trail_panel { TrailPanel }
 
 const config = site.Config { base: "./" }
 
+with Speech = BrowserSpeech {}
+
 view Page() {
-  <div id="top" on.keydown={commands.press(event)}>
+  <div id="top" on.mount={voice.follow_the_focus()} on.keydown={commands.press(event)}>
     <title>"{navigation.here?.title() else "Not found"} – The Next Book to Hear"</title>
     <Masthead/>
     <div class="frame">

@@ -5,6 +5,7 @@ import ../catalog/books { Book }
 import ./dialogs
 import ./listening
 import ./navigation
+import ./voice
 
 pub table Command | letter: Str | label: Str {
   next            | "n"         | "Next book to hear"
@@ -20,6 +21,7 @@ pub table Command | letter: Str | label: Str {
   shelves         | "a"         | "All the books"
   history         | "h"         | "History"
   find            | "g"         | "Go to a name"
+  read_aloud      | "r"         | "Read aloud, on or off"
   keys            | "k"         | "List all the keys"
 }
 
@@ -60,8 +62,14 @@ fn run(command: Command) {
     :shelves => navigation.go_to(:shelves)
     :history => navigation.go_to(:history)
     :find => dialogs.open(:finder)
+    :read_aloud => toggle_voice()
     :keys => dialogs.open(:keys)
   }
+}
+
+pub fn toggle_voice() {
+  voice.toggle()
+  if voice.is_on { navigation.go_to_heading() }
 }
 
 fn explore_suggestion() {

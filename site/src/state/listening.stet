@@ -7,6 +7,7 @@ import ../rules/listener { Listener }
 import ../rules/suggestion { suggest }
 import ../rules/thread { Thread }
 import ../words/advice { headline }
+import ./voice
 
 // Undo forgets its steps when another tab saves, since it would otherwise erase that tab's work.
 live saved = storage.slot("listener", Listener.example(), on.outside_change: forget_steps())
@@ -79,6 +80,7 @@ fn forget_steps() {
 pub action announce(news: Text, offers_undo: Bool = false) {
   restart if running
 
+  voice.say(news)
   if not offers_undo { return toasts.show(news) }
   if await toasts.show_with_button(news, "Undo") { undo_last_change() }
 }

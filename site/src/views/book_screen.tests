@@ -88,6 +88,6 @@ test "an unrecorded novella is heard by way of its collection" {
 test "an ending is told only on request, and only for a book that she has heard" {
   tab = open_having_heard([:low_tide], "/#book-last_ferry")
   expect tab.texts(css(".recap")) == ["Remind me how Low Tide at Noon ended"]
-  tab.press_in(css("summary"), "enter")
+  tab.press_in(css(".recap button"), "enter")
   expect tab.has_text(css(".recap"), "The magistrate altered the almanac")
 }

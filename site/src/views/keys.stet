@@ -2,7 +2,7 @@ import widgets/dialog
 import widgets/shortcuts
 import ../state/commands { Command }
 
-const main_commands: List<Command> = [:next, :mark, :back, :forward, :keys]
+const main_commands: List<Command> = [:next, :mark, :back, :forward, :read_aloud, :keys]
 
 pub view KeyReminders() {
   <aside aria-label="The main keys">

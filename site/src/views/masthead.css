@@ -24,6 +24,7 @@ header :focus-visible { outline-color: #fdf6e6; outline-offset: 0 }
 .tools { display: flex; flex-wrap: wrap; gap: 0.5rem }
 button { border: 1px solid #fdf6e680; background: none; color: inherit }
 button:hover { background: #fff2 }
+button[aria-pressed="true"] { background: #e9b44c; color: #15282c }
 
 @media (width >= 66rem) {
   .tools { margin-left: auto }

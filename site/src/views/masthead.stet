@@ -1,7 +1,9 @@
 import icons { Icon }
 import ../rules/place { Place }
+import ../state/commands
 import ../state/dialogs
 import ../state/navigation
+import ../state/voice
 
 pub view Masthead() {
   <header>
@@ -19,6 +21,9 @@ pub view Masthead() {
     </nav>
     <div class="tools">
       <button on.click={dialogs.open(:finder)}><Icon name={icons.search}/>"Find"</button>
+      <button aria-pressed={voice.is_on} on.click={commands.toggle_voice()}>
+        <Icon name={icons.volume_2}/>"Read aloud"
+      </button>
       <button on.click={dialogs.open(:keys)}><Icon name={icons.keyboard}/>"Keys"</button>
     </div>
   </header>

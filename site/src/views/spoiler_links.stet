@@ -1,8 +1,9 @@
 // The order in which a book is safe to hear, and reminders of what it takes for granted.
 import ../catalog/books { Book, best_edition }
-import ../rules/endings { recaps_for }
+import ../rules/endings { Recap, recaps_for }
 import ../rules/spoilers { spoiled_by, spoilers_of }
 import ../state/listening
+import ../state/voice
 import ./links { BookRow, Listing }
 
 pub view HearFirst(book: Book) {
@@ -31,12 +32,25 @@ pub view GivenAwayBy(book: Book) {
   </Listing>
 }
 
-// These start closed, in case she has marked a book by mistake.
 pub view Recaps(book: Book) {
-  for recap in recaps_for(book, listening.heard) {
-    <details class="recap">
-      <summary>"Remind me how {recap.story.title} ended"</summary>
-      <p>{recap.ending}</p>
-    </details>
+  for recap in recaps_for(book, listening.heard) { <Reminder recap={recap}/> }
+}
+
+// This starts closed, in case she has marked a book by mistake.
+view Reminder(recap: Recap) {
+  var is_open = false
+
+  fn toggle() {
+    @is_open = not @is_open
+    if @is_open { voice.say(recap.ending) }
   }
+
+  <div class="recap">
+    <button class="link" aria-expanded={@is_open} on.click={toggle()}>
+      "Remind me how {recap.story.title} ended"
+    </button>
+    <p aria-live="polite">
+      if @is_open { {recap.ending} }
+    </p>
+  </div>
 }

@@ -1,0 +1,83 @@
+// The page's own voice, for someone who has no screen reader. It says whatever gets the focus, and
+// any key or click cuts it short.
+import browser
+
+pub port Speech {
+  say(text: Str)
+  hush()
+}
+
+pub data BrowserSpeech {}
+
+pub BrowserSpeech is Speech {
+  fn say(self, text: Str) {
+    // Some browsers give up partway through a long utterance.
+    for line in text.lines() {
+      if not line.is_blank() {
+        window.speech_synthesis.speak(SpeechSynthesisUtterance(line))
+      }
+    }
+  }
+
+  fn hush(self) { window.speech_synthesis.cancel() }
+}
+
+// It starts off on each visit, so that it never talks over a screen reader unasked.
+pub var is_on = false
+
+pub fn toggle() {
+  @is_on = not @is_on
+  Speech.hush()
+  Speech.say(if @is_on { "Voice on." } else { "Voice off." })
+
+  // The heading is read when it's given the focus, which can't happen while it still has it.
+  if @is_on and document.active_element?.as<HTMLElement>() is some(focused) { focused.blur() }
+}
+
+pub fn say(text: Str) {
+  if @is_on { Speech.say(text) }
+}
+
+pub fn follow_the_focus() {
+  document.on_focusin(_ => if @is_on { say_focused() })
+  document.on_keyup(_ => if @is_on { say_highlighted_option() }, capture: true)
+  document.on_keydown(_ => if @is_on { Speech.hush() }, capture: true)
+  document.on_pointerdown(_ => if @is_on { Speech.hush() }, capture: true)
+}
+
+fn say_focused() {
+  if document.active_element?.as<HTMLElement>() is some(focused) { say(words_for(focused)) }
+}
+
+// In the finder, the focus stays in the field while the arrows move through the names.
+fn say_highlighted_option() {
+  if text_of(document.query_selector("[role=option][aria-selected=true]")) is some(name) {
+    say(name)
+  }
+}
+
+// A heading is read with what it heads, so that a book's title is never said without its warning.
+fn words_for(element: HTMLElement) -> Text {
+  name = element.get_attribute("aria-label") else element.inner_text
+  match element.local_name {
+    "h1" | "h2" => text_of(element.closest(".intro, section, nav")) else name
+    "a" => "{text_of(element.closest("li")) else name}\nLink"
+    "input" | "select" => field_words(element)
+    "button" => "{question_around(element) else ""}\n{name}\nButton"
+    else => ""
+  }
+}
+
+fn question_around(button: HTMLElement) -> Text? {
+  text_of(button.closest("dialog.confirm")?.query_selector("h2"))
+}
+
+fn field_words(field: HTMLElement) -> Text {
+  if field.as<HTMLSelectElement>() is some(select) { return "Following {select.value}\nList" }
+  input = field.as<HTMLInputElement>() else return ""
+  name = field.get_attribute("aria-label") else text_of(field.closest("label")) else "Name to find"
+  if field.get_attribute("type") != "checkbox" { return "{name}\nText field" }
+  "{name}\n{if input.checked { "Checked" } else { "Not checked" }}"
+}
+
+fn text_of(element: Element?) -> Text? { element?.as<HTMLElement>()?.inner_text }

@@ -1,0 +1,58 @@
+import test_tabs { css, open_tab }
+
+// `queued` is what she'd hear if she pressed nothing more.
+type FakeSpeech { queued: Text = "" }
+
+FakeSpeech is Speech {
+  fn say(edit self, text: Str) {
+    for line in text.lines() {
+      if not line.is_blank() { @queued.add("{line.trim()} | ") }
+    }
+  }
+
+  fn hush(edit self) { @queued = "" }
+}
+
+with test_tabs, Speech = FakeSpeech {}
+
+test "the voice is silent until it's turned on, and after it's turned off" {
+  tab = open_tab("/")
+  tab.press("m")
+  expect Speech.queued == ""
+  tab.press("r")
+  expect Speech.queued.starts_with("Voice on. | Hear next: | The Lamplighter's Round | Book 1 of 3")
+  tab.click("Read aloud")
+  tab.press("m")
+  expect Speech.queued == "Voice off. | "
+}
+
+test "a title is read with its warning, and no ending is read unasked" {
+  tab = open_tab("/#book-salt_ledger")
+  tab.press("r")
+  tab.press_in(css("#sequels a", showing: "The Pilot's Widow"), "enter")
+  expect Speech.queued.starts_with("The Pilot's Widow | Spoiler warning: this book gives away")
+  tab.press("e")
+  expect Speech.queued.contains("Remind me how") and not Speech.queued.contains("harbormaster")
+  tab.press_in(css(".recap button"), "enter")
+  expect Speech.queued.starts_with("The harbormaster")
+}
+
+test "each key cuts off what was being said" {
+  tab = open_tab("/#book-pilots_widow")
+  tab.press("r")
+  tab.press("s")
+  expect Speech.queued
+    == "Sequels | Low Tide at Noon, hear next | The Last Ferry Out, spoiler warning | "
+  tab.press("tab")
+  expect Speech.queued == "Low Tide at Noon, hear next | Link | "
+  tab.press("m")
+  expect Speech.queued == "The Pilot's Widow is marked as heard. | "
+}
+
+test "the finder's highlighted name is read" {
+  tab = open_tab("/")
+  tab.press("r")
+  tab.press("g")
+  tab.press("down")
+  expect Speech.queued == "A Bell Under Water, not recorded | "
+}
