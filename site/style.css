@@ -29,10 +29,11 @@ h1, h2, h3, p, ul, ol { margin: 0 }
 
 a { text-decoration: underline; text-underline-offset: 0.18em }
 button, .button, select { min-height: 2.75rem }
+button.link { text-align: start; white-space: normal }
 
 /* The focus has to be easy to find for someone who has a little sight. */
 :focus-visible { outline: 3px solid var(--foreground); outline-offset: 3px }
-h1:focus-visible { outline: none; box-shadow: -0.6rem 0 var(--paper), -0.85rem 0 var(--primary-text) }
+h1:focus-visible { outline-color: transparent; box-shadow: -0.6rem 0 var(--paper), -0.85rem 0 var(--primary-text) }
 
 .frame {
   display: grid;

@@ -7,6 +7,7 @@ test "the first screen suggests one book, and explains the gap before it" {
   tab = open_tab("/")
   expect tab.texts(css("h1")) == ["Hear next: Low Tide at Noon"]
   expect tab.is_visible("Marian Teague is on the case. It skips ahead in The Harbor Mysteries.")
+  expect tab.is_visible("Suppose that you've just finished The Salt Ledger.")
   expect tab.count(css("#gaps li")) == 2
 }
 
@@ -14,6 +15,7 @@ test "a heard book is saved, and the focus goes to the next one" {
   tab = open_tab("/")
   tab.press_in("Mark as heard", "enter")
   expect tab.is_focused(css("h1", text: "Hear next: The Lamplighter's Round"))
+  expect tab.is_visible("You last heard Low Tide at Noon.")
   tab.reload()
   expect tab.texts(css("h1")) == ["Hear next: The Lamplighter's Round"]
 }
@@ -56,8 +58,14 @@ test "the only spoiler comes late and with its warning, and the end lists what's
   expect tab.attribute(css("h1"), "aria-describedby") == "warning"
   tab.click("Mark as heard")
   tab.click("Mark as heard")
-  expect tab.is_focused(css("h1", text: "You've heard every recording of Marian Teague"))
+  expect tab.is_focused(css("h1", text: "You've caught up with Marian Teague"))
   expect tab.count(css("#gaps li")) == 3
+  expect tab.texts(css(".intro button")) == ["Follow Felix Obi", "Follow Ida Lark"]
+  tab.click("Follow Felix Obi")
+  expect tab.is_focused(css("h1", text: "Hear next: Left Luggage"))
+  tab.click("Mark as heard")
+  tab.click("Mark as heard")
+  expect tab.is_visible("In fact, you've heard every story that has been recorded.")
 }
 
 test "each gap has its reason, and a long list of them is cut short until she asks" {

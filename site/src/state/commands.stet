@@ -10,7 +10,7 @@ import ./voice
 pub table Command | letter: Str | label: Str {
   next            | "n"         | "Next book to hear"
   explore         | "e"         | "Explore that book"
-  mark            | "m"         | "Mark as heard, or unmark"
+  mark            | "m"         | "Mark or unmark"
   undo            | "u"         | "Undo a change"
   sequels         | "s"         | "Sequels or stories"
   crossovers      | "c"         | "Crossovers"

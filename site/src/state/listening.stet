@@ -40,7 +40,7 @@ pub fn clear_history() {
 
 pub fn follow(chosen: Thread) {
   if change(listener => listener.following = chosen) is none { return }
-  outlook = @next.map(headline) else "You've heard every recording."
+  outlook = @next.map(headline) else "You've caught up."
   announce("Now following {chosen.title()}. {outlook}", offers_undo: true)
 }
 
@@ -76,7 +76,7 @@ fn forget_steps() {
   announce.stop()
 }
 
-// Each notice replaces the last, so that an Undo button always belongs to the newest change.
+// Each notice takes away any earlier Undo button, which would no longer undo what it says.
 pub action announce(news: Text, offers_undo: Bool = false) {
   restart if running
 

@@ -11,7 +11,7 @@ pub view KeyReminders() {
 }
 
 pub view KeysDialog(on.close) {
-  <dialog.Dialog aria-labelledby="keys-heading" on.close={on.close()}>
+  <dialog.Dialog class="all-keys" aria-labelledby="keys-heading" on.close={on.close()}>
     <div class="intro">
       <div class="row">
         <h2 id="keys-heading" tabindex="-1" autofocus>"Keyboard shortcuts"</h2>

@@ -1,11 +1,13 @@
 // The first screen: one suggestion, why it was chosen, and what it passes over.
 import icons { Icon }
+import ../catalog/people { Detective }
 import ../rules/gaps { Gap, gaps_at_end, gaps_before }
 import ../rules/place { Place }
-import ../rules/suggestion { Suggestion }
+import ../rules/suggestion { Suggestion, suggest }
 import ../rules/thread { all_threads }
 import ../state/commands
 import ../state/listening
+import ../state/navigation
 import ../words/advice { explain, reason_for }
 import ./book_summary { BookSummary }
 import ./links { BookRow, Listing }
@@ -26,10 +28,7 @@ pub view NextScreen() {
       passed={gaps_before(next.book, following, heard)}
     />
   } else {
-    <div class="intro">
-      <h1 id="heading" tabindex="-1">"You've heard every recording of {following.title()}"</h1>
-      <p class="blurb">"Follow another detective, a narrator or a series to keep going."</p>
-    </div>
+    <CaughtUp/>
     <Gaps heading="What's still unrecorded" passed={gaps_at_end(following, heard)}/>
   }
   <SeriesMap heading="All of {following.title()}" shown={following.books()}/>
@@ -45,7 +44,7 @@ view StartingPoint() {
   <div class="starting-point">
     <p>
       if listening.heard.entries.last() is some(last) {
-        if listening.is_example { "Say that you've just finished " } else { "You last heard " }
+        if listening.is_example { "Suppose that you've just finished " } else { "You last heard " }
         <a href={Place.book(last.listed_under()).address()}>{last.title()}</a>"."
       } else {
         "You haven't marked anything as heard."
@@ -77,6 +76,31 @@ view Suggested(next: Suggestion) {
       <a class="button" href={Place.book(next.book).address()}>"Explore this book"</a>
     </div>
   </BookSummary>
+}
+
+view CaughtUp() {
+  others = Detective.all.filter(it => suggest(:detective(it), listening.heard) is not none)
+
+  fn follow(detective: Detective) {
+    listening.follow(:detective(detective))
+    navigation.go_to_heading()
+  }
+
+  <div class="intro">
+    <h1 id="heading" tabindex="-1">"You've caught up with {listening.following.title()}"</h1>
+    <p class="blurb">
+      if others.is_empty() {
+        "In fact, you've heard every story that has been recorded."
+      } else {
+        "There's nothing more on record, but there are other cases to hear."
+      }
+    </p>
+    <div class="row">
+      for detective in others {
+        <button class="primary" on.click={follow(detective)}>"Follow {detective.full_name}"</button>
+      }
+    </div>
+  </div>
 }
 
 view Gaps(heading: Str, passed: [Gap]) {
