@@ -17,7 +17,7 @@ pub table Command | letter: Str | label: Str {
   narrators       | "v"         | "Voices who read it"
   back            | "b"         | "Back along the trail"
   forward         | "f"         | "Forward again"
-  trail           | "t"         | "The whole trail"
+  trail           | "t"         | "Trail of stops"
   shelves         | "a"         | "All the books"
   history         | "h"         | "History"
   find            | "g"         | "Go to a name"

@@ -11,7 +11,7 @@ pub view HearFirst(book: Book) {
 
   if spoiled.is_empty() { return }
 
-  <Listing id="hear-first" heading="To be safe, hear first">
+  <Listing id="hear-first" heading="What to hear first">
     for story in spoiled {
       edition = best_edition(story)
       <BookRow
