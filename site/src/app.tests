@@ -1,5 +1,6 @@
 import test_tabs { css, open_tab }
 import ./helpers { open_having_heard }
+import ./rules/place { all_places, read_address }
 
 with test_tabs
 
@@ -90,4 +91,45 @@ test "choosing what to follow says the new suggestion aloud, with its warning" {
     "Hear next: The Pilot's Widow. Spoiler warning: this book gives away",
   )
   expect tab.is_visible("The Pilot's Widow, spoiler warning, hear next")
+}
+
+test "on every screen, Tab reaches every link and control, and each link has somewhere to go" {
+  set_time_limit(120s)
+  tab = open_tab("/{each(all_places).address()}")
+  controls = tab.count(css("a, :is(button, input, select):enabled"))
+  tab.press("tab")
+  expect tab.is_focused("Skip to the content")
+  var links: List<Text> = ["Skip to the content"]
+  for _ in 1..controls {
+    tab.press("tab")
+    address = tab.attribute(css(":focus"), "href") else continue
+    expect address.starts_with("#") and read_address(address[1..]) is not none
+    links.extend(tab.texts(css(":focus")))
+  }
+
+  expect links == tab.texts(css("a"))
+}
+
+test "the skip link goes to the heading, and leaves the trail alone" {
+  tab = open_tab("/#books")
+  tab.press("tab")
+  tab.press("enter")
+  expect tab.is_focused(css("h1", text: "All books")) and tab.address() == "/#books.1"
+}
+
+test "every kind of screen fits a small phone" {
+  set_time_limit(120s)
+  tab = open_tab("/")
+  tab.resize(320, 640)
+  for slug in [
+    "next", "books", "history", "book-low_tide", "book-table_for_three", "series-harbor",
+  ] {
+    tab.visit("/#{slug}")
+    expect not tab.overflows_horizontally(css("html"))
+  }
+}
+
+test "random steps don't break the page" {
+  set_time_limit(120s)
+  open_tab("/").run_random_steps(80)
 }

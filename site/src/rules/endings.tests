@@ -1,3 +1,5 @@
+import ../catalog/blurbs { blurb }
+import ../catalog/stories { endings_told_in }
 import ./spoilers { warning_for }
 
 test "every story that another gives away has a recap" {
@@ -15,8 +17,17 @@ test "outside its titles, no warning has a word of five letters or more from any
   var warning = warning_for(book, History()) else return
   for story in Story.all { warning = warning.replace(story.title, "") }
   for ending in Story.all.filter_map(ending_of) {
-    for word in ending.replace(",", "").replace(".", "").split(' ') {
-      expect word.size < 5 or not warning.contains(word)
-    }
+    expect words_of(ending).all(word => word.size < 5 or not warning.contains(word))
   }
+}
+
+test "no blurb has a word of six letters or more from an ending that its book gives away" {
+  book = each(Book.all)
+  for ending in book.stories().flat_map(endings_told_in).filter_map(ending_of) {
+    expect words_of(ending).all(word => word.size < 6 or not blurb(book).contains(word))
+  }
+}
+
+fn words_of(ending: Str) -> List<Text> {
+  ending.replace(",", "").replace(".", "").split(' ').list().map(word => Text(word))
 }

@@ -90,3 +90,8 @@ pub proof fn a_collection_is_exactly_its_stories(book: Book, story: Story) {
     Entry.book(book).stories().has(story) == collection.stories.has(story)
   }
 }
+
+pub proof fn nothing_else_counts_as_more_than_one_story(book: Book, story: Story) {
+  claim if book.contents == :novel(story) { Entry.book(book).stories() == [story] }
+  claim Entry.story(story).stories() == [story]
+}
