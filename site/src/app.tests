@@ -43,6 +43,8 @@ test "two tabs share one history, and neither can undo the other's work" {
   second.click("Mark as heard")
   expect first.texts(css("h1")) == ["Hear next: Nine Wet Footprints"]
   expect not first.is_visible("Undo")
+  first.press("u")
+  expect first.is_visible("There's nothing to undo.")
 }
 
 test "the only spoiler comes late and with its warning, and the end lists what's unrecorded" {

@@ -19,3 +19,10 @@ test "a narrator that she chose stays chosen" {
   listener.finish(:book(:wolf_note))
   expect listener.following == :narrator(:brandt)
 }
+
+test "taking back one of a detective's several books goes on following them" {
+  history = History.of([:salt_ledger, :low_tide, :wolf_note])
+  var listener = Listener { history, following: :detective(:teague) }
+  listener.take_back(:book(:low_tide))
+  expect listener.following == :detective(:teague)
+}

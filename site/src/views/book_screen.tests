@@ -91,3 +91,15 @@ test "an ending is told only on request, and only for a book that she has heard"
   tab.press_in(css(".recap button"), "enter")
   expect tab.has_text(css(".recap"), "The magistrate altered the almanac")
 }
+
+test "a book says who reads it or why nobody does, and its sleeve has a disc to match" {
+  tab = open_tab("/#book-wolf_note")
+  expect tab.texts(css(".facts"))
+    == ["Book 1 of 3 in The Tuner's Cases, by Mina Rostand, 1989. Read by June Sato, in 7 hours."]
+  expect tab.count(css(".disc.missing")) == 0
+  tab.visit("/#book-winter_casebook")
+  expect tab.texts(css(".facts")) == [
+    "A collection of 3 stories, 2001. Not recorded. The publisher hasn't released the audio rights.",
+  ]
+  expect tab.count(css(".disc.missing")) == 1
+}

@@ -63,3 +63,17 @@ test "the trail still works when nothing can be saved" {
   tab.click("Back")
   expect is_at(tab, "The Lamplighter's Round", "Stop 4 of 5.")
 }
+
+test "a long trail lists five stops on each side of the present one" {
+  tab = open_tab("/")
+  for _ in 0..7 {
+    tab.press("a")
+    tab.press("h")
+  }
+
+  for _ in 0..7 { tab.press("b") }
+  expect is_at(tab, "All books", "Stop 8 of 15.")
+  expect tab.attribute(css("#trail li:first-child a"), "href") == "#history.2"
+  expect tab.attribute(css("#trail [aria-current]"), "href") == "#books.7"
+  expect tab.attribute(css("#trail li:last-child a"), "href") == "#history.12"
+}
