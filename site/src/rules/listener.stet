@@ -12,12 +12,12 @@ pub fn Listener.example() -> Listener {
   Listener { history: History.of([:salt_ledger]), following: :detective(:teague) }
 }
 
-// If she has gone to another detective of her own accord, the suggestions go with her. A detour
-// that the page suggested isn't a change of heart, and a narrator or a series was her own choice.
+// If she has gone to another detective of her own accord, the suggestions go with her. One short
+// story isn't such a change of heart, and nor is a detour that the page suggested.
 pub fn Listener.finish(edit self, entry: Entry) {
-  was_suggested = suggest(@following, @history)?.book == entry.listed_under()
+  is_own_choice = entry is :book(book) and suggest(@following, @history)?.book != book
   @history.add(entry)
-  if @following is :detective(_) and not was_suggested and not @follows_detective_of(entry) {
+  if @following is :detective(_) and is_own_choice and not @follows_detective_of(entry) {
     @following = lead_of(entry)
   }
 }

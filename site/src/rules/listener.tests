@@ -26,3 +26,9 @@ test "taking back one of a detective's several books goes on following them" {
   listener.take_back(:book(:low_tide))
   expect listener.following == :detective(:teague)
 }
+
+test "checking off an anthology's stories doesn't hop from one detective to another" {
+  var listener = Listener.example()
+  listener.finish(:story(:metronome))
+  expect listener.following == :detective(:teague)
+}
