@@ -15,7 +15,7 @@
 .book-title { font-weight: 600; text-decoration: underline 1px var(--line) }
 
 /* This comma is for the ear alone. */
-.pause { opacity: 0 }
+.pause { opacity: 0; white-space: pre-wrap }
 
 .book-link:hover .book-title { color: var(--line); text-decoration-thickness: 3px }
 

@@ -28,7 +28,7 @@ pub view BookLink(book: Book) {
   </a>
 }
 
-view Pause() { <span class="pause">","</span>" " }
+view Pause() { <span class="pause">", "</span> }
 
 pub view BookRow(book: Book, note: Str = "") {
   <li>
