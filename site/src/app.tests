@@ -13,7 +13,7 @@ test "the first screen suggests one book, and explains the gap before it" {
 }
 
 test "a heard book is saved, and the focus goes to the next one" {
-  tab = open_tab("/")
+  tab = open_having_heard([:salt_ledger], "/")
   tab.press_in("Mark as heard", "enter")
   expect tab.is_focused(css("h1", text: "Hear next: The Lamplighter's Round"))
   expect tab.is_visible("You last heard Low Tide at Noon.")
@@ -22,13 +22,13 @@ test "a heard book is saved, and the focus goes to the next one" {
 }
 
 test "a double click marks only one book" {
-  tab = open_tab("/")
+  tab = open_having_heard([:salt_ledger], "/")
   tab.double_click("Mark as heard")
   expect tab.texts(css("h1")) == ["Hear next: The Lamplighter's Round"]
 }
 
 test "there's one Undo, and it takes back the newest change" {
-  tab = open_tab("/")
+  tab = open_having_heard([:salt_ledger], "/")
   tab.click("Mark as heard")
   tab.click("Mark as heard")
   tab.click("Undo")
@@ -37,7 +37,7 @@ test "there's one Undo, and it takes back the newest change" {
 }
 
 test "two tabs share one history, and neither can undo the other's work" {
-  (first, second) = (open_tab("/"), open_tab("/"))
+  (first, second) = (open_having_heard([:salt_ledger], "/"), open_tab("/"))
   first.click("Mark as heard")
   expect first.is_visible("Undo")
   second.click("Mark as heard")
@@ -48,7 +48,7 @@ test "two tabs share one history, and neither can undo the other's work" {
 }
 
 test "the only spoiler comes late and with its warning, and the end lists what's unrecorded" {
-  tab = open_tab("/")
+  tab = open_having_heard([:salt_ledger], "/")
   for _ in 0..10 {
     expect tab.count(css("#warning")) == 0
     tab.click("Mark as heard")
@@ -97,7 +97,7 @@ test "choosing what to follow says the new suggestion aloud, with its warning" {
 
 test "on every screen, Tab reaches every link and control, and each link has somewhere to go" {
   set_time_limit(120s)
-  tab = open_tab("/{each(all_places).address()}")
+  tab = open_having_heard([:salt_ledger], "/{each(all_places).address()}")
   controls = tab.count(css("a, :is(button, input, select):enabled"))
   tab.press("tab")
   expect tab.is_focused("Skip to the content")
@@ -113,7 +113,7 @@ test "on every screen, Tab reaches every link and control, and each link has som
 }
 
 test "the skip link goes to the heading, and leaves the trail alone" {
-  tab = open_tab("/#books")
+  tab = open_having_heard([:salt_ledger], "/#books")
   tab.press("tab")
   tab.press("enter")
   expect tab.is_focused(css("h1", text: "All books")) and tab.address() == "/#books.1"
@@ -121,7 +121,7 @@ test "the skip link goes to the heading, and leaves the trail alone" {
 
 test "every kind of screen fits a small phone" {
   set_time_limit(120s)
-  tab = open_tab("/")
+  tab = open_having_heard([:salt_ledger], "/")
   tab.resize(320, 640)
   for slug in [
     "next", "books", "history", "book-low_tide", "book-table_for_three", "series-harbor",
@@ -133,5 +133,5 @@ test "every kind of screen fits a small phone" {
 
 test "random steps don't break the page" {
   set_time_limit(120s)
-  open_tab("/").run_random_steps(80)
+  open_having_heard([:salt_ledger], "/").run_random_steps(80)
 }

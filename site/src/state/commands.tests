@@ -1,9 +1,10 @@
-import test_tabs { css, open_tab }
+import test_tabs { css }
+import ../helpers { open_having_heard }
 
 with test_tabs
 
 test "each letter goes where the list of keys says" {
-  tab = open_tab("/")
+  tab = open_having_heard([:salt_ledger], "/")
   modifiers = each("", "alt+shift+")
   for (letter, focused) in [
     ("e", css("h1", text: "Low Tide at Noon")),
@@ -24,7 +25,7 @@ test "each letter goes where the list of keys says" {
 }
 
 test "a held M marks one book, and U takes it back" {
-  tab = open_tab("/")
+  tab = open_having_heard([:salt_ledger], "/")
   tab.key_down("m")
   tab.key_repeat("m")
   tab.key_up("m")
@@ -40,13 +41,13 @@ test "a key that can do nothing says why" {
     ("u", "There's nothing to undo."),
     ("s", "Open a book first."),
   )
-  tab = open_tab("/")
+  tab = open_having_heard([:salt_ledger], "/")
   tab.press(letter)
   expect tab.is_visible(reply)
 }
 
 test "single letters can be turned off for good" {
-  tab = open_tab("/")
+  tab = open_having_heard([:salt_ledger], "/")
   tab.press("k")
   tab.click("Letters work by themselves")
   tab.reload()

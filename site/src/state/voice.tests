@@ -1,4 +1,5 @@
-import test_tabs { css, open_tab }
+import test_tabs { css }
+import ../helpers { open_having_heard }
 
 // `queued` is what she'd hear if she pressed nothing more.
 type FakeSpeech { queued: Text = "" }
@@ -16,7 +17,7 @@ FakeSpeech is Speech {
 with test_tabs, Speech = FakeSpeech {}
 
 test "the voice is silent until it's turned on, and after it's turned off" {
-  tab = open_tab("/")
+  tab = open_having_heard([:salt_ledger], "/")
   tab.press("m")
   expect Speech.queued == ""
   tab.press("r")
@@ -27,7 +28,7 @@ test "the voice is silent until it's turned on, and after it's turned off" {
 }
 
 test "a title is read with its warning, and no ending is read unasked" {
-  tab = open_tab("/#book-salt_ledger")
+  tab = open_having_heard([:salt_ledger], "/#book-salt_ledger")
   tab.press("r")
   tab.press_in(css("#sequels a", showing: "The Pilot's Widow"), "enter")
   expect Speech.queued.starts_with("The Pilot's Widow | Spoiler warning: this book gives away")
@@ -38,7 +39,7 @@ test "a title is read with its warning, and no ending is read unasked" {
 }
 
 test "each key cuts off what was being said" {
-  tab = open_tab("/#book-pilots_widow")
+  tab = open_having_heard([:salt_ledger], "/#book-pilots_widow")
   tab.press("r")
   tab.press("s")
   expect Speech.queued
@@ -50,7 +51,7 @@ test "each key cuts off what was being said" {
 }
 
 test "the finder's highlighted name is read" {
-  tab = open_tab("/")
+  tab = open_having_heard([:salt_ledger], "/")
   tab.press("r")
   tab.press("g")
   tab.press("down")

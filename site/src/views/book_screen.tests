@@ -1,10 +1,10 @@
-import test_tabs { css, open_tab }
+import test_tabs { css }
 import ../helpers { open_having_heard }
 
 with test_tabs
 
 test "a book lists its sequels, crossovers, narrators and detectives" {
-  tab = open_tab("/#book-salt_ledger")
+  tab = open_having_heard([:salt_ledger], "/#book-salt_ledger")
   expect tab.title() == "The Salt Ledger – The Next Book to Hear"
   expect tab.texts(css("#sequels li")) == [
     "A Bell Under Water, not recorded",
@@ -23,7 +23,7 @@ test "a book lists its sequels, crossovers, narrators and detectives" {
 }
 
 test "an empty list says why it's empty" {
-  tab = open_tab("/#book-whistle_in_the_fog")
+  tab = open_having_heard([:salt_ledger], "/#book-whistle_in_the_fog")
   expect tab.texts(css("#sequels li, #narrators li"))
     == ["None. This is the last of its series.", "None, since there's no recording."]
 }
@@ -36,7 +36,7 @@ test "a link puts the focus on the new book's title, with its warning next" {
 }
 
 test "a book can be marked and unmarked, and the button keeps the focus" {
-  tab = open_tab("/#book-wolf_note")
+  tab = open_having_heard([:salt_ledger], "/#book-wolf_note")
   tab.press_in("Mark as heard", "enter")
   expect tab.is_visible("The Wolf Note is marked as heard. Now following Ida Lark.")
   expect tab.texts(css("#sequels li"))[0] == "Eighty-Seven Keys, hear next"
@@ -46,13 +46,13 @@ test "a book can be marked and unmarked, and the button keeps the focus" {
 }
 
 test "an address that names nothing says so, and offers a way on" {
-  tab = open_tab("/#book-moby_dick")
+  tab = open_having_heard([:salt_ledger], "/#book-moby_dick")
   tab.click("Go to your next book")
   expect tab.is_focused(css("h1", text: "Hear next: Low Tide at Noon"))
 }
 
 test "hearing one collection checks just the stories that another shares with it" {
-  tab = open_tab("/#book-small_catches")
+  tab = open_having_heard([:salt_ledger], "/#book-small_catches")
   tab.click("Mark as heard")
   expect tab.texts(css("#editions li")) == [
     "A Table for Three, partly heard It has The Herring Alibi and Tea at the Customs House.",
@@ -68,7 +68,7 @@ test "hearing one collection checks just the stories that another shares with it
 }
 
 test "marking one story lifts the warning about it, and clearing it brings that back" {
-  tab = open_tab("/#book-table_for_three")
+  tab = open_having_heard([:salt_ledger], "/#book-table_for_three")
   expect tab.texts(css("#hear-first li")) == ["Small Catches It has The Herring Alibi."]
   tab.press_in("Heard The Herring Alibi", "space")
   expect tab.is_visible("You've heard 1 of its 4 stories.") and tab.count(css("#warning")) == 0
@@ -77,7 +77,7 @@ test "marking one story lifts the warning about it, and clearing it brings that 
 }
 
 test "an unrecorded novella is heard by way of its collection" {
-  tab = open_tab("/#book-snow_on_the_line")
+  tab = open_having_heard([:salt_ledger], "/#book-snow_on_the_line")
   expect tab.texts(css("#given-away li")) == ["The Midnight Connection, spoiler warning"]
   tab.click("Left Luggage")
   tab.click("Mark as heard")
@@ -93,7 +93,7 @@ test "an ending is told only on request, and only for a book that she has heard"
 }
 
 test "a book says who reads it or why nobody does, and its sleeve has a disc to match" {
-  tab = open_tab("/#book-wolf_note")
+  tab = open_having_heard([:salt_ledger], "/#book-wolf_note")
   expect tab.texts(css(".facts"))
     == ["Book 1 of 3 in The Tuner's Cases, by Mina Rostand, 1989. Read by June Sato, in 7 hours."]
   expect tab.count(css(".disc.missing")) == 0

@@ -1,9 +1,10 @@
-import test_tabs { css, open_tab, role }
+import test_tabs { css, role }
+import ../helpers { open_having_heard }
 
 with test_tabs
 
 test "a story's name leads to its collection" {
-  tab = open_tab("/")
+  tab = open_having_heard([:salt_ledger], "/")
   tab.press_in("Find", "enter")
   expect tab.is_focused(css("#finder"))
   tab.type(css("#finder"), "metronome")
@@ -14,7 +15,7 @@ test "a story's name leads to its collection" {
 }
 
 test "a name that matches nothing says so, and Escape returns her to where she was" {
-  tab = open_tab("/")
+  tab = open_having_heard([:salt_ledger], "/")
   tab.press_in("Find", "enter")
   tab.type(css("#finder"), "moby")
   tab.press("enter")

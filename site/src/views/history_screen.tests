@@ -1,4 +1,4 @@
-import test_tabs { css, open_blank_tab, open_tab }
+import test_tabs { css, open_blank_tab }
 import ../helpers { open_having_heard }
 
 with test_tabs
@@ -26,7 +26,7 @@ test "a removed entry hands on the focus, and Undo puts it back in its place" {
 }
 
 test "clearing asks first, and then the suggestions start from the beginning" {
-  tab = open_tab("/#history")
+  tab = open_having_heard([:salt_ledger], "/#history")
   tab.click("Clear the history")
   tab.press("escape")
   expect tab.texts(css("#entries a")) == ["The Salt Ledger"]

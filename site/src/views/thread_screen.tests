@@ -1,4 +1,4 @@
-import test_tabs { css, open_tab }
+import test_tabs { css }
 import ../helpers { open_having_heard }
 
 with test_tabs
@@ -19,7 +19,7 @@ test "a detective's books are listed by series, with how each stands" {
 }
 
 test "following a narrator leads to the next book in that voice" {
-  tab = open_tab("/#book-wolf_note")
+  tab = open_having_heard([:salt_ledger], "/#book-wolf_note")
   tab.click("June Sato")
   tab.click("Follow June Sato")
   expect tab.is_focused(css("h1", text: "Hear next: The Wolf Note"))
@@ -33,7 +33,7 @@ test "following a narrator leads to the next book in that voice" {
 }
 
 test "the shelves have every book" {
-  tab = open_tab("/")
+  tab = open_having_heard([:salt_ledger], "/")
   tab.click("All books")
   expect tab.count(css("#map li")) == 19
   expect tab.has_text(css("main"), "You've heard 1 of 19 books. 4 have no recording.")

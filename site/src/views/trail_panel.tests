@@ -1,4 +1,5 @@
-import test_tabs { BrowserTab, css, open_tab }
+import test_tabs { BrowserTab, css }
+import ../helpers { open_having_heard }
 
 with test_tabs
 
@@ -14,7 +15,7 @@ fn is_at(tab: BrowserTab, heading: Str, stop: Str) -> Bool {
 }
 
 test "the trail says how each stop was reached, and outlasts a reload" {
-  tab = open_tab("/")
+  tab = open_having_heard([:salt_ledger], "/")
   wander(tab)
   tab.reload()
   expect tab.texts(css("#trail li")) == [
@@ -27,7 +28,7 @@ test "the trail says how each stop was reached, and outlasts a reload" {
 }
 
 test "she can retrace the trail by its buttons or its links, and lose none of it" {
-  tab = open_tab("/")
+  tab = open_having_heard([:salt_ledger], "/")
   wander(tab)
   expect tab.is_disabled("Forward")
   tab.press_in("Back", "enter")
@@ -39,7 +40,7 @@ test "she can retrace the trail by its buttons or its links, and lose none of it
 }
 
 test "the browser's Back and Forward find the right visit to a place that's there twice" {
-  tab = open_tab("/")
+  tab = open_having_heard([:salt_ledger], "/")
   wander(tab)
   tab.click(css("#map a", text: "The Lamplighter's Round"))
   tab.back()
@@ -51,13 +52,13 @@ test "the browser's Back and Forward find the right visit to a place that's ther
 }
 
 test "a link to where she already is adds no stop" {
-  tab = open_tab("/#books")
+  tab = open_having_heard([:salt_ledger], "/#books")
   tab.press_in(css("header a", text: "All books"), "enter")
   expect is_at(tab, "All books", "Stop 2 of 2.")
 }
 
 test "the trail still works when nothing can be saved" {
-  tab = open_tab("/")
+  tab = open_having_heard([:salt_ledger], "/")
   tab.set_storage_full(true)
   wander(tab)
   tab.click("Back")
@@ -65,7 +66,7 @@ test "the trail still works when nothing can be saved" {
 }
 
 test "a long trail lists five stops on each side of the present one" {
-  tab = open_tab("/")
+  tab = open_having_heard([:salt_ledger], "/")
   for _ in 0..7 {
     tab.press("a")
     tab.press("h")
