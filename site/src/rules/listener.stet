@@ -1,5 +1,6 @@
 // All that the page saves about a listener.
 import json { Json }
+import ../catalog/stories { Story }
 import ./history { Entry, History }
 import ./suggestion { suggest }
 import ./thread { Thread }
@@ -9,12 +10,18 @@ pub Listener is Json
 
 // A first visit begins with one novel heard, so that there's something to go on from.
 pub fn Listener.example() -> Listener {
+  claim every story: Story { not result.history.has_heard(story) }
+
   Listener { history: History.of([:salt_ledger]), following: :detective(:teague) }
 }
 
 // If she has gone to another detective of her own accord, the suggestions go with her. One short
 // story isn't such a change of heart, and nor is a detour that the page suggested.
 pub fn Listener.finish(edit self, entry: Entry) {
+  claim every story: Story {
+    @history.has_heard(story) == ((old @history).has_heard(story) or entry.stories().has(story))
+  }
+
   is_own_choice = entry is :book(book) and suggest(@following, @history)?.book != book
   @history.add(entry)
   if @following is :detective(_) and is_own_choice and not @follows_detective_of(entry) {
@@ -24,6 +31,11 @@ pub fn Listener.finish(edit self, entry: Entry) {
 
 // Taking back her only book with this detective also takes back the change that it made.
 pub fn Listener.take_back(edit self, entry: Entry) {
+  claim every story: Story {
+    @history.has_heard(story)
+      == any other in old @history.entries { other != entry and other.stories().has(story) }
+  }
+
   @history.remove(entry)
   latest = @history.entries.last() else return
   has_others = @history.entries.any(other => @follows_detective_of(other))

@@ -1,0 +1,145 @@
+// Plays generated sessions from a first visit on, and judges the page by what the listener really
+// did. The model uses the catalog's facts, and neither the rules nor what the page has saved.
+import test_tabs { BrowserTab, css, open_blank_tab }
+import ./catalog/books { Book, books_holding }
+import ./catalog/stories { Story, endings_told_in }
+import ./rules/place { Place }
+import ./rules/thread { Thread }
+
+with test_tabs
+
+type Step =
+  | explore(Book)
+  | toggle_book(Book)
+  | toggle_story(Story)
+  | take_suggestion
+  | follow(Thread)
+  | clear
+  | undo
+  | reload
+
+type Steps = List<Step> where it.size <= 10
+
+type Mark { title: Text, stories: List<Story> }
+
+// `earlier` has her marks as they were before each change that she can still undo.
+type Patron { marks: List<Mark> = [], earlier: List<List<Mark>> = [] }
+
+fn Patron.has_heard(self, story: Story) -> Bool { @marks.any(mark => mark.stories.has(story)) }
+
+fn Patron.toggle(edit self, mark: Mark) {
+  @earlier.push(@marks)
+  if @marks.has(mark) { @marks.retain(other => other != mark) } else { @marks.push(mark) }
+}
+
+test "only what she marked counts as heard, and warnings and recaps go by that" (
+  start: Place,
+  is_torn: Bool,
+  steps: Steps,
+) {
+  set_time_limit(120s)
+  tab = open_blank_tab()
+  if is_torn { tab.store(:local, "listener", "torn") }
+  tab.visit("/{start.address()}")
+  var patron = Patron {}
+  if start is :book(book) { check_book_screen(tab, book, patron) }
+  check_history_and_suggestion(tab, patron)
+  for step in steps {
+    take_step(tab, step, edit patron)
+    check_history_and_suggestion(tab, patron)
+  }
+}
+
+// Each step begins at Hear next.
+fn take_step(tab: BrowserTab, step: Step, edit patron: Patron) {
+  match step {
+    :explore(book) => open_book(tab, book, patron)
+    :toggle_book(book) => {
+      open_book(tab, book, patron)
+      tab.press("m")
+      patron.toggle(Mark { title: book.title(), stories: book.stories() })
+    }
+    :toggle_story(story) => {
+      collection = books_holding(story).first_where(book => book.is_collection()) else return
+      open_book(tab, collection, patron)
+      if tab.is_disabled("Heard {story.title}") { return }
+      tab.click("Heard {story.title}")
+      patron.toggle(Mark { title: story.title, stories: [story] })
+    }
+    :take_suggestion => {
+      book = suggested_book(tab) else return
+      tab.press("m")
+      patron.toggle(Mark { title: book.title(), stories: book.stories() })
+    }
+    :follow(thread) => {
+      if tab.value("Following") == thread.title() { return }
+      open_by_name(tab, "{thread.title()}, {thread.kind()}")
+      tab.click("Follow {thread.title()}")
+      patron.earlier.push(patron.marks)
+    }
+    :clear => {
+      if patron.marks.is_empty() { return }
+      tab.press("h")
+      tab.click("Clear the history")
+      tab.click("Clear it")
+      patron.earlier.push(patron.marks)
+      patron.marks.clear()
+    }
+    :undo => {
+      tab.press("u")
+      if patron.earlier.pop() is some(marks) { patron.marks = marks }
+    }
+    :reload => {
+      tab.reload()
+      patron.earlier.clear()
+    }
+  }
+}
+
+fn open_by_name(tab: BrowserTab, name: Str) {
+  tab.press("g")
+  tab.paste(css("#finder"), name)
+  tab.press("enter")
+}
+
+fn open_book(tab: BrowserTab, book: Book, patron: Patron) {
+  open_by_name(tab, book.title())
+  check_book_screen(tab, book, patron)
+}
+
+fn suggested_book(tab: BrowserTab) -> Book? {
+  heading = tab.texts(css("h1"))[0]
+  found = Book.all.first_where(book => heading == "Hear next: {book.title()}")
+  expect found is not none or heading.starts_with("You've caught up")
+  found
+}
+
+fn check_history_and_suggestion(tab: BrowserTab, patron: Patron) {
+  tab.press("h")
+  expect tab.texts(css("#entries .entry a")) == patron.marks.map(mark => mark.title).reversed()
+  count = Story.all.count(story => patron.has_heard(story))
+  expect tab.has_text(css("main"), "You've heard {count} of 23 novels and stories.")
+  tab.press("n")
+  if suggested_book(tab) is some(book) { check_warning(tab, book, patron) }
+}
+
+fn check_book_screen(tab: BrowserTab, book: Book, patron: Patron) {
+  expect tab.texts(css("h1")) == [book.title()]
+  check_warning(tab, book, patron)
+  known = given_away_by(book).filter(story => patron.has_heard(story))
+  expect tab.texts(css(".recap")) == known.map(story => "Remind me how {story.title} ended")
+}
+
+fn check_warning(tab: BrowserTab, book: Book, patron: Patron) {
+  warning = tab.texts(css("#warning")).join("")
+  expect Story.all.filter(story => warning.contains(story.title))
+    == given_away_by(book).filter(story => not patron.has_heard(story))
+}
+
+// The stories whose endings a book tells without having read them first.
+fn given_away_by(book: Book) -> List<Story> {
+  tracks = book.stories()
+  Story.all.filter(story => {
+    tracks[..(tracks.find(story) else tracks.size)].any(track => endings_told_in(track).has(story))
+  })
+}
