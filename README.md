@@ -11,7 +11,9 @@ It's written in Stet, and has no server. Stet's pages are experimental.
 
 ## Using it
 
-A first visit supposes that you've just heard *The Salt Ledger*, which you can remove under **Your history**. Mark the suggestion as heard to get the next one, or explore a book for its sequels, crossovers and narrators. You can follow a detective, a narrator or a series. **Read aloud** has the browser speak whatever you move to, if you have no screen reader.
+A first visit has an empty history, at whatever address it begins, and follows Marian Teague. So does a visit whose saved history can't be read.
+
+Mark the suggestion as heard to get the next one, or explore a book for its sequels, crossovers and narrators. You can follow a detective, a narrator or a series. **Read aloud** has the browser speak whatever you move to, if you have no screen reader.
 
 Tab and Enter reach everything, and these letters are quicker. Each also works with Alt and Shift, for screen readers that keep single letters for themselves. **Keys** can turn the single letters off.
 
@@ -49,7 +51,7 @@ Nobody has tried the page with a real screen reader, or in any browser but Chrom
 
 - The series that you heard last comes first, and then the rest in the order of publication.
 - A spoiler is put off while anything safe is left, even if that takes a detour to another detective's book. An unrecorded book can be spoiled too, since you may read it in braille, and you can mark it as heard.
-- If you follow a detective, and mark a book without them that wasn't the suggestion, the page follows that book's detective and says so.
+- If you follow a detective, and mark a book without them that wasn't the suggestion, the page follows that book's detective and says so. If you remove your only book with the detective you follow, it follows the detective of your latest entry, or Marian Teague if there's none left.
 - The history is kept in the browser and shared by its tabs. Each tab has its own trail. Going somewhere new from an earlier stop replaces the later stops, as a browser does.
 
 ## The code

@@ -5,10 +5,10 @@ import ./rules/place { all_places, read_address }
 with test_tabs
 
 test "the first screen suggests one book, and explains the gap before it" {
-  tab = open_tab("/")
+  tab = open_having_heard([:salt_ledger], "/")
   expect tab.texts(css("h1")) == ["Hear next: Low Tide at Noon"]
   expect tab.is_visible("Marian Teague is on the case. It skips ahead in The Harbor Mysteries.")
-  expect tab.is_visible("Suppose that you've just finished The Salt Ledger.")
+  expect tab.is_visible("You last heard The Salt Ledger.")
   expect tab.count(css("#gaps li")) == 2
 }
 

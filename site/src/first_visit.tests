@@ -1,7 +1,27 @@
 // What someone meets in a browser that has no history of hers.
-import test_tabs { css, open_tab }
+import test_tabs { css, open_blank_tab, open_tab }
 
 with test_tabs
+
+test "with no history, or one that can't be read, nothing counts as heard" {
+  tab = open_blank_tab()
+  if each(false, true) { tab.store(:local, "listener", "torn") }
+  tab.visit("/")
+  expect tab.texts(css("h1, #warning, #gaps")) == ["Hear next: The Salt Ledger"]
+  expect tab.value("Following") == "Marian Teague"
+  expect tab.is_visible("You haven't marked anything as heard.")
+  expect tab.is_visible(css("#map a", text: "Low Tide at Noon, spoiler warning"))
+  tab.click("Your history")
+  expect tab.has_text(css("main"), "You've heard 0 of 23 novels and stories.")
+}
+
+test "a first visit to a sequel is warned, and isn't offered the earlier ending" {
+  tab = open_tab("/#book-low_tide")
+  expect tab.texts(css("#warning, .recap")) == [
+    "Spoiler warning: this book gives away the ending of The Salt Ledger, which you haven't heard.",
+  ]
+  expect tab.texts(css("#hear-first li")) == ["The Salt Ledger, hear next"]
+}
 
 test "someone who began with another book hears The Salt Ledger before the book that spoils it" {
   tab = open_tab("/#book-lamplighter")
@@ -15,4 +35,31 @@ test "someone who began with another book hears The Salt Ledger before the book 
   }
 
   expect listed == ["The Lamplighter's Round"]
+}
+
+test "marking The Salt Ledger herself leads on to Low Tide at Noon, which then needs no warning" {
+  tab = open_tab("/")
+  tab.press("m")
+  expect tab.texts(css("h1, #warning")) == ["Hear next: Low Tide at Noon"]
+  expect tab.texts(css("#gaps .book-title")) == ["A Bell Under Water", "The Pilot's Widow"]
+}
+
+test "unmarking her first book also takes back the change of detective" {
+  tab = open_tab("/#book-wolf_note")
+  tab.click("Mark as heard")
+  tab.click("Remove from history")
+  expect tab.is_visible("The Wolf Note is off your history. Now following Marian Teague.")
+}
+
+test "a saved history keeps The Salt Ledger, since she may have marked it herself" {
+  tab = open_blank_tab()
+  tab.store(
+    :local,
+    "listener",
+    `{"history":{"entries":[{"book":"salt_ledger"},{"book":"low_tide"}]},"following":{"detective":"teague"}}`,
+  )
+  tab.visit("/")
+  expect tab.texts(css("h1")) == ["Hear next: The Lamplighter's Round"]
+  tab.click("Your history")
+  expect tab.texts(css("#entries a")) == ["Low Tide at Noon", "The Salt Ledger"]
 }

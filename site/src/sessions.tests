@@ -1,6 +1,6 @@
-// Plays generated sessions from a first visit on, and judges the page by what the listener really
+// Plays whole sessions from a first visit on, and judges the page by what the listener really
 // did. The model uses the catalog's facts, and neither the rules nor what the page has saved.
-import test_tabs { BrowserTab, css, open_blank_tab }
+import test_tabs { BrowserTab, css, open_blank_tab, open_tab }
 import ./catalog/books { Book, books_holding }
 import ./catalog/stories { Story, endings_told_in }
 import ./rules/place { Place }
@@ -48,6 +48,20 @@ test "only what she marked counts as heard, and warnings and recaps go by that" 
     take_step(tab, step, edit patron)
     check_history_and_suggestion(tab, patron)
   }
+}
+
+test "whichever book she marks first, every suggestion after it has the warning that it needs" {
+  set_time_limit(120s)
+  tab = open_tab("/")
+  var patron = Patron {}
+  take_step(tab, :toggle_book(each(Book.all)), edit patron)
+  tab.press("n")
+  while suggested_book(tab) is some(book) {
+    check_warning(tab, book, patron)
+    take_step(tab, :take_suggestion, edit patron)
+  }
+
+  check_history_and_suggestion(tab, patron)
 }
 
 // Each step begins at Hear next.

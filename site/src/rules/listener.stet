@@ -5,14 +5,16 @@ import ./history { Entry, History }
 import ./suggestion { suggest }
 import ./thread { Thread }
 
+const first_thread = Thread.detective(:teague)
+
 pub data Listener { history: History, following: Thread }
 pub Listener is Json
 
-// A first visit begins with one novel heard, so that there's something to go on from.
-pub fn Listener.example() -> Listener {
+// A first visit supposes nothing, since a story that counts as heard gets no spoiler warning.
+pub fn Listener.new() -> Listener {
   claim every story: Story { not result.history.has_heard(story) }
 
-  Listener { history: History.of([:salt_ledger]), following: :detective(:teague) }
+  Listener { history: History(), following: first_thread }
 }
 
 // If she has gone to another detective of her own accord, the suggestions go with her. One short
@@ -37,9 +39,10 @@ pub fn Listener.take_back(edit self, entry: Entry) {
   }
 
   @history.remove(entry)
-  latest = @history.entries.last() else return
   has_others = @history.entries.any(other => @follows_detective_of(other))
-  if @follows_detective_of(entry) and not has_others { @following = lead_of(latest) }
+  if @follows_detective_of(entry) and not has_others {
+    @following = @history.entries.last().map(lead_of) else first_thread
+  }
 }
 
 fn Listener.follows_detective_of(self, entry: Entry) -> Bool {

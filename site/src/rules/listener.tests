@@ -1,9 +1,13 @@
+fn after_the_salt_ledger() -> Listener {
+  Listener { history: History.of([:salt_ledger]), following: :detective(:teague) }
+}
+
 test "finishing another detective's book follows them, until it's taken back" {
-  var listener = Listener.example()
+  var listener = after_the_salt_ledger()
   listener.finish(:book(:wolf_note))
   expect listener.following == :detective(:lark)
   listener.take_back(:book(:wolf_note))
-  expect listener == Listener.example()
+  expect listener == after_the_salt_ledger()
 }
 
 test "taking the suggestions never changes whom she follows, even on a detour" (thread: Thread) {
@@ -28,7 +32,7 @@ test "taking back one of a detective's several books goes on following them" {
 }
 
 test "checking off an anthology's stories doesn't hop from one detective to another" {
-  var listener = Listener.example()
+  var listener = after_the_salt_ledger()
   listener.finish(:story(:metronome))
   expect listener.following == :detective(:teague)
 }

@@ -10,13 +10,12 @@ import ../words/advice { headline }
 import ./voice
 
 // Undo forgets its steps when another tab saves, since it would otherwise erase that tab's work.
-live saved = storage.slot("listener", Listener.example(), on.outside_change: forget_steps())
+live saved = storage.slot("listener", Listener(), on.outside_change: forget_steps())
 var steps = undo.History<Listener>.new()
 
 pub live heard = @saved.value.history
 pub live following = @saved.value.following
 pub live next = suggest(@following, @heard)
-pub live is_example = @saved.found is none
 pub live can_undo = @steps.can_undo()
 
 pub fn finish(entry: Entry) {

@@ -42,5 +42,5 @@ test "saved data that can't be read doesn't stop the page" {
   tab.store(:local, "listener", "torn")
   tab.store(:session, "trail", `{"stops":[],"position":3}`)
   tab.visit("/")
-  expect tab.texts(css("h1, #trail-position")) == ["Hear next: Low Tide at Noon", "Stop 1 of 1."]
+  expect tab.texts(css("h1, #trail-position")) == ["Hear next: The Salt Ledger", "Stop 1 of 1."]
 }

@@ -44,7 +44,7 @@ view StartingPoint() {
   <div class="starting-point">
     <p>
       if listening.heard.entries.last() is some(last) {
-        if listening.is_example { "Suppose that you've just finished " } else { "You last heard " }
+        "You last heard "
         <a href={Place.book(last.listed_under()).address()}>{last.title()}</a>"."
       } else {
         "You haven't marked anything as heard."
