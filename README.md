@@ -11,7 +11,7 @@ It's written in Stet, and has no server. Stet's pages are experimental.
 
 ## Using it
 
-A first visit has an empty history, at whatever address it begins, and follows Marian Teague. So does a visit whose saved history can't be read.
+A first visit has an empty history, at whatever address it begins, and follows Marian Teague. So does a visit whose saved history can't be read. While the history is empty, **Hear next** says so, and has a button above its suggestion, **Find a book you've finished**. That opens Find, which takes you to the book so that you can mark it.
 
 Mark the suggestion as heard to get the next one, or explore a book for its sequels, crossovers and narrators. You can follow a detective, a narrator or a series. **Read aloud** has the browser speak whatever you move to, if you have no screen reader.
 

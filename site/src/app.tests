@@ -1,4 +1,4 @@
-import test_tabs { css, open_tab }
+import test_tabs { BrowserTab, css, open_tab }
 import ./helpers { open_having_heard }
 import ./rules/place { all_places, read_address }
 
@@ -95,9 +95,15 @@ test "choosing what to follow says the new suggestion aloud, with its warning" {
   expect tab.is_visible("The Pilot's Widow, spoiler warning, hear next")
 }
 
+// A newcomer and someone with a history each have controls that the other doesn't.
+fn open_as_each_patron(address: Str) -> BrowserTab {
+  is_new = each(true, false)
+  if is_new { open_tab(address) } else { open_having_heard([:salt_ledger], address) }
+}
+
 test "on every screen, Tab reaches every link and control, and each link has somewhere to go" {
   set_time_limit(120s)
-  tab = open_having_heard([:salt_ledger], "/{each(all_places).address()}")
+  tab = open_as_each_patron("/{each(all_places).address()}")
   controls = tab.count(css("a, :is(button, input, select):enabled"))
   tab.press("tab")
   expect tab.is_focused("Skip to the content")
@@ -121,7 +127,7 @@ test "the skip link goes to the heading, and leaves the trail alone" {
 
 test "every kind of screen fits a small phone" {
   set_time_limit(120s)
-  tab = open_having_heard([:salt_ledger], "/")
+  tab = open_as_each_patron("/")
   tab.resize(320, 640)
   for slug in [
     "next", "books", "history", "book-low_tide", "book-table_for_three", "series-harbor",
@@ -133,5 +139,5 @@ test "every kind of screen fits a small phone" {
 
 test "random steps don't break the page" {
   set_time_limit(120s)
-  open_having_heard([:salt_ledger], "/").run_random_steps(80)
+  open_as_each_patron("/").run_random_steps(80)
 }

@@ -3,13 +3,16 @@ import test_tabs { css, open_blank_tab, open_tab }
 
 with test_tabs
 
+const find_button = "Find a book you've finished"
+
 test "with no history, or one that can't be read, nothing counts as heard" {
   tab = open_blank_tab()
   if each(false, true) { tab.store(:local, "listener", "torn") }
   tab.visit("/")
   expect tab.texts(css("h1, #warning, #gaps")) == ["Hear next: The Salt Ledger"]
   expect tab.value("Following") == "Marian Teague"
-  expect tab.is_visible("You haven't marked anything as heard.")
+  expect tab.texts(css("main"))[0]
+    .starts_with("You haven't marked anything as heard. {find_button} Following")
   expect tab.is_visible(css("#map a", text: "Low Tide at Noon, spoiler warning"))
   tab.click("Your history")
   expect tab.has_text(css("main"), "You've heard 0 of 23 novels and stories.")
@@ -35,6 +38,53 @@ test "someone who began with another book hears The Salt Ledger before the book 
   }
 
   expect listed == ["The Lamplighter's Round"]
+}
+
+test "with the keyboard alone, she can find the book that she has finished and go on from it" {
+  tab = open_tab("/")
+  for _ in 0..tab.count(css("header :is(a, button)")) { tab.press("tab") }
+  tab.press("tab")
+  expect tab.is_focused(find_button)
+  tab.press("enter")
+  expect tab.is_focused(css("#finder"))
+  tab.press("escape")
+  expect tab.is_focused(find_button)
+
+  tab.press("enter")
+  tab.type(css("#finder"), "wolf")
+  tab.press("enter")
+  expect tab.is_focused(css("h1", text: "The Wolf Note"))
+  expect tab.is_visible("You haven't heard this.")
+  tab.press("tab")
+  tab.press("enter")
+
+  tab.press("n")
+  expect tab.value("Following") == "Ida Lark"
+  expect tab.texts(css("h1")) == ["Hear next: Eighty-Seven Keys"]
+  expect not tab.is_visible(find_button)
+  tab.press("h")
+  expect tab.texts(css("#entries a")) == ["The Wolf Note"]
+}
+
+test "undoing her first mark brings back the first visit, even after a reload" {
+  tab = open_tab("/#book-wolf_note")
+  tab.click("Mark as heard")
+  tab.click("Undo")
+  tab.reload()
+  tab.click("Your history")
+  expect tab.texts(css("#entries li")) == ["Nothing yet. Choose a book that you've heard."]
+  tab.press("n")
+  expect tab.value("Following") == "Marian Teague"
+  expect tab.texts(css("h1")) == ["Hear next: The Salt Ledger"]
+  expect tab.is_visible(find_button)
+}
+
+test "the button goes once anything is marked, even one story in another tab" {
+  (first, second) = (open_tab("/"), open_tab("/#book-left_luggage"))
+  second.click("Heard The Wrong Hat")
+  expect first.is_visible("You last heard The Wrong Hat.") and not first.is_visible(find_button)
+  second.click("Heard The Wrong Hat")
+  expect first.is_visible(find_button)
 }
 
 test "marking The Salt Ledger herself leads on to Low Tide at Noon, which then needs no warning" {

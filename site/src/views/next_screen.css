@@ -8,5 +8,7 @@
   border-bottom: 1px solid var(--rule);
 }
 
+.starting-point button { margin-inline-end: auto }
+
 label { display: flex; gap: 0.6rem; align-items: center; font-size: 1em }
 select { width: auto; min-width: 0; font-size: 1em }

@@ -6,6 +6,7 @@ import ../rules/place { Place }
 import ../rules/suggestion { Suggestion, suggest }
 import ../rules/thread { all_threads }
 import ../state/commands
+import ../state/dialogs
 import ../state/listening
 import ../state/navigation
 import ../words/advice { explain, reason_for }
@@ -50,6 +51,11 @@ view StartingPoint() {
         "You haven't marked anything as heard."
       }
     </p>
+    if listening.heard.entries.is_empty() {
+      <button on.click={dialogs.open(:finder)}>
+        <Icon name={icons.search}/>"Find a book you've finished"
+      </button>
+    }
     <label>
       "Following"
       <select value={listening.following.title()} on.change={follow(value)}>
