@@ -30,13 +30,15 @@ Tab and Enter reach everything, and these letters are quicker. Each also works w
 
 The proofs are about the functions that decide, and hold for every listening history. That the page draws and saves their answers is only tested.
 
+**A story counts as heard only if you marked it, or a book that contains it.** It's proved that a new listener has heard nothing, that marking something adds just its stories, and that taking it back adds none. That a first visit starts from that listener is only tested, and so are Undo, clearing and reloading. Those tests play whole sessions, and compare the history, warnings and recaps with a plain list of what was marked. A saved history is taken as it stands, so one from an earlier version of the page may list *The Salt Ledger* though you never marked it. You can remove it under **Your history**.
+
 **Hearing a collection counts as hearing exactly the stories inside it.** It's proved that marking a book adds its stories and no others, and that taking it back keeps just those that were also heard elsewhere.
 
 **A book that spoils an unheard one is never suggested without a warning.** It's proved that a suggestion has a warning exactly when playing it would tell an ending before that story has been heard. That covers a collection that reads its own stories in the wrong order. The same is proved of the tag on an unfinished book in the catalog's lists.
 
 **The warning reveals no plot.** It's proved to be one fixed sentence around a list of titles. Joining the titles into that list is only tested. The endings are private to one file, whose only public function is proved to give out just those of heard stories, for "Remind me how it ended". That the titles and blurbs give nothing away is the writer's judgment, with a rough test for shared words.
 
-**Every link works without a mouse.** This is only tested. One test tabs through every link on all 34 screens, and others follow links with Enter and check where the focus lands.
+**Every link works without a mouse.** This is only tested. One test tabs through every link on all 34 screens, with and without a history, and others follow links with Enter and check where the focus lands.
 
 It's also proved that:
 - A suggestion is a recorded book that you haven't finished. While what you follow has a recording with something new in it, there's a suggestion, and if one of those recordings is safe, so is the suggestion.
