@@ -1,7 +1,7 @@
 // Which endings a book would give away, and the warning that says so.
 import ../catalog/books { Book }
 import ../catalog/stories { Story, endings_told_in }
-import ../words/phrases { spoken_list }
+import ../words/phrases { said_in_turn, spoken_list }
 import ./history { History }
 
 // Whether a listener who plays `book` from its start is told how `story` ends before she has heard
@@ -36,8 +36,10 @@ fn ending_comes_first(story: Story, tracks: [Story]) -> Bool {
 
 pub fn spoiled_by(book: Book, history: History) -> List<Story> {
   claim every story: Story { result.has(story) == spoils(book, story, history) }
+  claim result == Story.all.filter(story => spoils(book, story, history))
 
-  prerequisites(book.stories()).filter(story => not history.has_heard(story))
+  tracks = book.stories()
+  Story.all.filter(story => ending_comes_first(story, tracks) and not history.has_heard(story))
 }
 
 // The other books that would give away a story in this one.
@@ -50,11 +52,16 @@ pub fn spoilers_of(book: Book, history: History) -> List<Book> {
 pub fn warning_for(book: Book, history: History) -> Text? {
   claim (result is none) == every story: Story { not spoils(book, story, history) }
 
-  // There's no room for plot in a warning, since only the titles vary.
+  // She can't take a story to be safe because the warning left it out.
+  claim every story: Story {
+    if spoils(book, story, history) { result is some(warning) and warning.contains(story.title) }
+  }
+
+  // There's no room for plot in a warning, since only the spoiled titles vary.
   claim if result is some(warning) {
     warning
       == "Spoiler warning: this book gives away the ending of "
-        + spoken_list(spoiled_by(book, history).map(story => Text(story.title)))
+        + said_in_turn(spoiled_by(book, history).map(story => Text(story.title)))
         + ", which you haven't heard."
   }
 

@@ -13,3 +13,8 @@ test "a collection spoils one of its own stories only if it reads them in the wr
   expect spoiled_by(:small_catches, History()).is_empty()
   expect spoiled_by(:table_for_three, History()) == [:herring_alibi]
 }
+
+test "a warning names both of the stories that it's about" {
+  expect warning_for(:last_ferry, History())
+    == "Spoiler warning: this book gives away the ending of The Pilot's Widow and Low Tide at Noon, which you haven't heard."
+}
