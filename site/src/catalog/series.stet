@@ -21,15 +21,30 @@ pub table volumes(series: Series) -> List<Book> {
 
 // A collection is in no series.
 pub fn series_of(book: Book) -> Series? {
+  claim every series: Series { (result == series) == volumes(series).has(book) }
+
   Series.all.first_where(series => volumes(series).has(book))
 }
 
+// This goes by how a series lists its volumes, and not by their years.
+pub spec fn comes_before(first: Book, second: Book) -> Bool {
+  any series: Series {
+    volumes(series).find(first) is some(earlier)
+      and volumes(series).find(second) is some(later)
+      and earlier < later
+  }
+}
+
 pub fn earlier_volumes(book: Book) -> List<Book> {
+  claim every other: Book { result.has(other) == comes_before(other, book) }
+
   series = series_of(book) else return []
   volumes(series).filter(other => other.year < book.year)
 }
 
 pub fn sequels(book: Book) -> List<Book> {
+  claim every other: Book { result.has(other) == comes_before(book, other) }
+
   series = series_of(book) else return []
   volumes(series).filter(other => other.year > book.year)
 }

@@ -9,6 +9,8 @@ pub Entry is Json
 
 // A story that's also a book by itself is entered as that book, so that it can't be listed twice.
 pub fn Entry.for_story(story: Story) -> Entry {
+  claim result.stories() == [story]
+
   edition = first_edition(story)
   if edition.is_collection() { :story(story) } else { :book(edition) }
 }
@@ -52,11 +54,17 @@ pub fn History.of(finished: [Book]) -> History {
 }
 
 pub fn History.has_heard(self, story: Story) -> Bool {
+  claim result
+    == (@entries.has(:story(story))
+      or any book: Book { @entries.has(:book(book)) and book.stories().has(story) })
+
   @entries.any(entry => entry.stories().has(story))
 }
 
 // A book is finished once each of its stories has been heard, in whatever edition.
 pub fn History.has_finished(self, book: Book) -> Bool {
+  claim result == every story in book.stories() { @has_heard(story) }
+
   book.stories().all(story => @has_heard(story))
 }
 
@@ -74,12 +82,21 @@ pub fn History.add(edit self, entry: Entry) {
     @has_heard(story) == ((old self).has_heard(story) or entry.stories().has(story))
   }
 
+  // A mark is kept even if its stories were all heard elsewhere, since those may be taken back.
+  claim every other: Entry {
+    @entries.has(other) == (other == entry or (old @entries).has(other))
+  }
+
   if not @entries.has(entry) { @entries.push(entry) }
 }
 
 pub fn History.remove(edit self, entry: Entry) {
   claim every story: Story {
     @has_heard(story) == any other in old @entries { other != entry and other.stories().has(story) }
+  }
+
+  claim every other: Entry {
+    @entries.has(other) == (other != entry and (old @entries).has(other))
   }
 
   @entries.retain(other => other != entry)

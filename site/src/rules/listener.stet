@@ -24,6 +24,10 @@ pub fn Listener.finish(edit self, entry: Entry) {
     @history.has_heard(story) == ((old @history).has_heard(story) or entry.stories().has(story))
   }
 
+  claim every other: Entry {
+    @history.entries.has(other) == (other == entry or (old @history.entries).has(other))
+  }
+
   is_own_choice = entry is :book(book) and suggest(@following, @history)?.book != book
   @history.add(entry)
   if @following is :detective(_) and is_own_choice and not @follows_detective_of(entry) {
@@ -36,6 +40,10 @@ pub fn Listener.take_back(edit self, entry: Entry) {
   claim every story: Story {
     @history.has_heard(story)
       == any other in old @history.entries { other != entry and other.stories().has(story) }
+  }
+
+  claim every other: Entry {
+    @history.entries.has(other) == (other != entry and (old @history.entries).has(other))
   }
 
   @history.remove(entry)
