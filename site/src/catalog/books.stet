@@ -77,11 +77,21 @@ pub fn Book.detectives(self) -> List<Detective> {
   Set.of(@stories().flat_map(story => story.detectives.list())).keys()
 }
 
+pub spec fn is_as_published(books: [Book]) -> Bool {
+  every later in 0..books.size {
+    every earlier in 0..later { Int(books[earlier]) < Int(books[later]) }
+  }
+}
+
 pub fn books_holding(story: Story) -> List<Book> {
   Book.all.filter(book => book.stories().has(story))
 }
 
 pub fn recordings_of(story: Story) -> List<Book> {
+  claim every book: Book {
+    result.has(book) == (book.is_recorded() and book.stories().has(story))
+  }
+
   books_holding(story).filter(book => book.is_recorded())
 }
 

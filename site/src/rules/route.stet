@@ -1,9 +1,10 @@
 // Puts in order the books that a listener might hear next. This only proposes, and suggestion.stet
 // decides which of them is safe.
-import ../catalog/books { Book, recordings_of }
+import ../catalog/books { Book, is_as_published, recordings_of }
 import ../catalog/series { Series, series_of }
+import ../catalog/stories { Story }
 import ./history { History }
-import ./spoilers { spoiled_by }
+import ./spoilers { spoiled_by, spoils }
 import ./thread { Thread }
 
 pub type Purpose =
@@ -15,15 +16,69 @@ pub type Purpose =
 
 pub data Leg { book: Book, purpose: Purpose }
 
+pub spec fn serves_its_purpose(leg: Leg, thread: Thread, history: History) -> Bool {
+  match leg.purpose {
+    :on_thread => thread.has_more_in(leg.book, history)
+    :stands_in_for(missing) =>
+      thread.includes(missing) and can_stand_in(leg.book, missing, thread, history)
+    :clears_the_way_for(later) => is_spoiled_by(leg.book, later, history)
+  }
+}
+
+spec fn can_stand_in(book: Book, missing: Book, thread: Thread, history: History) -> Bool {
+  not missing.is_recorded()
+    and book.is_recorded()
+    and not thread.includes(book)
+    and any story in missing.stories() {
+      thread.wants(story, history) and book.stories().has(story)
+    }
+}
+
+spec fn is_spoiled_by(book: Book, later: Book, history: History) -> Bool {
+  any story: Story { book.stories().has(story) and spoils(later, story, history) }
+}
+
+// The series that she's in the middle of comes first, and the rest stay as they were published.
+pub spec fn is_due_before(first: Book, second: Book, history: History) -> Bool {
+  if is_current(first, history) == is_current(second, history) { return Int(first) < Int(second) }
+  is_current(first, history)
+}
+
+spec fn is_current(book: Book, history: History) -> Bool {
+  current_series(history) is some(current) and series_of(book) == current
+}
+
+// The thread's own books come as they're due, and no detour comes before one of them.
+pub spec fn is_in_order(route: [Leg], history: History) -> Bool {
+  every later in 0..route.size {
+    every earlier in 0..later { may_precede(route[earlier], route[later], history) }
+  }
+}
+
+spec fn may_precede(first: Leg, second: Leg, history: History) -> Bool {
+  second.purpose != :on_thread
+    or first.purpose is :stands_in_for(_)
+    or (first.purpose == :on_thread and is_due_before(first.book, second.book, history))
+}
+
 pub fn plan_route(thread: Thread, history: History) -> List<Leg> {
   claim every book: Book {
     if thread.has_more_in(book, history) { result.has(Leg { book, purpose: :on_thread }) }
   }
 
+  claim every leg in result { serves_its_purpose(leg, thread, history) }
+  claim is_in_order(result, history)
+
   books = current_series_first(thread.books_to_come(history), history)
   var route = List<Leg>()
   for at, book in books {
     invariant every done in books[..at] { route.has(Leg { book: done, purpose: :on_thread }) }
+    invariant every leg in route { serves_its_purpose(leg, thread, history) }
+    invariant every leg in route {
+      leg.purpose is :stands_in_for(_) or (leg.purpose == :on_thread and books[..at].has(leg.book))
+    }
+
+    invariant is_in_order(route, history)
 
     route.push(Leg { book, purpose: :on_thread })
     route.extend(stand_ins(book, thread, history))
@@ -32,9 +87,12 @@ pub fn plan_route(thread: Thread, history: History) -> List<Leg> {
   route + detours(route, history)
 }
 
-// The series that she's in the middle of comes first, and the rest stay as they were published.
 fn current_series_first(books: [Book], history: History) -> List<Book> {
+  proved require is_as_published(books)
   claim is_permutation(result, books)
+  claim every later in 0..result.size {
+    every earlier in 0..later { is_due_before(result[earlier], result[later], history) }
+  }
 
   current = current_series(history) else return books
   books.sorted_by(book => series_of(book) != current)
@@ -45,6 +103,10 @@ fn current_series(history: History) -> Series? {
 }
 
 fn stand_ins(missing: Book, thread: Thread, history: History) -> List<Leg> {
+  claim every leg in result {
+    leg.purpose == :stands_in_for(missing) and can_stand_in(leg.book, missing, thread, history)
+  }
+
   if missing.is_recorded() { return [] }
   missing.stories()
     .filter(story => thread.wants(story, history))
@@ -56,16 +118,34 @@ fn stand_ins(missing: Book, thread: Thread, history: History) -> List<Leg> {
 // The books off the route that have to be heard before one that's on it. A detour may need a detour
 // of its own, so each is looked at in its turn.
 fn detours(route: [Leg], history: History) -> List<Leg> {
+  claim every leg in result { is_detour(leg, history) }
+
   var legs: List<Leg> = route, next = 0
   while next < legs.size {
+    invariant legs.size >= route.size
+    invariant every at in route.size..legs.size { is_detour(legs[at], history) }
+
     blocked = legs[next].book
     next += 1
     if not blocked.is_recorded() { continue }
-    for book in spoiled_by(blocked, history).flat_map(recordings_of) {
+    for book in recordings_spoiled_by(blocked, history) {
+      invariant legs.size >= route.size
+      invariant every at in route.size..legs.size { is_detour(legs[at], history) }
+
       if legs.any(leg => leg.book == book) { continue }
       legs.push(Leg { book, purpose: :clears_the_way_for(blocked) })
     }
   }
 
   legs.split_off(route.size)
+}
+
+fn recordings_spoiled_by(later: Book, history: History) -> List<Book> {
+  claim every book in result { is_spoiled_by(book, later, history) }
+
+  spoiled_by(later, history).flat_map(recordings_of)
+}
+
+spec fn is_detour(leg: Leg, history: History) -> Bool {
+  leg.purpose is :clears_the_way_for(later) and is_spoiled_by(leg.book, later, history)
 }

@@ -2,7 +2,7 @@
 import ../catalog/books { Book, recordings_of }
 import ../catalog/stories { Story }
 import ./history { History }
-import ./route { Leg, Purpose, plan_route }
+import ./route { Leg, Purpose, is_due_before, plan_route, serves_its_purpose }
 import ./spoilers { spoiled_by, spoils, warning_for }
 import ./thread { Thread }
 
@@ -11,6 +11,19 @@ pub type Suggestion {
   pub readonly book: Book,
   pub readonly purpose: Purpose,
   pub readonly warning: Text?,
+}
+
+// Whether she could play this book now, hear something new, and have nothing spoiled.
+pub spec fn is_ready(book: Book, history: History) -> Bool {
+  book.is_recorded()
+    and not history.has_finished(book)
+    and every story: Story { not spoils(book, story, history) }
+}
+
+pub spec fn passes_nothing_ready(route: [Leg], next: Book, history: History) -> Bool {
+  any at in 0..route.size {
+    route[at].book == next and every passed in 0..at { not is_ready(route[passed].book, history) }
+  }
 }
 
 pub fn suggest(thread: Thread, history: History) -> Suggestion? {
@@ -28,8 +41,27 @@ pub fn suggest(thread: Thread, history: History) -> Suggestion? {
   // While the thread has a recording left there's a suggestion, and a safe one if there can be.
   claim every book: Book {
     if thread.has_more_in(book, history) and book.is_recorded() {
-      result is some(next) and (next.warning is none or warning_for(book, history) is not none)
+      result is some(next)
+        and (next.warning is none or any story: Story { spoils(book, story, history) })
     }
+  }
+
+  // What she's told about why it was chosen is true.
+  claim if result is some(next) {
+    serves_its_purpose(Leg { book: next.book, purpose: next.purpose }, thread, history)
+  }
+
+  // A safe book of the thread is never put off for a later one, or for a detour.
+  claim every book: Book {
+    if thread.has_more_in(book, history) and is_ready(book, history) and result is some(next) {
+      next.purpose is :stands_in_for(_)
+        or (next.purpose == :on_thread and not is_due_before(book, next.book, history))
+    }
+  }
+
+  // The reasons that gaps.stet gives rely on this.
+  claim if result is some(next) {
+    passes_nothing_ready(plan_route(thread, history), next.book, history)
   }
 
   leg = try choose(plan_route(thread, history), history)
@@ -37,9 +69,24 @@ pub fn suggest(thread: Thread, history: History) -> Suggestion? {
 }
 
 fn choose(route: [Leg], history: History) -> Leg? {
-  route
-    .filter(leg => leg.book.is_recorded() and not history.has_finished(leg.book))
-    .min_by(leg => Int(cost_of(leg.book, history)))
+  claim if result is some(leg) {
+    any at in 0..route.size {
+      route[at] == leg and every passed in 0..at { not is_ready(route[passed].book, history) }
+    }
+  }
+
+  claim every leg in route {
+    if is_playable(leg.book, history) {
+      result is some(best) and (is_ready(best.book, history) or not is_ready(leg.book, history))
+    }
+  }
+
+  leg = try route.min_by(it => (not is_playable(it.book, history), Int(cost_of(it.book, history))))
+  if is_playable(leg.book, history) { leg } else { none }
+}
+
+fn is_playable(book: Book, history: History) -> Bool {
+  book.is_recorded() and not history.has_finished(book)
 }
 
 // What she'd give up by hearing a book now, from least to most.

@@ -1,6 +1,6 @@
 // A thread is what a listener follows through the catalog.
 import json { Json }
-import ../catalog/books { Book }
+import ../catalog/books { Book, is_as_published }
 import ../catalog/people { Detective, Narrator }
 import ../catalog/series { Series, volumes }
 import ../catalog/stories { Story }
@@ -59,6 +59,15 @@ pub fn Thread.has_more_in(self, book: Book, history: History) -> Bool {
 
 pub fn Thread.books_to_come(self, history: History) -> List<Book> {
   claim every book: Book { result.has(book) == @has_more_in(book, history) }
+  claim is_as_published(result)
 
+  proof filter_keeps_order(Book.all, book => @has_more_in(book, history))
   Book.all.filter(book => @has_more_in(book, history))
+}
+
+proof fn filter_keeps_order(books: [Book], is_kept: fn(Book) -> Bool) {
+  require is_as_published(books)
+  claim is_as_published(books.filter(is_kept))
+
+  if books.size > 0 { filter_keeps_order(books[..books.size - 1], is_kept) }
 }
