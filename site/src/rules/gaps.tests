@@ -1,4 +1,4 @@
-import ./suggestion { suggest }
+import ./history { Entry }
 
 test "a jump from the first volume to the fourth accounts for the two between" {
   expect gaps_before(:low_tide, :detective(:teague), History.of([:salt_ledger])) == [
@@ -25,4 +25,22 @@ test "a book is only said to be off the thread if it is" (thread: Thread, finish
 test "at the end of a thread, only its unrecorded volumes are left" {
   expect gaps_at_end(:series(:constable), History.of([:lamplighter, :wet_footprints]))
     == [Gap { book: :whistle_in_the_fog, reason: :unrecorded(:in_studio) }]
+}
+
+test "no gap is listed twice, and a suggestion from off the thread accounts for what it puts off" (
+  thread: Thread,
+  marked: List<Entry>,
+) {
+  var history = History()
+  for entry in marked { history.add(entry) }
+  while suggest(thread, history) is some(next) {
+    books = gaps_before(next.book, thread, history).map(gap => gap.book)
+    expect Set.of(books).size == books.size
+    if next.purpose is :stands_in_for(missing) { expect books.last() == missing }
+    if next.purpose is :clears_the_way_for(_) {
+      expect thread.books_to_come(history).all(book => books.has(book))
+    }
+
+    history.add(:book(next.book))
+  }
 }
