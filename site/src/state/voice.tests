@@ -57,3 +57,13 @@ test "the finder's highlighted name is read" {
   tab.press("down")
   expect Speech.queued == "A Bell Under Water, not recorded | "
 }
+
+test "a gap that points her to another edition says that it has a warning" {
+  tab = open_having_heard([:wolf_note, :eighty_seven_keys, :duet_for_strangers], "/")
+  tab.type("Following", "Ida Lark")
+  tab.click("Read aloud")
+  tab.focus(css("#gaps a", showing: "The Winter Casebook"))
+  expect Speech.queued.contains(
+    "You can hear The Borrowed Oar in Small Catches. You can hear The Slow Metronome in A Table for Three, which has a spoiler warning."
+  )
+}

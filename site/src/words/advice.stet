@@ -1,12 +1,14 @@
 // The sentences that explain a suggestion and its gaps. They're built from titles and names alone.
 import ../catalog/books { Book, recordings_of }
 import ../catalog/series { earlier_volumes, series_of }
+import ../catalog/stories { Story }
 import ../rules/gaps { Gap }
 import ../rules/history { History }
-import ../rules/spoilers { spoiled_by }
+import ../rules/spoilers { spoiled_by, spoils, warning_for }
 import ../rules/suggestion { Suggestion }
 import ../rules/thread { Thread }
 import ./facts { titles_of }
+import ./phrases { said_in_turn }
 
 pub fn headline(next: Suggestion) -> Text {
   claim if next.warning is some(warning) { result.ends_with(warning) }
@@ -48,6 +50,16 @@ fn new_stories_in(collection: Book, history: History) -> Text {
 }
 
 pub fn explain(gap: Gap, thread: Thread, history: History) -> Text {
+  // Like a warning, this has no room for plot.
+  claim if gap.reason == :would_spoil {
+    result
+      == "It's held back, because it gives away "
+        + said_in_turn(spoiled_by(gap.book, history).map(story => Text(story.title)))
+        + "."
+  }
+
+  claim if gap.reason is :unrecorded(absence) { result.starts_with(absence.explanation) }
+
   match gap.reason {
     :unrecorded(absence) => "{absence.explanation}{other_editions(gap.book, history)}"
     :would_spoil =>
@@ -70,8 +82,19 @@ fn other_editions(missing: Book, history: History) -> Text {
     if history.has_heard(story) { continue }
     edition = recordings_of(story).first() else continue
     what = if missing.is_collection() { story.title } else { "it" }
-    sentences.add(" You can hear {what} in {edition.title()}.")
+    sentences.add(pointer_to(edition, what, history))
   }
 
   sentences
+}
+
+fn pointer_to(edition: Book, what: Str, history: History) -> Text {
+  // Telling her where she can hear something is a suggestion too.
+  claim if any story: Story { spoils(edition, story, history) } {
+    result.ends_with(", which has a spoiler warning.")
+  }
+
+  opening = " You can hear {what} in {edition.title()}"
+  if warning_for(edition, history) is none { return "{opening}." }
+  "{opening}, which has a spoiler warning."
 }
