@@ -3,6 +3,7 @@ import test_tabs { BrowserTab, open_blank_tab }
 import ./catalog/books { Book }
 import ./rules/history { History }
 import ./rules/listener { Listener }
+import ./state/voice { Speech }
 
 // Opens the page for someone who follows Marian Teague, and has heard just these books.
 pub fn open_having_heard(finished: [Book], address: Str) -> BrowserTab {
@@ -12,3 +13,20 @@ pub fn open_having_heard(finished: [Book], address: Str) -> BrowserTab {
   tab.visit(address)
   tab
 }
+
+// `queued` is what she'd hear if she pressed nothing more. `begun` also has what was cut short.
+pub shared type FakeSpeech { pub queued: Text = "", pub begun: Text = "" }
+
+pub FakeSpeech is Speech {
+  fn say(edit self, text: Str) {
+    @begun.add("{text}\n")
+    for line in text.lines() {
+      if not line.is_blank() { @queued.add("{line.trim()} | ") }
+    }
+  }
+
+  fn hush(edit self) { @queued = "" }
+}
+
+// All that the voice has been given since this was last called.
+pub fn FakeSpeech.take_begun(edit self) -> Text { replace(edit @begun, "") }

@@ -3,10 +3,13 @@
 import test_tabs { BrowserTab, css, open_blank_tab, open_tab }
 import ./catalog/books { Book, books_holding }
 import ./catalog/stories { Story, endings_told_in }
+import ./helpers { FakeSpeech }
+import ./rules/endings { endings_in }
 import ./rules/place { Place }
 import ./rules/thread { Thread }
+import ./state/voice { Speech }
 
-with test_tabs
+with test_tabs, Speech = FakeSpeech {}
 
 type Step =
   | explore(Book)
@@ -32,20 +35,24 @@ fn Patron.toggle(edit self, mark: Mark) {
   if @marks.has(mark) { @marks.retain(other => other != mark) } else { @marks.push(mark) }
 }
 
-test "only what she marked counts as heard, and warnings and recaps go by that" (
+test "only what she marked counts as heard, and warnings and endings go by that" (
   start: Place,
   is_torn: Bool,
+  is_read_aloud: Bool,
   steps: Steps,
 ) {
   set_time_limit(120s)
   tab = open_blank_tab()
   if is_torn { tab.store(:local, "listener", "torn") }
   tab.visit("/{start.address()}")
+  if is_read_aloud { tab.press("r") }
   var patron = Patron {}
+  check_endings(tab, asked_for: [])
   if start is :book(book) { check_book_screen(tab, book, patron) }
   check_history_and_suggestion(tab, patron)
   for step in steps {
     take_step(tab, step, edit patron)
+    if is_read_aloud and step == :reload { tab.press("r") }
     check_history_and_suggestion(tab, patron)
   }
 }
@@ -133,7 +140,9 @@ fn check_history_and_suggestion(tab: BrowserTab, patron: Patron) {
   expect tab.texts(css("#entries .entry a")) == patron.marks.map(mark => mark.title).reversed()
   count = Story.all.count(story => patron.has_heard(story))
   expect tab.has_text(css("main"), "You've heard {count} of 23 novels and stories.")
+  check_endings(tab, asked_for: [])
   tab.press("n")
+  check_endings(tab, asked_for: [])
   if suggested_book(tab) is some(book) { check_warning(tab, book, patron) }
 }
 
@@ -142,6 +151,20 @@ fn check_book_screen(tab: BrowserTab, book: Book, patron: Patron) {
   check_warning(tab, book, patron)
   known = given_away_by(book).filter(story => patron.has_heard(story))
   expect tab.texts(css(".recap")) == known.map(story => "Remind me how {story.title} ended")
+  check_endings(tab, asked_for: [])
+  for story in known {
+    tab.press_in("Remind me how {story.title} ended", "enter")
+    check_endings(tab, asked_for: [story])
+    tab.press("enter")
+  }
+}
+
+// The page shows just these endings, and has spoken no others since the last check.
+fn check_endings(tab: BrowserTab, asked_for: [Story]) {
+  screen = tab.screen()
+  expect endings_in(screen) == asked_for
+  expect endings_in(Speech.take_begun())
+    == if screen.contains("[Read aloud, on]") { asked_for } else { [] }
 }
 
 fn check_warning(tab: BrowserTab, book: Book, patron: Patron) {

@@ -1,9 +1,9 @@
 // The only file that knows how any story ends. Its table is private, so the rest of the page can
 // get an ending only as a recap, for a listener who has already heard that story.
 import ../catalog/books { Book }
-import ../catalog/stories { Story }
+import ../catalog/stories { Story, endings_told_in }
 import ./history { History }
-import ./spoilers { prerequisites }
+import ./spoilers { is_told_too_soon, prerequisites }
 
 pub data Recap { key story: Story, ending: Text }
 
@@ -13,8 +13,25 @@ pub fn recaps_for(book: Book, history: History) -> List<Recap> {
     history.has_heard(recap.story) and ending_of(recap.story) == recap.ending
   }
 
+  // She isn't refused a reminder of a story that she has heard.
+  claim every story: Story {
+    (any recap in result { recap.story == story })
+      == (history.has_heard(story) and is_told_too_soon(story, book.stories()))
+  }
+
+  prove every track: Story {
+    every told in endings_told_in(track) { ending_of(told) is not none }
+  }
+
+  earlier = prerequisites(book.stories())
   var recaps = List<Recap>()
-  for story in prerequisites(book.stories()) {
+  for at, story in earlier {
+    invariant every done in earlier[..at] {
+      if history.has_heard(done) and ending_of(done) is some(ending) {
+        recaps.has(Recap { story: done, ending })
+      }
+    }
+
     if history.has_heard(story) and ending_of(story) is some(ending) {
       recaps.push(Recap { story, ending })
     }

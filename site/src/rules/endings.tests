@@ -31,3 +31,21 @@ test "no blurb has a word of six letters or more from an ending that its book gi
 fn words_of(ending: Str) -> List<Text> {
   ending.replace(",", "").replace(".", "").split(' ').list().map(word => Text(word))
 }
+
+// The stories from whose endings `text` has three words in a row, so that part of one counts too.
+pub fn endings_in(text: Str) -> List<Story> {
+  plain = text.lower_ascii().replace(",", "")
+  Story.all.filter(story => telling_phrases[Int(story)].any(phrase => plain.contains(phrase)))
+}
+
+const telling_phrases: List<List<Text>> = Story.all.map(story => {
+  words = words_of((ending_of(story) else "").lower_ascii())
+  List.filled_by(max(0, words.size - 2), at => words[at..at + 3].join(" "))
+})
+
+test "each ending is noticed, whole or in part, and isn't taken for another" {
+  story = each(Story.all)
+  ending = ending_of(story) else return
+  expect endings_in(ending) == [story]
+  expect endings_in("They say {ending[ending.size / 2..]}") == [story]
+}

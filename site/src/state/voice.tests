@@ -1,18 +1,5 @@
 import test_tabs { css }
-import ../helpers { open_having_heard }
-
-// `queued` is what she'd hear if she pressed nothing more.
-type FakeSpeech { queued: Text = "" }
-
-FakeSpeech is Speech {
-  fn say(edit self, text: Str) {
-    for line in text.lines() {
-      if not line.is_blank() { @queued.add("{line.trim()} | ") }
-    }
-  }
-
-  fn hush(edit self) { @queued = "" }
-}
+import ../helpers { FakeSpeech, open_having_heard }
 
 with test_tabs, Speech = FakeSpeech {}
 
