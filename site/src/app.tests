@@ -81,6 +81,8 @@ test "each gap has its reason, and a long list of them is cut short until she as
   ]
   tab.press_in("Show 1 more", "enter")
   expect tab.is_focused(css("#gaps a", text: "Signal at Danger, spoiler warning"))
+  tab.press("enter")
+  expect tab.is_focused(css("h1", text: "Signal at Danger"))
 }
 
 test "choosing what to follow says the new suggestion aloud, with its warning" {

@@ -23,3 +23,23 @@ test "a name that matches nothing says so, and Escape returns her to where she w
   tab.press("escape")
   expect tab.is_focused("Find")
 }
+
+test "the arrows reach every name, and Enter goes to it" {
+  set_time_limit(120s)
+
+  // There are 19 books, 12 threads and 8 short stories.
+  at = each(0..39)
+  tab = open_having_heard([], "/")
+  tab.press("g")
+  names = tab.texts(css("[role=option]"))
+  expect names.size == 39
+  for _ in 0..at { tab.press("down") }
+  tab.press("enter")
+  name = names[at].cut(',').0
+  expect tab.is_focused(css("h1"))
+  if names[at].contains(", a story in ") {
+    expect tab.texts(css("#stories label")).has(name)
+  } else {
+    expect tab.texts(css("h1"))[0].ends_with(name)
+  }
+}

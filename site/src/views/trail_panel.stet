@@ -24,7 +24,12 @@ pub view TrailPanel() {
     <ol id="trail" role="list">
       for at in first..min(stops.size, position + reach + 1) {
         <li class.ahead={at > position} class.here={at == position}>
-          <a href={stops[at].address_at(at)} aria-current={if at == position { "step" }}>
+          // The present stop's link doesn't change the address, so it moves the focus itself.
+          <a
+            href={stops[at].address_at(at)}
+            aria-current={if at == position { "step" }}
+            on.click={if at == position { navigation.go_to_heading() }}
+          >
             {stops[at].title()}
           </a>
           if at > 0 and connection(stops[at - 1], stops[at]) is some(how) {
