@@ -71,6 +71,17 @@ test "whichever book she marks first, every suggestion after it has the warning 
   check_history_and_suggestion(tab, patron)
 }
 
+test "whichever book she marks first, the shelves and the finder tag every spoiler" {
+  tab = open_tab("/")
+  var patron = Patron {}
+  take_step(tab, :toggle_book(each(Book.all)), edit patron)
+  tab.press("a")
+  check_links(tab, patron)
+  tab.press("g")
+  expect tab.is_visible(css("[role=option]"))
+  check_links(tab, patron)
+}
+
 // Each step begins at Hear next.
 fn take_step(tab: BrowserTab, step: Step, edit patron: Patron) {
   match step {
@@ -95,6 +106,7 @@ fn take_step(tab: BrowserTab, step: Step, edit patron: Patron) {
     :follow(thread) => {
       if tab.value("Following") == thread.title() { return }
       open_by_name(tab, "{thread.title()}, {thread.kind()}")
+      check_links(tab, patron)
       tab.click("Follow {thread.title()}")
       patron.earlier.push(patron.marks)
     }
@@ -143,12 +155,14 @@ fn check_history_and_suggestion(tab: BrowserTab, patron: Patron) {
   check_endings(tab, asked_for: [])
   tab.press("n")
   check_endings(tab, asked_for: [])
+  check_links(tab, patron)
   if suggested_book(tab) is some(book) { check_warning(tab, book, patron) }
 }
 
 fn check_book_screen(tab: BrowserTab, book: Book, patron: Patron) {
   expect tab.texts(css("h1")) == [book.title()]
   check_warning(tab, book, patron)
+  check_links(tab, patron)
   known = given_away_by(book).filter(story => patron.has_heard(story))
   expect tab.texts(css(".recap")) == known.map(story => "Remind me how {story.title} ended")
   check_endings(tab, asked_for: [])
@@ -171,6 +185,20 @@ fn check_warning(tab: BrowserTab, book: Book, patron: Patron) {
   warning = tab.texts(css("#warning")).join("")
   expect Story.all.filter(story => warning.contains(story.title))
     == given_away_by(book).filter(story => not patron.has_heard(story))
+}
+
+// "You last heard" offers her nothing, so its link has no tags.
+fn check_links(tab: BrowserTab, patron: Patron) {
+  for words in tab.texts(css("main > :not(.starting-point) a, [role=option]")) {
+    parts =
+      words.split_text(", ").list().map(part => Text(part.strip_prefix("a story in ") else part))
+    book = Book.all.first_where(it => parts.has(it.title())) else continue
+    is_heard = book.stories().all(story => patron.has_heard(story))
+    is_spoiler = given_away_by(book).any(story => not patron.has_heard(story))
+    expect parts.has("heard") == is_heard
+    expect parts.has("spoiler warning") == (is_spoiler and not is_heard)
+    expect parts.has("not recorded") == (book.audio is :missing(_) and not is_heard)
+  }
 }
 
 // The stories whose endings a book tells without having read them first.

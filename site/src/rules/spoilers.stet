@@ -44,9 +44,18 @@ pub fn spoiled_by(book: Book, history: History) -> List<Story> {
 
 // The other books that would give away a story in this one.
 pub fn spoilers_of(book: Book, history: History) -> List<Book> {
-  Book.all.filter(other => {
-    other != book and spoiled_by(other, history).any(story => book.stories().has(story))
-  })
+  claim every other: Book {
+    result.has(other)
+      == (other != book and any story in book.stories() { spoils(other, story, history) })
+  }
+
+  Book.all.filter(other => other != book and gives_away(other, book, history))
+}
+
+fn gives_away(later: Book, book: Book, history: History) -> Bool {
+  claim result == any story in book.stories() { spoils(later, story, history) }
+
+  spoiled_by(later, history).any(story => book.stories().has(story))
 }
 
 pub fn warning_for(book: Book, history: History) -> Text? {

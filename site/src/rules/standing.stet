@@ -16,6 +16,9 @@ pub fn tags_for(book: Book, history: History) -> List<Tag> {
   claim result.has(:spoiler)
     == (not history.has_finished(book) and any story: Story { spoils(book, story, history) })
 
+  claim result.has(:unrecorded) == (not history.has_finished(book) and book.audio is :missing(_))
+  claim result.has(:heard) == history.has_finished(book)
+
   if history.has_finished(book) { return [:heard] }
   var tags = List<Tag>()
   if not book.is_recorded() { tags.push(:unrecorded) }
