@@ -95,6 +95,14 @@ pub fn recordings_of(story: Story) -> List<Book> {
   books_holding(story).filter(book => book.is_recorded())
 }
 
+pub fn recordings_of_any(wanted: [Story]) -> List<Book> {
+  claim every book: Book {
+    result.has(book) == (book.is_recorded() and any story in wanted { book.stories().has(story) })
+  }
+
+  wanted.flat_map(recordings_of)
+}
+
 // The book in which a story first came out.
 pub fn first_edition(story: Story) -> Book {
   books_holding(story).first() else panic("every story is in a book")

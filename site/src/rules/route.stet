@@ -1,6 +1,6 @@
 // Puts in order the books that a listener might hear next. This only proposes, and suggestion.stet
 // decides which of them is safe.
-import ../catalog/books { Book, is_as_published, recordings_of }
+import ../catalog/books { Book, is_as_published, recordings_of_any }
 import ../catalog/series { Series, series_of }
 import ../catalog/stories { Story }
 import ./history { History }
@@ -66,6 +66,14 @@ pub fn plan_route(thread: Thread, history: History) -> List<Leg> {
     if thread.has_more_in(book, history) { result.has(Leg { book, purpose: :on_thread }) }
   }
 
+  claim every missing: Book {
+    every book: Book {
+      if thread.includes(missing) and can_stand_in(book, missing, thread, history) {
+        result.has(Leg { book, purpose: :stands_in_for(missing) })
+      }
+    }
+  }
+
   claim every leg in result { serves_its_purpose(leg, thread, history) }
   claim is_in_order(result, history)
 
@@ -73,6 +81,14 @@ pub fn plan_route(thread: Thread, history: History) -> List<Leg> {
   var route = List<Leg>()
   for at, book in books {
     invariant every done in books[..at] { route.has(Leg { book: done, purpose: :on_thread }) }
+    invariant every done in books[..at] {
+      every other: Book {
+        if can_stand_in(other, done, thread, history) {
+          route.has(Leg { book: other, purpose: :stands_in_for(done) })
+        }
+      }
+    }
+
     invariant every leg in route { serves_its_purpose(leg, thread, history) }
     invariant every leg in route {
       leg.purpose is :stands_in_for(_) or (leg.purpose == :on_thread and books[..at].has(leg.book))
@@ -107,10 +123,14 @@ fn stand_ins(missing: Book, thread: Thread, history: History) -> List<Leg> {
     leg.purpose == :stands_in_for(missing) and can_stand_in(leg.book, missing, thread, history)
   }
 
+  claim every book: Book {
+    if can_stand_in(book, missing, thread, history) {
+      result.has(Leg { book, purpose: :stands_in_for(missing) })
+    }
+  }
+
   if missing.is_recorded() { return [] }
-  missing.stories()
-    .filter(story => thread.wants(story, history))
-    .flat_map(recordings_of)
+  recordings_of_any(missing.stories().filter(story => thread.wants(story, history)))
     .filter(book => not thread.includes(book))
     .map(book => Leg { book, purpose: :stands_in_for(missing) })
 }
@@ -143,7 +163,7 @@ fn detours(route: [Leg], history: History) -> List<Leg> {
 fn recordings_spoiled_by(later: Book, history: History) -> List<Book> {
   claim every book in result { is_spoiled_by(book, later, history) }
 
-  spoiled_by(later, history).flat_map(recordings_of)
+  recordings_of_any(spoiled_by(later, history))
 }
 
 spec fn is_detour(leg: Leg, history: History) -> Bool {

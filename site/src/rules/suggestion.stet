@@ -68,6 +68,19 @@ pub fn suggest(thread: Thread, history: History) -> Suggestion? {
   Suggestion { book: leg.book, purpose: leg.purpose, warning: warning_for(leg.book, history) }
 }
 
+// She's never told that she has caught up while a story that she wants can be heard in any edition.
+pub proof fn caught_up_leaves_no_recording(
+  thread: Thread,
+  history: History,
+  book: Book,
+  story: Story,
+  edition: Book,
+) {
+  require thread.includes(book) and book.stories().has(story) and thread.wants(story, history)
+  require edition.is_recorded() and edition.stories().has(story)
+  claim suggest(thread, history) is not none
+}
+
 fn choose(route: [Leg], history: History) -> Leg? {
   claim if result is some(leg) {
     any at in 0..route.size {
