@@ -44,6 +44,8 @@ pub fn follow(chosen: Thread) {
 }
 
 pub fn undo_last_change() {
+  // A tab can miss another's save, and would then put back what she has unmarked there.
+  @saved.read_again()
   var restored = copy @saved.value
   if not @steps.undo(edit restored) { return announce("There's nothing to undo.") }
   @saved.set(restored)

@@ -1,4 +1,4 @@
-import test_tabs { BrowserTab, css }
+import test_tabs { BrowserTab, css, open_tab }
 import ../helpers { open_having_heard }
 
 with test_tabs
@@ -77,4 +77,12 @@ test "a long trail lists five stops on each side of the present one" {
   expect tab.attribute(css("#trail li:first-child a"), "href") == "#history.2"
   expect tab.attribute(css("#trail [aria-current]"), "href") == "#books.7"
   expect tab.attribute(css("#trail li:last-child a"), "href") == "#history.12"
+}
+
+test "each tab has its own trail" {
+  first = open_tab("/")
+  first.press("a")
+  second = open_tab("/#history")
+  expect first.texts(css("#trail a")) == ["Hear next", "All books"]
+  expect second.texts(css("#trail a")) == ["Hear next", "Your history"]
 }
