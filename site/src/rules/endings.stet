@@ -24,6 +24,7 @@ pub fn recaps_for(book: Book, history: History) -> List<Recap> {
   }
 
   earlier = prerequisites(book.stories())
+  prove every story in earlier { ending_of(story) is not none }
   var recaps = List<Recap>()
   for at, story in earlier {
     invariant every done in earlier[..at] {

@@ -3,7 +3,7 @@ import ../catalog/books { Absence, Book }
 import ../catalog/series { comes_before, earlier_volumes }
 import ../catalog/stories { Story }
 import ./history { History }
-import ./route { Leg, is_due_before, plan_route, serves_its_purpose }
+import ./route { Leg, is_due_before, is_in_order, plan_route, serves_its_purpose }
 import ./spoilers { spoils, warning_for }
 import ./suggestion { is_ready, passes_nothing_ready, suggest }
 import ./thread { Thread }
@@ -53,7 +53,7 @@ pub fn gaps_before(next: Book, thread: Thread, history: History) -> List<Gap> {
     every gap in result { has_true_reason(gap, thread, history) }
   }
 
-  passed = passed_over(next, thread, history)
+  passed = passed_over(plan_route(thread, history), next, thread, history)
   skipped =
     earlier_volumes(next).filter(book => not history.has_finished(book) and not passed.has(book))
   prove every book in skipped {
@@ -64,11 +64,24 @@ pub fn gaps_before(next: Book, thread: Thread, history: History) -> List<Gap> {
     an_earlier_volume_is_due(book, next, thread, history)
   }
 
+  prove every book in passed + skipped {
+    not history.has_finished(book)
+      and if suggest(thread, history)?.book == next and thread.includes(book) {
+        not is_ready(book, history)
+      }
+  }
+
   gaps_at(passed + skipped, history)
 }
 
 // The thread's books that are ahead of `next` on the route.
-fn passed_over(next: Book, thread: Thread, history: History) -> List<Book> {
+fn passed_over(route: [Leg], next: Book, thread: Thread, history: History) -> List<Book> {
+  proved require is_in_order(route, history)
+  proved require every leg in route { serves_its_purpose(leg, thread, history) }
+  proved require every book: Book {
+    if thread.has_more_in(book, history) { route.has(Leg { book, purpose: :on_thread }) }
+  }
+
   claim every book in result {
     thread.includes(book) and not history.has_finished(book) and book != next
   }
@@ -79,12 +92,24 @@ fn passed_over(next: Book, thread: Thread, history: History) -> List<Book> {
     }
   }
 
-  claim if passes_nothing_ready(plan_route(thread, history), next, history) {
+  claim if passes_nothing_ready(route, next, history) {
     every book in result { not is_ready(book, history) }
   }
 
-  route = plan_route(thread, history).map(leg => leg.book)
-  route[..(route.find(next) else 0)].filter(book => thread.includes(book))
+  books = route.map(leg => leg.book)
+  ahead = books[..(books.find(next) else 0)]
+  prove if thread.has_more_in(next, history) {
+    route.get(ahead.size) == Leg { book: next, purpose: :on_thread }
+  }
+
+  prove every at, leg in route {
+    if thread.has_more_in(next, history) and leg.purpose == :on_thread {
+      is_due_before(leg.book, next, history) == (at < ahead.size)
+    }
+  }
+
+  prove every at in 0..ahead.size { ahead.has(route[at].book) }
+  ahead.filter(book => thread.includes(book))
 }
 
 // What's left of a thread that has no more recordings.
@@ -119,7 +144,7 @@ fn gap_at(book: Book, history: History) -> Gap {
   Gap { book, reason: if warning_for(book, history) is none { :off_thread } else { :would_spoil } }
 }
 
-// This is true of the catalog as it is, where a volume is one story that no unrecorded book shares.
+// This rests on the catalog: a volume is one story, and only a collection stands in for a book.
 proof fn an_earlier_volume_is_due(book: Book, next: Book, thread: Thread, history: History) {
   require comes_before(book, next)
   claim is_due_before(book, next, history)

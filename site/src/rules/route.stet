@@ -17,6 +17,8 @@ pub type Purpose =
 pub data Leg { book: Book, purpose: Purpose }
 
 pub spec fn serves_its_purpose(leg: Leg, thread: Thread, history: History) -> Bool {
+  claim if result { not history.has_finished(leg.book) }
+
   match leg.purpose {
     :on_thread => thread.has_more_in(leg.book, history)
     :stands_in_for(missing) =>
@@ -35,6 +37,7 @@ spec fn can_stand_in(book: Book, missing: Book, thread: Thread, history: History
 }
 
 spec fn is_spoiled_by(book: Book, later: Book, history: History) -> Bool {
+  opaque
   any story: Story { book.stories().has(story) and spoils(later, story, history) }
 }
 
@@ -45,6 +48,7 @@ pub spec fn is_due_before(first: Book, second: Book, history: History) -> Bool {
 }
 
 spec fn is_current(book: Book, history: History) -> Bool {
+  opaque
   current_series(history) is some(current) and series_of(book) == current
 }
 
