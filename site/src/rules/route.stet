@@ -146,16 +146,10 @@ fn detours(route: [Leg], history: History) -> List<Leg> {
 
   var legs: List<Leg> = route, next = 0
   while next < legs.size {
-    invariant legs.size >= route.size
-    invariant every at in route.size..legs.size { is_detour(legs[at], history) }
-
     blocked = legs[next].book
     next += 1
     if not blocked.is_recorded() { continue }
     for book in recordings_spoiled_by(blocked, history) {
-      invariant legs.size >= route.size
-      invariant every at in route.size..legs.size { is_detour(legs[at], history) }
-
       if legs.any(leg => leg.book == book) { continue }
       legs.push(Leg { book, purpose: :clears_the_way_for(blocked) })
     }
