@@ -28,24 +28,33 @@ Tab and Enter reach everything, and these letters are quicker. Each also works w
 
 ## The rules that it keeps
 
-The proofs are about the functions that decide, and hold for every listening history. That the page draws and saves their answers is only tested.
+The proofs are about the functions that decide, and hold for every listening history, whenever the call returns. They take the catalog's tables on trust, including which stories give away which endings. That the page draws, speaks and saves their answers is only tested. What's checked at run time is that a saved history or trail makes sense as it's read, and that indexes and sums are in range.
 
-**A story counts as heard only if you marked it, or a book that contains it.** It's proved that a new listener has heard nothing, that marking something adds just its stories, and that taking it back adds none. That a first visit starts from that listener is only tested, and so are Undo, clearing and reloading. Those tests play whole sessions, and compare the history, warnings and recaps with a plain list of what was marked. A saved history is taken as it stands, so one from an earlier version of the page may list *The Salt Ledger* though you never marked it. You can remove it under **Your history**.
+**A story counts as heard only if you marked it, or a book that contains it.** It's proved that this is just what "heard" means, that a new listener has heard nothing, and that marking or taking back an entry adds or removes that one alone. That a first visit starts from that listener is only tested, and so are Undo, clearing, reloading and two tabs that act at once. Those tests include whole generated sessions, which compare the history, warnings, tags and endings with a plain list of what was marked. A saved history is taken as it stands, so one from an earlier version of the page may list *The Salt Ledger* though you never marked it. You can remove it under **Your history**.
 
-**Hearing a collection counts as hearing exactly the stories inside it.** It's proved that marking a book adds its stories and no others, and that taking it back keeps just those that were also heard elsewhere.
+**Hearing a collection counts as hearing exactly the stories inside it.** It's proved that marking a book adds its stories and no others, that marking one story adds only that one, and that taking a book back keeps just the stories that were also heard elsewhere.
 
-**A book that spoils an unheard one is never suggested without a warning.** It's proved that a suggestion has a warning exactly when playing it would tell an ending before that story has been heard. That covers a collection that reads its own stories in the wrong order. The same is proved of the tag on an unfinished book in the catalog's lists.
+**A book that spoils an unheard one is never suggested without a warning.** It's proved that a suggestion has a warning exactly when playing it would tell an ending before that story has been heard, and that the warning names every such story. That covers a collection that reads its own stories in the wrong order. It's proved that an unfinished book in the catalog's lists has a spoiler tag in just those cases, and that the sentence "You can hear it in…" warns you of a spoiler too. The trail, your history and "You last heard" aren't suggestions, so their links have no tags. The book's own screen still warns you.
 
-**The warning reveals no plot.** It's proved to be one fixed sentence around a list of titles. Joining the titles into that list is only tested. The endings are private to one file, whose only public function is proved to give out just those of heard stories, for "Remind me how it ended". That the titles and blurbs give nothing away is the writer's judgment, with a rough test for shared words.
+**The warning reveals no plot.** It's proved to be one fixed sentence around the spoiled stories' titles, each said once, with only commas and "and" between them. So is the note on a book that's held back. The endings are private to one file, whose only public function is proved to give just those that a book takes for granted and that you've heard, for "Remind me how it ended".
 
-**Every link works without a mouse.** This is only tested. One test tabs through every link on all 34 screens, with and without a history, and others follow links with Enter and check where the focus lands.
+That no ending is drawn or spoken otherwise is only tested. The tests look for any three words in a row from any ending, in the generated sessions, on every screen with nothing heard and with everything heard, and when a story is unmarked while its reminder is open. That the titles and blurbs give nothing away is the writer's judgment, with a rough test for shared words.
+
+**Every link works without a mouse.** This is only tested. On all 34 screens, with an empty history and with one book heard, Tab reaches every link, and Enter on each puts the focus on the heading that its words name. The arrows and Enter reach every name in Find.
 
 It's also proved that:
-- A suggestion is a recorded book that you haven't finished. While what you follow has a recording with something new in it, there's a suggestion, and if one of those recordings is safe, so is the suggestion.
-- Every unfinished earlier volume of the suggestion's series is among its gaps. Finding those volumes, and the reason given for each, are only tested.
+- A suggestion is a recorded book that you haven't finished. While any edition has a recording of an unheard story from what you follow, there's a suggestion.
+- If what you follow has a safe recording with something new in it, the suggestion is safe. That recording isn't put off for a later one of those books, or for a detour. A stand-in really has a story from an unrecorded book, and a detour has one that the other book would spoil.
+- Every unfinished earlier volume of the suggestion's series is among its gaps. Any other gap is an unfinished book from what you follow. Unless the suggestion is a stand-in or a detour, those others are exactly the books that were due before it.
+- Each gap's reason is true: the book is unrecorded for the cause given, or would spoil something, or isn't part of what you follow. Once you've caught up, the gaps are exactly the books that have something left for you, and all are unrecorded.
+- A book's sequels are exactly the later volumes of its series. "Books that would spoil this one" is exact too, and so are the tags "heard" and, on an unfinished book, "not recorded".
 - Following a link never loses the stops behind you, and retracing the trail loses none at all.
 
-These are only tested: the order of the suggestions, and that taking them all never spoils a story that has a recording.
+These are only tested:
+- Which books and stories belong to what you follow, which series you heard last, and that the catalog is in order of publication. The proofs about suggestions and gaps use the code's answers for those.
+- The choice among spoilers when nothing safe is left, and that taking every suggestion never spoils a story that has a recording.
+- That a stand-in or a detour lists the books that it puts off, and that no gap is listed twice.
+- The rest of the wording of the reasons.
 
 Nobody has tried the page with a real screen reader, or in any browser but Chromium. The tests check the words that Read aloud is given, and not the sound.
 
@@ -54,7 +63,7 @@ Nobody has tried the page with a real screen reader, or in any browser but Chrom
 - The series that you heard last comes first, and then the rest in the order of publication.
 - A spoiler is put off while anything safe is left, even if that takes a detour to another detective's book. An unrecorded book can be spoiled too, since you may read it in braille, and you can mark it as heard.
 - If you follow a detective, and mark a book without them that wasn't the suggestion, the page follows that book's detective and says so. If you remove your only book with the detective you follow, it follows the detective of your latest entry, or Marian Teague if there's none left.
-- The history is kept in the browser and shared by its tabs. Each tab has its own trail. Going somewhere new from an earlier stop replaces the later stops, as a browser does.
+- The history is kept in the browser and shared by its tabs. Once another tab has changed it, there's nothing to undo in this one. Each tab has its own trail. Going somewhere new from an earlier stop replaces the later stops, as a browser does.
 
 ## The code
 
