@@ -85,6 +85,16 @@ test "each gap has its reason, and a long list of them is cut short until she as
   expect tab.is_focused(css("h1", text: "Signal at Danger"))
 }
 
+test "a spoiler that isn't part of what she follows isn't said to be held back" {
+  tab = open_having_heard([:wolf_note, :eighty_seven_keys, :duet_for_strangers, :left_luggage], "/")
+  tab.type("Following", "Ida Lark")
+  expect tab.texts(css("h1, #gaps li")) == [
+    "Hear next: The Midnight Connection",
+    "The Empty Berth It comes earlier in the series, but Ida Lark isn't in it.",
+    "Signal at Danger, spoiler warning It comes earlier in the series, but Ida Lark isn't in it.",
+  ]
+}
+
 test "choosing what to follow says the new suggestion aloud, with its warning" {
   tab = open_having_heard([:salt_ledger, :low_tide], "/")
   expect tab.is_visible("You last heard Low Tide at Noon.")
