@@ -12,12 +12,19 @@ pub type Reason = unrecorded(Absence) | would_spoil | off_thread
 
 pub data Gap { key book: Book, reason: Reason }
 
+// A book is only held back if she's on her way to it, for its own sake or as a detour.
 spec fn has_true_reason(gap: Gap, thread: Thread, history: History) -> Bool {
   match gap.reason {
     :unrecorded(absence) => gap.book.audio == :missing(absence)
-    :would_spoil => gap.book.is_recorded() and any story: Story { spoils(gap.book, story, history) }
+    :would_spoil => gap.book.is_recorded()
+      and is_on(plan_route(thread, history), gap.book)
+      and any story: Story { spoils(gap.book, story, history) }
     :off_thread => gap.book.is_recorded() and not thread.includes(gap.book)
   }
+}
+
+spec fn is_on(route: [Leg], book: Book) -> Bool {
+  any leg in route { leg.book == book }
 }
 
 spec fn mentions(gaps: [Gap], book: Book) -> Bool {

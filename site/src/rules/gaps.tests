@@ -1,4 +1,5 @@
 import ./history { Entry }
+import ./thread { all_threads }
 
 test "a jump from the first volume to the fourth accounts for the two between" {
   expect gaps_before(:low_tide, :detective(:teague), History.of([:salt_ledger])) == [
@@ -43,4 +44,28 @@ test "no gap is listed twice, and a suggestion from off the thread accounts for 
 
     history.add(:book(next.book))
   }
+}
+
+test "a book that's held back is one that the suggestions bring her to in the end" (
+  marked: List<Entry>,
+) {
+  thread = each(all_threads)
+  var history = History(), held_back = List<Book>()
+  for entry in marked { history.add(entry) }
+  while suggest(thread, history) is some(next) {
+    for gap in gaps_before(next.book, thread, history) {
+      if gap.reason == :would_spoil { held_back.push(gap.book) }
+    }
+
+    history.add(:book(next.book))
+  }
+
+  expect held_back.filter(book => not history.has_finished(book)) == []
+}
+
+test "a detour that has to wait is held back, though it's no part of what she follows" {
+  history = History.of([:lamplighter, :wet_footprints, :small_catches, :salt_ledger])
+  expect suggest(:narrator(:brandt), history)?.book == :low_tide
+  expect gaps_before(:low_tide, :narrator(:brandt), history)
+    .has(Gap { book: :pilots_widow, reason: :would_spoil })
 }
