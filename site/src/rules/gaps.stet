@@ -60,12 +60,13 @@ pub fn gaps_before(next: Book, thread: Thread, history: History) -> List<Gap> {
     every gap in result { has_true_reason(gap, thread, history) }
   }
 
-  passed = passed_over(plan_route(thread, history), next, thread, history)
+  route = plan_route(thread, history)
+  passed = passed_over(route, next, thread, history)
   skipped =
     earlier_volumes(next).filter(book => not history.has_finished(book) and not passed.has(book))
   prove every book in skipped {
     if suggest(thread, history)?.book == next and thread.includes(book) {
-      not is_ready(book, history)
+      is_on(route, book) and not is_ready(book, history)
     }
   } by {
     an_earlier_volume_is_due(book, next, thread, history)
@@ -74,11 +75,11 @@ pub fn gaps_before(next: Book, thread: Thread, history: History) -> List<Gap> {
   prove every book in passed + skipped {
     not history.has_finished(book)
       and if suggest(thread, history)?.book == next and thread.includes(book) {
-        not is_ready(book, history)
+        is_on(route, book) and not is_ready(book, history)
       }
   }
 
-  gaps_at(passed + skipped, history)
+  gaps_at(passed + skipped, route, history)
 }
 
 // The thread's books that are ahead of `next` on the route.
@@ -90,7 +91,7 @@ fn passed_over(route: [Leg], next: Book, thread: Thread, history: History) -> Li
   }
 
   claim every book in result {
-    thread.includes(book) and not history.has_finished(book) and book != next
+    thread.includes(book) and is_on(route, book) and not history.has_finished(book) and book != next
   }
 
   claim if thread.has_more_in(next, history) {
@@ -129,26 +130,32 @@ pub fn gaps_at_end(thread: Thread, history: History) -> List<Gap> {
     }
   }
 
-  gaps_at(thread.books_to_come(history), history)
+  gaps_at(thread.books_to_come(history), plan_route(thread, history), history)
 }
 
-fn gaps_at(books: [Book], history: History) -> List<Gap> {
+fn gaps_at(books: [Book], route: [Leg], history: History) -> List<Gap> {
   claim every book: Book { mentions(result, book) == books.has(book) }
-  claim every gap in result { books.has(gap.book) and gap == gap_at(gap.book, history) }
+  claim every gap in result {
+    books.has(gap.book) and gap == gap_at(gap.book, route, history)
+  }
 
-  books.map(book => gap_at(book, history))
+  books.map(book => gap_at(book, route, history))
 }
 
-fn gap_at(book: Book, history: History) -> Gap {
+fn gap_at(book: Book, route: [Leg], history: History) -> Gap {
   claim result.book == book
   claim match result.reason {
     :unrecorded(absence) => book.audio == :missing(absence)
-    :would_spoil => book.is_recorded() and any story: Story { spoils(book, story, history) }
-    :off_thread => book.is_recorded() and every story: Story { not spoils(book, story, history) }
+    :would_spoil => book.is_recorded()
+      and is_on(route, book)
+      and any story: Story { spoils(book, story, history) }
+    :off_thread => book.is_recorded()
+      and (not is_on(route, book) or every story: Story { not spoils(book, story, history) })
   }
 
   if book.audio is :missing(absence) { return Gap { book, reason: :unrecorded(absence) } }
-  Gap { book, reason: if warning_for(book, history) is none { :off_thread } else { :would_spoil } }
+  is_held_back = route.any(leg => leg.book == book) and warning_for(book, history) is not none
+  Gap { book, reason: if is_held_back { :would_spoil } else { :off_thread } }
 }
 
 // This rests on the catalog: a volume is one story, and only a collection stands in for a book.
