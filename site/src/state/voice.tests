@@ -1,4 +1,4 @@
-import test_tabs { css }
+import test_tabs { BrowserTab, css }
 import ../helpers { FakeSpeech, open_having_heard }
 
 with test_tabs, Speech = FakeSpeech {}
@@ -23,6 +23,33 @@ test "a title is read with its warning, and no ending is read unasked" {
   expect Speech.queued.contains("Remind me how") and not Speech.queued.contains("harbormaster")
   tab.press_in(css(".recap button"), "enter")
   expect Speech.queued.starts_with("The harbormaster")
+}
+
+// Only spoilers are left in this series, until she marks A Bell Under Water.
+fn open_late_in_the_harbor() -> BrowserTab {
+  tab = open_having_heard([:salt_ledger, :low_tide], "/")
+  tab.type("Following", "The Harbor Mysteries")
+  tab.click("Read aloud")
+  tab
+}
+
+test "when Undo turns the suggestion into a spoiler, it's read again with its warning" {
+  tab = open_late_in_the_harbor()
+  tab.click(css("#gaps a", showing: "A Bell Under Water"))
+  tab.press("m")
+  tab.press("n")
+  expect Speech.queued.starts_with("Hear next: | The Pilot's Widow | Book 3 of 5")
+  tab.press("u")
+  expect Speech.queued.starts_with(
+    "Your last change is undone. | Hear next: | The Pilot's Widow | Spoiler warning:"
+  )
+}
+
+test "N reads the suggestion again, if she cut it short before its warning" {
+  tab = open_late_in_the_harbor()
+  tab.press("shift")
+  tab.press("n")
+  expect Speech.queued.starts_with("Hear next: | The Pilot's Widow | Spoiler warning:")
 }
 
 test "each key cuts off what was being said" {
