@@ -1,5 +1,6 @@
 import test_tabs { BrowserTab, css }
 import ../helpers { FakeSpeech, open_having_heard }
+import ./commands { Command }
 
 with test_tabs, Speech = FakeSpeech {}
 
@@ -50,6 +51,29 @@ test "N reads the suggestion again, if she cut it short before its warning" {
   tab.press("shift")
   tab.press("n")
   expect Speech.queued.starts_with("Hear next: | The Pilot's Widow | Spoiler warning:")
+}
+
+type Keys = List<Command> where it.size <= 12
+
+test "every key gets an answer, and a suggestion that's new or asked for is read once, with its warning" (
+  keys: Keys,
+) {
+  set_time_limit(120s)
+  tab = open_late_in_the_harbor()
+  if each(false, true) { tab.click(css("#gaps a", showing: "A Bell Under Water")) }
+  for key in keys {
+    before = tab.texts(css("h1, #warning"))
+    tab.press(key.letter)
+    expect Speech.queued != ""
+    after = tab.texts(css("h1, #warning"))
+    if after[0].starts_with("Hear next") and (after != before or key == :next) {
+      expect Speech.queued.replace(" | ", " ").split_text(after.join(" ")).list().size == 2
+    }
+
+    // The next key should find no dialog in its way, and the voice on.
+    if key is :find | :keys { tab.press("escape") }
+    if key == :read_aloud { tab.press("r") }
+  }
 }
 
 test "each key cuts off what was being said" {
