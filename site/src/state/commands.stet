@@ -3,6 +3,7 @@ import storage
 import widgets/shortcuts
 import ../catalog/books { Book }
 import ./dialogs
+import ./focus
 import ./listening
 import ./navigation
 import ./voice
@@ -58,7 +59,7 @@ fn run(command: Command) {
     :narrators => go_to_list(_ => "narrators")
     :back => navigation.retrace(-1)
     :forward => navigation.retrace(1)
-    :trail => Window.focus("trail-heading")
+    :trail => focus.move_to("trail-heading")
     :shelves => navigation.go_to(:shelves)
     :history => navigation.go_to(:history)
     :find => dialogs.open(:finder)
@@ -90,5 +91,5 @@ pub fn mark_shown_book() {
 
 fn go_to_list(id_for: fn(Book) -> Text) {
   some(:book(book)) = navigation.here else return listening.announce("Open a book first.")
-  Window.focus("{id_for(book)}-heading")
+  focus.move_to("{id_for(book)}-heading")
 }

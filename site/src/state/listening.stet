@@ -7,6 +7,7 @@ import ../rules/listener { Listener }
 import ../rules/suggestion { suggest }
 import ../rules/thread { Thread }
 import ../words/advice { headline }
+import ./focus
 import ./voice
 
 // Undo forgets its steps when another tab saves, since it would otherwise erase that tab's work.
@@ -51,8 +52,8 @@ pub fn undo_last_change() {
   @saved.set(restored)
   announce("Your last change is undone.")
 
-  // Whatever had the focus may have gone with the change.
-  Window.focus("heading")
+  // Whatever had the focus may have gone with the change, and a warning may have come.
+  focus.move_to("heading")
 }
 
 // Saves a change as one step for Undo. Returns how things were, or none if they're no different.

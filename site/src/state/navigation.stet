@@ -4,6 +4,7 @@ import router
 import storage
 import ../rules/place { Place, read_address }
 import ../rules/trail { Trail }
+import ./focus
 import ./listening
 
 live saved = storage.slot("trail", Trail(), area: :session)
@@ -45,6 +46,6 @@ pub fn retrace(step: Int) {
 }
 
 pub fn go_to_heading() {
-  Window.focus("heading")
+  focus.move_to("heading")
   Window.scroll_to("top")
 }

@@ -29,9 +29,6 @@ pub fn toggle() {
   @is_on = not @is_on
   Speech.hush()
   Speech.say(if @is_on { "Voice on." } else { "Voice off." })
-
-  // The heading is read when it's given the focus, which can't happen while it still has it.
-  if @is_on and document.active_element?.as<HTMLElement>() is some(focused) { focused.blur() }
 }
 
 pub fn say(text: Str) {

@@ -53,15 +53,14 @@ test "N reads the suggestion again, if she cut it short before its warning" {
   expect Speech.queued.starts_with("Hear next: | The Pilot's Widow | Spoiler warning:")
 }
 
-type Keys = List<Command> where it.size <= 12
-
-test "every key gets an answer, and a suggestion that's new or asked for is read once, with its warning" (
-  keys: Keys,
-) {
+test "every key gets an answer, and a new or asked-for suggestion is read once, with its warning" {
   set_time_limit(120s)
   tab = open_late_in_the_harbor()
   if each(false, true) { tab.click(css("#gaps a", showing: "A Bell Under Water")) }
-  for key in keys {
+
+  // An odd number of presses leaves a mark for Undo to take back.
+  first = each(Command.all)
+  for key in [first, first, first, :next, :next, :undo] {
     before = tab.texts(css("h1, #warning"))
     tab.press(key.letter)
     expect Speech.queued != ""

@@ -3,6 +3,7 @@ import widgets/dialog
 import ../catalog/stories { Story }
 import ../rules/history { Entry }
 import ../rules/place { Place }
+import ../state/focus
 import ../state/listening
 import ../state/navigation
 import ../words/progress { entry_note }
@@ -44,7 +45,7 @@ fn clear() {
 view EntryRow(entry: Entry) {
   fn remove() {
     listening.take_back(entry)
-    Window.focus("entries-heading")
+    focus.move_to("entries-heading")
   }
 
   <li class="entry">

@@ -72,8 +72,14 @@ view StartingPoint() {
 }
 
 view Suggested(next: Suggestion) {
-  // The key makes a new heading for each book, so that a screen reader says it when it's focused.
-  <BookSummary key={next.book} book={next.book} warning={next.warning} lead_in="Hear next">
+  // The key makes a new heading for each book and each warning, so that a screen reader says it
+  // when it's focused.
+  <BookSummary
+    key={(next.book, next.warning)}
+    book={next.book}
+    warning={next.warning}
+    lead_in="Hear next"
+  >
     <p>{reason_for(next, listening.following, listening.heard)}</p>
     <div class="row">
       <button class="primary" on.click={commands.mark_shown_book()}>
