@@ -76,6 +76,20 @@ test "marking one story lifts the warning about it, and clearing it brings that 
   expect tab.is_visible("You haven't heard this.") and tab.count(css("#warning")) == 1
 }
 
+test "checking off the story that a detour was for leads back to her own detective" {
+  tab = open_having_heard(
+    [:wolf_note, :eighty_seven_keys, :duet_for_strangers, :table_for_three],
+    "/",
+  )
+  tab.type("Following", "Ida Lark")
+  expect tab.texts(css("h1")) == ["Hear next: Left Luggage"]
+  tab.click("Explore this book")
+  tab.press_in("Heard Snow on the Line", "space")
+  tab.press("n")
+  expect tab.value("Following") == "Ida Lark"
+  expect tab.texts(css("h1")) == ["Hear next: The Midnight Connection"]
+}
+
 test "an unrecorded novella is heard by way of its collection" {
   tab = open_having_heard([:salt_ledger], "/#book-snow_on_the_line")
   expect tab.texts(css("#given-away li")) == ["The Midnight Connection, spoiler warning"]
