@@ -1,4 +1,5 @@
-import test_tabs { css }
+import test_tabs { css, open_tab }
+import ../catalog/people { Detective }
 import ../helpers { open_having_heard }
 
 with test_tabs
@@ -88,6 +89,23 @@ test "checking off the story that a detour was for leads back to her own detecti
   tab.press("n")
   expect tab.value("Following") == "Ida Lark"
   expect tab.texts(css("h1")) == ["Hear next: The Midnight Connection"]
+}
+
+test "checking or clearing any story of a collection never changes whom she follows" {
+  set_time_limit(120s)
+  detective = each(Detective.all)
+  collection = each(Book.all.filter(book => book.is_collection()))
+  tab = open_having_heard([], "/")
+  tab.type("Following", detective.full_name)
+  tab.visit("/#book-{collection.name}")
+  other_tab = open_tab("/")
+  for story in collection.stories() {
+    for is_heard in [true, false] {
+      tab.press_in("Heard {story.title}", "space")
+      expect tab.is_checked("Heard {story.title}") == is_heard
+      expect other_tab.value("Following") == detective.full_name
+    }
+  }
 }
 
 test "an unrecorded novella is heard by way of its collection" {
