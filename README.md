@@ -62,7 +62,7 @@ Nobody has tried the page with a real screen reader, or in any browser but Chrom
 
 - The series that you heard last comes first, and then the rest in the order of publication.
 - A spoiler is put off while anything safe is left, even if that takes a detour to another detective's book. An unrecorded book can be spoiled too, since you may read it in braille, and you can mark it as heard.
-- If you follow a detective, and mark a book without them that wasn't the suggestion, the page follows that book's detective and says so. If you remove your only book with the detective you follow, it follows the detective of your latest entry, or Marian Teague if there's none left.
+- If you follow a detective, and mark a book without them that wasn't the suggestion, the page follows that book's detective and says so. If you remove your only book with the detective you follow, it follows the detective of your latest entry, or Marian Teague if there's none left. Checking or clearing one story of a collection never changes whom you follow.
 - The history is kept in the browser and shared by its tabs. Once another tab has changed it, there's nothing to undo in this one. Each tab has its own trail. Going somewhere new from an earlier stop replaces the later stops, as a browser does.
 
 ## The code

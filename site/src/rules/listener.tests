@@ -4,7 +4,7 @@ fn after_the_salt_ledger() -> Listener {
 
 test "finishing another detective's book follows them, until it's taken back" {
   var listener = after_the_salt_ledger()
-  listener.finish(:book(:wolf_note))
+  listener.finish(:wolf_note)
   expect listener.following == :detective(:lark)
   listener.take_back(:book(:wolf_note))
   expect listener == after_the_salt_ledger()
@@ -13,14 +13,14 @@ test "finishing another detective's book follows them, until it's taken back" {
 test "taking the suggestions never changes whom she follows, even on a detour" (thread: Thread) {
   var listener = Listener { history: History(), following: thread }
   while suggest(thread, listener.history) is some(next) {
-    listener.finish(:book(next.book))
+    listener.finish(next.book)
     expect listener.following == thread
   }
 }
 
 test "a narrator that she chose stays chosen" {
   var listener = Listener { history: History(), following: :narrator(:brandt) }
-  listener.finish(:book(:wolf_note))
+  listener.finish(:wolf_note)
   expect listener.following == :narrator(:brandt)
 }
 
@@ -33,6 +33,6 @@ test "taking back one of a detective's several books goes on following them" {
 
 test "checking off an anthology's stories doesn't hop from one detective to another" {
   var listener = after_the_salt_ledger()
-  listener.finish(:story(:metronome))
+  listener.mark_story(:metronome, true)
   expect listener.following == :detective(:teague)
 }

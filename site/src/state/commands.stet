@@ -80,9 +80,9 @@ fn explore_suggestion() {
 
 pub fn mark_shown_book() {
   match (navigation.here, listening.next) {
-    (some(:book(book)), _) => listening.toggle(:book(book))
+    (some(:book(book)), _) => listening.toggle(book)
     (some(:next), some(next)) => {
-      listening.finish(:book(next.book))
+      listening.finish(next.book)
       navigation.go_to_heading()
     }
     else => listening.announce("Open a book first.")

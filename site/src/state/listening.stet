@@ -2,6 +2,8 @@
 import storage
 import extra/undo
 import widgets/toasts
+import ../catalog/books { Book }
+import ../catalog/stories { Story }
 import ../rules/history { Entry, History }
 import ../rules/listener { Listener }
 import ../rules/suggestion { suggest }
@@ -19,18 +21,23 @@ pub live following = @saved.value.following
 pub live next = suggest(@following, @heard)
 pub live can_undo = @steps.can_undo()
 
-pub fn finish(entry: Entry) {
-  before = change(listener => listener.finish(entry)) else return
-  announce("{entry.title()} is marked as heard.{turn_since(before)}", offers_undo: true)
+pub fn finish(book: Book) {
+  before = change(listener => listener.finish(book)) else return
+  announce_mark(book.title(), true, before)
 }
 
 pub fn take_back(entry: Entry) {
   before = change(listener => listener.take_back(entry)) else return
-  announce("{entry.title()} is off your history.{turn_since(before)}", offers_undo: true)
+  announce_mark(entry.title(), false, before)
 }
 
-pub fn toggle(entry: Entry) {
-  if @heard.entries.has(entry) { take_back(entry) } else { finish(entry) }
+pub fn toggle(book: Book) {
+  if @heard.entries.has(:book(book)) { take_back(:book(book)) } else { finish(book) }
+}
+
+pub fn mark_story(story: Story, is_heard: Bool) {
+  before = change(listener => listener.mark_story(story, is_heard)) else return
+  announce_mark(story.title, is_heard, before)
 }
 
 pub fn clear_history() {
@@ -69,8 +76,10 @@ fn change(make_change: pure fn(edit Listener)) -> Listener? {
   before
 }
 
-fn turn_since(before: Listener) -> Text {
-  if @following == before.following { "" } else { " Now following {@following.title()}." }
+fn announce_mark(title: Str, is_heard: Bool, before: Listener) {
+  standing = if is_heard { "marked as heard" } else { "off your history" }
+  turn = if @following == before.following { "" } else { " Now following {@following.title()}." }
+  announce("{title} is {standing}.{turn}", offers_undo: true)
 }
 
 fn forget_steps() {

@@ -1,6 +1,5 @@
 import json
 import test_tabs { BrowserTab, css }
-import ../catalog/books { Book }
 import ../helpers { open_having_heard }
 
 with test_tabs

@@ -26,7 +26,7 @@ view StoryRow(story: Story) {
         checked={listening.heard.has_heard(story)}
         disabled={is_in_marked_book}
         aria-label="Heard {story.title}"
-        on.change={listening.toggle(entry)}
+        on.change={listening.mark_story(story, checked)}
       />
       {story.title}
     </label>
