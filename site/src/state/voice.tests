@@ -87,6 +87,17 @@ test "each key cuts off what was being said" {
   expect Speech.queued == "The Pilot's Widow is marked as heard. | "
 }
 
+const unsaved = "Your changes couldn't be saved on this device."
+
+test "a mark that couldn't be saved is said to be so" {
+  tab = open_having_heard([], "/#book-salt_ledger")
+  tab.press("r")
+  tab.set_storage_full(true)
+  tab.press("m")
+  expect tab.has_text(css("[role=alert]"), unsaved)
+  expect Speech.queued == "{unsaved} | The Salt Ledger is marked as heard. | "
+}
+
 test "the finder's highlighted name is read" {
   tab = open_having_heard([:salt_ledger], "/")
   tab.press("r")
