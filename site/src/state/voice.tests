@@ -98,6 +98,36 @@ test "a mark that couldn't be saved is said to be so" {
   expect Speech.queued == "{unsaved} | The Salt Ledger is marked as heard. | "
 }
 
+type Change = mark | unmark | check_story | follow | clear | undo
+
+test "the voice says that a change is unsaved just when the screen does, whatever the change" {
+  (change, is_full) = (each(Change.all), each(false, true))
+  tab = open_having_heard([:salt_ledger], "/#book-left_luggage")
+  tab.press("r")
+  tab.click("Heard The Wrong Hat")
+  tab.press(match change {
+    :mark | :follow => "n"
+    :unmark | :clear | :undo => "h"
+    :check_story => "s"
+  })
+
+  tab.set_storage_full(is_full)
+  match change {
+    :mark => tab.click("Mark as heard")
+    :unmark => tab.click("Remove The Salt Ledger")
+    :check_story => tab.click("Heard A Ticket for the Dog")
+    :follow => tab.type("Following", "Ida Lark")
+    :clear => {
+      tab.click("Clear the history")
+      tab.click("Clear it")
+    }
+    :undo => tab.click("Undo the last change")
+  }
+
+  expect tab.screen().contains(unsaved) == is_full
+  expect Speech.queued.contains(unsaved) == is_full
+}
+
 test "the finder's highlighted name is read" {
   tab = open_having_heard([:salt_ledger], "/")
   tab.press("r")
