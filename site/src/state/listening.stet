@@ -57,6 +57,7 @@ pub fn undo_last_change() {
   var restored = copy @saved.value
   if not @steps.undo(edit restored) { return announce("There's nothing to undo.") }
   @saved.set(restored)
+  say_if_unsaved()
   announce("Your last change is undone.")
 
   // Whatever had the focus may have gone with the change, and a warning may have come.
@@ -73,7 +74,13 @@ fn change(make_change: pure fn(edit Listener)) -> Listener? {
 
   if @saved.value == before { return none }
   @steps.record(before)
+  say_if_unsaved()
   before
+}
+
+// The slot shows a notice, but only a screen reader would read that out.
+fn say_if_unsaved() {
+  if @saved.has_failed { voice.say("Your changes couldn't be saved on this device.") }
 }
 
 fn announce_mark(title: Str, is_heard: Bool, before: Listener) {
