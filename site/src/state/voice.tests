@@ -136,6 +136,39 @@ test "the finder's highlighted name is read" {
   expect Speech.queued == "A Bell Under Water, not recorded | "
 }
 
+test "the finder says aloud that nothing matches" {
+  tab = open_having_heard([], "/")
+  tab.press("r")
+  tab.press("g")
+  tab.type(css("#finder"), "moby")
+  expect Speech.queued == "Nothing in the catalog has that name. | "
+}
+
+test "the finder's Close button isn't read as if it were a book" {
+  tab = open_having_heard([], "/")
+  tab.press("r")
+  tab.press("g")
+  tab.press("shift+tab")
+  expect Speech.queued == "Close | Button | "
+}
+
+test "a link in her history isn't read as if it would remove the book" {
+  tab = open_having_heard([:salt_ledger], "/#history")
+  tab.press("r")
+  tab.press_in("Clear the history", "tab")
+  expect Speech.queued == "The Salt Ledger | Book 1 of 5 in The Harbor Mysteries. | Link | "
+}
+
+test "the switch for single letters says how it has been set" {
+  tab = open_having_heard([], "/")
+  tab.press("r")
+  tab.press("k")
+  tab.press_in("Letters work by themselves", "space")
+  expect Speech.queued == "Single letters off. | "
+  tab.press("space")
+  expect Speech.queued == "Single letters on. | "
+}
+
 test "a gap that points her to another edition says that it has a warning" {
   tab = open_having_heard([:wolf_note, :eighty_seven_keys, :duet_for_strangers], "/")
   tab.type("Following", "Ida Lark")
