@@ -169,6 +169,47 @@ test "the switch for single letters says how it has been set" {
   expect Speech.queued == "Single letters on. | "
 }
 
+// Opens each kind of screen and dialog with the voice on. Gives a selector for what can be reached.
+fn open_each_kind() -> (BrowserTab, Text) {
+  tab = open_having_heard([:salt_ledger, :low_tide], "/")
+  match each("n", "a", "h", "g", "k", "book-last_ferry", "book-left_luggage", "narrator-sato") {
+    slug if slug.size > 1 => {
+      tab.visit("/#{slug}")
+      tab.press("r")
+    }
+    key => {
+      tab.press("r")
+      tab.press(key)
+    }
+  }
+
+  (tab, if tab.count(css("dialog")) > 0 { "dialog" } else { "#top" })
+}
+
+test "a button or a link is read as just what it is, and a box answers when it's pressed" {
+  set_time_limit(120s)
+  (tab, scope) = open_each_kind()
+  buttons = tab.texts(css("{scope} button"))
+  var read_count = 0
+  for _ in 0..=tab.count(css("{scope} :is(a, button, input, select)")) {
+    tab.press("shift+tab")
+    if tab.count(css("[type=checkbox]:focus")) == 1 {
+      for _ in 0..2 {
+        tab.press("space")
+        expect Speech.queued != ""
+      }
+    }
+
+    [own] = tab.texts(css(":is(a, button):focus")) else continue
+    lines = Speech.queued.split_text(" | ").list().filter(line => not line.is_empty())
+    expect lines.last() == if tab.count(css("a:focus")) == 1 { "Link" } else { "Button" }
+    expect lines.all(line => line == own or not buttons.has(line))
+    read_count += 1
+  }
+
+  expect read_count >= tab.count(css("{scope} :is(a, button:enabled)"))
+}
+
 test "a gap that points her to another edition says that it has a warning" {
   tab = open_having_heard([:wolf_note, :eighty_seven_keys, :duet_for_strangers], "/")
   tab.type("Following", "Ida Lark")
