@@ -5,6 +5,8 @@ import ../catalog/stories { Story }
 import ./history { Entry }
 import ./place { Place, all_places }
 
+pub const no_match = "Nothing in the catalog has that name."
+
 pub data Match { label: Text, place: Place }
 
 pub fn places_matching(typed: Str) -> List<Match> {

@@ -39,7 +39,10 @@ fn bindings(modifiers: Str) -> List<shortcuts.Command<Command>> {
   Command.all.map(id => shortcuts.Command { id, label: id.label, keys: "{modifiers}{id.letter}" })
 }
 
-pub fn use_single_letters(is_on: Bool) { @letters_setting.set(is_on) }
+pub fn use_single_letters(is_on: Bool) {
+  @letters_setting.set(is_on)
+  voice.say(if is_on { "Single letters on." } else { "Single letters off." })
+}
 
 pub fn press(key: KeyEvent) {
   command = @listener.press(key, @listed + @chords) else return

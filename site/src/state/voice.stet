@@ -1,6 +1,7 @@
 // The page's own voice, for someone who has no screen reader. It says whatever gets the focus, and
 // any key or click cuts it short.
 import browser
+import ../rules/search { no_match }
 
 pub port Speech {
   say(text: Str)
@@ -48,6 +49,8 @@ fn say_focused() {
 
 // In the finder, the focus stays in the field while the arrows move through the names.
 fn say_highlighted_option() {
+  if document.active_element?.id != "finder" { return }
+  if document.query_selector("[role=option]") is none { return say(no_match) }
   if text_of(document.query_selector("[role=option][aria-selected=true]")) is some(name) {
     say(name)
   }
@@ -58,7 +61,7 @@ fn words_for(element: HTMLElement) -> Text {
   name = element.get_attribute("aria-label") else element.inner_text
   match element.local_name {
     "h1" | "h2" => text_of(element.closest(".intro, section, nav")) else name
-    "a" => "{text_of(element.closest("li")) else name}\nLink"
+    "a" => "{text_of(element.closest(".entry > div, li")) else name}\nLink"
     "input" | "select" => field_words(element)
     "button" => "{question_around(element) else ""}\n{name}\nButton"
     else => ""

@@ -190,8 +190,12 @@ test "a button or a link is read as just what it is, and a box answers when it's
   set_time_limit(120s)
   (tab, scope) = open_each_kind()
   buttons = tab.texts(css("{scope} button"))
-  var read_count = 0
-  for _ in 0..=tab.count(css("{scope} :is(a, button, input, select)")) {
+
+  // The finder's names are reached by the arrows, and not by Tab.
+  var unread = tab.texts(css("{scope} :is(a, button:enabled):not([role=option])"))
+
+  // One more press leaves the page, and a notice may add two buttons on the way.
+  for _ in 0..tab.count(css("{scope} :is(a, button, input, select)")) + 3 {
     tab.press("shift+tab")
     if tab.count(css("[type=checkbox]:focus")) == 1 {
       for _ in 0..2 {
@@ -204,10 +208,10 @@ test "a button or a link is read as just what it is, and a box answers when it's
     lines = Speech.queued.split_text(" | ").list().filter(line => not line.is_empty())
     expect lines.last() == if tab.count(css("a:focus")) == 1 { "Link" } else { "Button" }
     expect lines.all(line => line == own or not buttons.has(line))
-    read_count += 1
+    unread.retain(other => other != own)
   }
 
-  expect read_count >= tab.count(css("{scope} :is(a, button:enabled)"))
+  expect unread == []
 }
 
 test "a gap that points her to another edition says that it has a warning" {

@@ -1,6 +1,6 @@
 import widgets/combobox
 import widgets/dialog
-import ../rules/search { Match, places_matching }
+import ../rules/search { Match, no_match, places_matching }
 import ../rules/standing { tags_for }
 import ../state/listening
 import ../state/navigation
@@ -21,7 +21,7 @@ pub view Finder(on.close) {
         mode={:always_open}
         text={@typed}
         options={places_matching(@typed)}
-        no_options="Nothing in the catalog has that name."
+        no_options={no_match}
         on.input={@typed = value}
         on.pick={
           navigation.go_to(value.place)
