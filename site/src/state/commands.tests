@@ -24,6 +24,13 @@ test "each letter goes where the list of keys says" {
   }
 }
 
+test "after choosing what to follow, Alt and Shift with a letter still works" {
+  tab = open_having_heard([], "/")
+  tab.type("Following", "Ida Lark")
+  tab.press_in("Following", "alt+shift+e")
+  expect tab.is_focused(css("h1", text: "The Wolf Note"))
+}
+
 test "a held M marks one book, and U takes it back" {
   tab = open_having_heard([:salt_ledger], "/")
   tab.key_down("m")
