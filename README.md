@@ -15,7 +15,7 @@ A first visit has an empty history, at whatever address it begins, and follows M
 
 Mark the suggestion as heard to get the next one, or explore a book for its sequels, crossovers and narrators. You can follow a detective, a narrator or a series. **Read aloud** has the browser speak whatever you move to, if you have no screen reader.
 
-Tab and Enter reach everything, and these letters are quicker. Each also works with Alt and Shift, for screen readers that keep single letters for themselves. **Keys** can turn the single letters off.
+Tab and Enter reach everything, and these letters are quicker. Each also works with Alt and Shift, for screen readers that keep single letters for themselves. In the **Following** list a single letter picks a name, so use Alt and Shift there. **Keys** can turn the single letters off.
 
 | To | Press |
 |-|-|

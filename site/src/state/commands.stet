@@ -27,7 +27,9 @@ pub table Command | letter: Str | label: Str {
 }
 
 live letters_setting = storage.slot("single-letters", true)
-var listener = shortcuts.Listener()
+
+// The Following list counts as a field, and keeps single letters for picking a name.
+var listener = shortcuts.Listener(alt_in_fields: true)
 
 pub live uses_single_letters = @letters_setting.value
 
