@@ -46,6 +46,13 @@ test "a book can be marked and unmarked, and the button keeps the focus" {
   expect tab.is_focused("Mark as heard")
 }
 
+test "if M takes away the link that she's on, the focus goes to the book's title" {
+  tab = open_having_heard([], "/#book-salt_ledger")
+  tab.press_in(css("#given-away a", showing: "Low Tide at Noon"), "m")
+  expect tab.count(css("#given-away")) == 0
+  expect tab.is_focused(css("h1"))
+}
+
 test "an address that names nothing says so, and offers a way on" {
   tab = open_having_heard([:salt_ledger], "/#book-moby_dick")
   tab.click("Go to your next book")
