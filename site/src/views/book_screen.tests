@@ -53,6 +53,23 @@ test "if M takes away the link that she's on, the focus goes to the book's title
   expect tab.is_focused(css("h1"))
 }
 
+test "wherever she is on a book's screen, something that works still has the focus after M" {
+  set_time_limit(120s)
+
+  // Between them, these have every part of the screen that a mark can remove or disable.
+  book = each(Book.salt_ledger, Book.table_for_three)
+  tab = open_having_heard([book][..each(0, 1)], "/#book-{book.name}")
+  tab.press_in("Skip to the content", "enter")
+  for stop in 1..=tab.count(css("main :is(a, :enabled)")) {
+    for _ in 0..stop { tab.press("tab") }
+    tab.press("m")
+    expect tab.count(css("main :focus:not(:disabled)")) == 1
+
+    // This also goes back to the title.
+    tab.press("u")
+  }
+}
+
 test "an address that names nothing says so, and offers a way on" {
   tab = open_having_heard([:salt_ledger], "/#book-moby_dick")
   tab.click("Go to your next book")
