@@ -85,7 +85,10 @@ fn explore_suggestion() {
 
 pub fn mark_shown_book() {
   match (navigation.here, listening.next) {
-    (some(:book(book)), _) => listening.toggle(book)
+    (some(:book(book)), _) => {
+      listening.toggle(book)
+      focus.keep()
+    }
     (some(:next), some(next)) => {
       listening.finish(next.book)
       navigation.go_to_heading()

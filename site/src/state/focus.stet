@@ -9,3 +9,12 @@ pub fn move_to(id: Str) {
 
   Window.focus(id)
 }
+
+// If the next drawing removes or disables what has the focus, this hands it on to the heading.
+pub action keep() {
+  overlap if running
+
+  focused = document.active_element else return
+  await next_draw()
+  if not focused.is_connected or focused.matches(":disabled") { move_to("heading") }
+}
