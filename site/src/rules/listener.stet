@@ -29,6 +29,10 @@ pub fn Listener.finish(edit self, book: Book) {
     @history.entries.has(other) == (other == :book(book) or (old @history.entries).has(other))
   }
 
+  // Taking the page's advice never costs her what she follows.
+  claim if suggest(old @following, old @history)?.book == book { @following == old @following }
+  claim if old @following is not :detective(_) { @following == old @following }
+
   entry = Entry.book(book)
   is_own_choice = suggest(@following, @history)?.book != book
   @history.add(entry)
@@ -61,7 +65,9 @@ pub fn Listener.take_back(edit self, entry: Entry) {
     @history.entries.has(other) == (other != entry and (old @history.entries).has(other))
   }
 
-  claim if entry is :story(_) { @following == old @following }
+  claim if entry is :story(_) or old @following is not :detective(_) {
+    @following == old @following
+  }
 
   @history.remove(entry)
   has_others = @history.entries.any(other => @follows_detective_of(other))

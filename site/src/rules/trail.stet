@@ -26,6 +26,9 @@ pub fn Trail.arrive(edit self, place: Place, stop: Int?) {
   // After a link to somewhere else, one step back is where she was.
   claim if stop is none and place != (old self).here() { @position == old @position + 1 }
 
+  // A link to where she already is doesn't cost her the way forward.
+  claim if place == (old self).here() { @stops == old @stops }
+
   if stop is some(at) and @stops.get(at) == place {
     @position = at
   } else if place != @here() {
