@@ -9,11 +9,20 @@ It's written in Stet, and has no server. Stet's pages are experimental.
     stet test
     stet release        # writes the site to site/dist
 
+## Open questions
+
+The spec doesn't settle these, so they're left as they were built.
+- **Should a history from the first version be questioned?** That version began with *The Salt Ledger* marked. Whoever never heard it is offered *Low Tide at Noon* with no warning. The page can't tell that mark from her own, but it could ask her once.
+- **Should she be told that her saved history can't be read?** The page says that she hasn't marked anything, and her next mark moves the old text to the key "listener.unread". It could show a notice.
+- **Should a detective whom she chose stay chosen?** Marking another detective's book changes it, even one from "What to hear first", and so does unmarking her only book with them. The page says so, and offers Undo. A narrator or a series does stay chosen.
+- **Should detours keep their series' order?** Someone who follows Colm Brandt, and has read *A Bell Under Water*, can be sent to *The Pilot's Widow* before *The Salt Ledger*. Nothing is spoiled, but the earlier book is passed over because he doesn't read it, and then suggested anyway.
+- **Should the trail's links have spoiler tags?** They have none, so she's warned only once she's at the book.
+
 ## Using it
 
 A first visit has an empty history, at whatever address it begins, and follows Marian Teague. So does a visit whose saved history can't be read. While the history is empty, **Hear next** says so, and has a button above its suggestion, **Find a book you've finished**. That opens Find, which takes you to the book so that you can mark it.
 
-Mark the suggestion as heard to get the next one, or explore a book for its sequels, crossovers and narrators. You can follow a detective, a narrator or a series. **Read aloud** has the browser speak whatever you move to, if you have no screen reader.
+Mark the suggestion as heard to get the next one, or explore a book for its sequels, crossovers and narrators. You can follow a detective, a narrator or a series. **Read aloud** has the browser speak whatever you move to, if you have no screen reader. To hear a heading again, press the letter that goes to it.
 
 Tab and Enter reach everything, and these letters are quicker. Each also works with Alt and Shift, for screen readers that keep single letters for themselves. In the **Following** list a single letter picks a name, so use Alt and Shift there. **Keys** can turn the single letters off.
 
@@ -28,7 +37,7 @@ Tab and Enter reach everything, and these letters are quicker. Each also works w
 
 ## The rules that it keeps
 
-The proofs are about the functions that decide, and hold for every listening history, whenever the call returns. They take the catalog's tables on trust, including which stories give away which endings. That the page draws, speaks and saves their answers is only tested. What's checked at run time is that a saved history or trail makes sense as it's read, and that indexes and sums are in range.
+The proofs are about the functions that decide, and hold for every listening history, whenever the call returns. They take the catalog's tables on trust, including which stories give away which endings. That the page draws, speaks and saves their answers is only tested. What's checked at run time is that a saved history or trail names only things in the catalog, that the trail's position is one of its stops, and that indexes and sums are in range.
 
 **A story counts as heard only if you marked it, or a book that contains it.** It's proved that this is just what "heard" means, that a new listener has heard nothing, and that marking or taking back an entry adds or removes that one alone. That a first visit starts from that listener is only tested, and so are Undo, clearing, reloading and two tabs that act at once. Those tests include whole generated sessions, which compare the history, warnings, tags and endings with a plain list of what was marked. A saved history is taken as it stands, so one from an earlier version of the page may list *The Salt Ledger* though you never marked it. You can remove it under **Your history**.
 
@@ -44,17 +53,19 @@ That no ending is drawn or spoken otherwise is only tested. The tests look for a
 
 It's also proved that:
 - A suggestion is a recorded book that you haven't finished. While any edition has a recording of an unheard story from what you follow, there's a suggestion.
-- If what you follow has a safe recording with something new in it, the suggestion is safe. That recording isn't put off for a later one of those books, or for a detour. A stand-in really has a story from an unrecorded book, and a detour has one that the other book would spoil.
+- If what you follow has a safe recording with something new in it, the suggestion is safe. That recording isn't put off for a later one of those books, or for a detour. That a stand-in waits its turn is only tested. A stand-in really has a story from an unrecorded book, and a detour has one that the other book would spoil.
 - Every unfinished earlier volume of the suggestion's series is among its gaps. Any other gap is an unfinished book from what you follow. Unless the suggestion is a stand-in or a detour, those others are exactly the books that were due before it.
-- Each gap's reason is true: the book is unrecorded for the cause given, or would spoil something, or isn't part of what you follow. Once you've caught up, the gaps are exactly the books that have something left for you, and all are unrecorded.
+- Each gap's reason is true: the book is unrecorded for the cause given, or is held back, or isn't part of what you follow. A held-back book would spoil something, and is on the route that the page has planned for you. Once you've caught up, the gaps are exactly the books that have something left for you, and all are unrecorded.
 - A book's sequels are exactly the later volumes of its series. "Books that would spoil this one" is exact too, and so are the tags "heard" and, on an unfinished book, "not recorded".
-- Following a link never loses the stops behind you, and retracing the trail loses none at all.
+- Following a link never loses the stops behind you, and retracing the trail, or a link to where you are, loses none at all.
+- Marking the suggestion, or checking or clearing one story, never changes what you follow. No mark changes a narrator or a series that you follow.
 
 These are only tested:
 - Which books and stories belong to what you follow, which series you heard last, and that the catalog is in order of publication. The proofs about suggestions and gaps use the code's answers for those.
 - The choice among spoilers when nothing safe is left, and that taking every suggestion never spoils a story that has a recording.
-- That a stand-in or a detour lists the books that it puts off, and that no gap is listed twice.
+- That a stand-in or a detour lists the books that it puts off, that no gap is listed twice, and that the suggestions bring you to each held-back book in the end.
 - The rest of the wording of the reasons.
+- That Read aloud answers every shortcut, reads a changed suggestion with its warning, names each control truly and says when a change couldn't be saved. That marking a book never loses the focus.
 
 Nobody has tried the page with a real screen reader, or in any browser but Chromium. The tests check the words that Read aloud is given, and not the sound.
 
