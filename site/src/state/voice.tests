@@ -53,6 +53,21 @@ test "N reads the suggestion again, if she cut it short before its warning" {
   expect Speech.queued.starts_with("Hear next: | The Pilot's Widow | Spoiler warning:")
 }
 
+test "a held N reads the suggestion and its warning once, until Tab cuts it short" {
+  tab = open_late_in_the_harbor()
+  _ = Speech.take_begun()
+  keys = if each(false, true) { "alt shift n" } else { "n" }
+  for key in keys.split(' ') { tab.key_down(key) }
+  for _ in 0..3 { tab.key_repeat("n") }
+  for key in keys.split(' ') { tab.key_up(key) }
+  expect Speech.queued.starts_with(
+    "Hear next: | The Pilot's Widow | Spoiler warning: this book gives away the ending of A Bell Under Water"
+  )
+  expect Speech.take_begun().split_text("Spoiler warning").list().size == 2
+  tab.press("tab")
+  expect Speech.queued == "Mark as heard | Button | "
+}
+
 test "every key gets an answer, and a new or asked-for suggestion is read once, with its warning" {
   set_time_limit(120s)
   tab = open_late_in_the_harbor()
