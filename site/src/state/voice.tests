@@ -102,6 +102,81 @@ test "each key cuts off what was being said" {
   expect Speech.queued == "The Pilot's Widow is marked as heard. | "
 }
 
+// Presses a key that's already held once more, and checks that the voice takes no notice.
+fn repeat_idly(tab: BrowserTab, key: Str) {
+  queued = copy Speech.queued
+  expect queued != ""
+  _ = Speech.take_begun()
+  tab.key_repeat(key)
+  expect Speech.queued == queued and Speech.take_begun() == ""
+}
+
+test "whichever shortcut is held, its repeats leave the voice talking, and so do Alt's and Shift's" {
+  set_time_limit(120s)
+  tab = open_late_in_the_harbor()
+  command = each(Command.all)
+
+  // A plain G that repeats is typed into Find.
+  keys = if command == :find or each(false, true) {
+    "alt shift {command.letter}"
+  } else {
+    command.letter
+  }
+
+  for key in keys.split(' ') { tab.key_down(key) }
+  for key in keys.split(' ').list().reversed() {
+    for _ in 0..2 { repeat_idly(tab, key) }
+    tab.key_up(key)
+  }
+}
+
+test "so do the repeats of Enter, which presses a link or a button only once" {
+  (address, control) = each(
+    ("/", "Skip to the content"),
+    ("/", "Mark as heard"),
+    ("/", "Explore this book"),
+    ("/#book-wolf_note", "Mark as heard"),
+    ("/#book-low_tide", "Remind me how The Salt Ledger ended"),
+    ("/#series-harbor", "Follow The Harbor Mysteries"),
+  )
+  tab = open_having_heard([:salt_ledger], address)
+  tab.press("r")
+  tab.focus(control)
+  tab.key_down("enter")
+  for _ in 0..2 { repeat_idly(tab, "enter") }
+}
+
+test "a repeat that moves the focus or changes a field cuts the voice short, as a fresh press does" {
+  set_time_limit(120s)
+
+  // From the map's last link, the second Tab leaves the page.
+  (control, key) = each(
+    ("Mark as heard", "tab"),
+    (css("#map a", showing: "The Winter Casebook"), "tab"),
+    ("Following", "down"),
+    ("Mark as heard", "g"),
+  )
+  var left_to_say = List<Text>()
+  for is_held in [false, true] {
+    tab = open_having_heard([:salt_ledger], "/")
+    tab.press("r")
+    tab.focus(control)
+    tab.key_down(key)
+    expect Speech.queued != ""
+    if is_held {
+      tab.key_repeat(key)
+    } else {
+      tab.key_up(key)
+      tab.key_down(key)
+    }
+
+    left_to_say.push(Speech.queued)
+    tab.close()
+  }
+
+  expect left_to_say[1] == left_to_say[0]
+}
+
 const unsaved = "Your changes couldn't be saved on this device."
 
 test "a mark that couldn't be saved is said to be so" {
