@@ -22,7 +22,7 @@ The spec doesn't settle these, so they're left as they were built.
 
 A first visit has an empty history, at whatever address it begins, and follows Marian Teague. So does a visit whose saved history can't be read. While the history is empty, **Hear next** says so, and has a button above its suggestion, **Find a book you've finished**. That opens Find, which takes you to the book so that you can mark it.
 
-Mark the suggestion as heard to get the next one, or explore a book for its sequels, crossovers and narrators. You can follow a detective, a narrator or a series. **Read aloud** has the browser speak whatever you move to, if you have no screen reader. To hear a heading again, press the letter that goes to it.
+Mark the suggestion as heard to get the next one, or explore a book for its sequels, crossovers and narrators. You can follow a detective, a narrator or a series. **Read aloud** has the browser speak whatever you move to, if you have no screen reader. A key or a click cuts it short. A key that's held leaves it talking, unless its repeats move the focus or change a field. To hear a heading again, press the letter that goes to it.
 
 Tab and Enter reach everything, and these letters are quicker. Each also works with Alt and Shift, for screen readers that keep single letters for themselves. In the **Following** list a single letter picks a name, so use Alt and Shift there. **Keys** can turn the single letters off.
 
@@ -65,7 +65,7 @@ These are only tested:
 - The choice among spoilers when nothing safe is left, and that taking every suggestion never spoils a story that has a recording.
 - That a stand-in or a detour lists the books that it puts off, that no gap is listed twice, and that the suggestions bring you to each held-back book in the end.
 - The rest of the wording of the reasons.
-- That Read aloud answers every shortcut, reads a changed suggestion with its warning, names each control truly and says when a change couldn't be saved. That marking a book never loses the focus.
+- That Read aloud answers every shortcut, reads a changed suggestion with its warning, names each control truly and says when a change couldn't be saved. That a held key doesn't silence it. That marking a book never loses the focus.
 
 Nobody has tried the page with a real screen reader, or in any browser but Chromium. The tests check the words that Read aloud is given, and not the sound.
 

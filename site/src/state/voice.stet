@@ -1,5 +1,5 @@
 // The page's own voice, for someone who has no screen reader. It says whatever gets the focus, and
-// any key or click cuts it short.
+// a fresh key press or a click cuts it short.
 import browser
 import ../rules/search { no_match }
 
@@ -26,6 +26,9 @@ pub BrowserSpeech is Speech {
 // It starts off on each visit, so that it never talks over a screen reader unasked.
 pub var is_on = false
 
+// Whether the key that's down has begun to repeat, and hasn't done anything by its latest repeat.
+var is_repeating_idly = false
+
 pub fn toggle() {
   @is_on = not @is_on
   Speech.hush()
@@ -39,8 +42,25 @@ pub fn say(text: Str) {
 pub fn follow_the_focus() {
   document.on_focusin(_ => if @is_on { say_focused() })
   document.on_keyup(_ => if @is_on { say_highlighted_option() }, capture: true)
-  document.on_keydown(_ => if @is_on { Speech.hush() }, capture: true)
-  document.on_pointerdown(_ => if @is_on { Speech.hush() }, capture: true)
+  listen_for_interruptions()
+}
+
+// Many patrons press slowly, so a key's repeat only interrupts if it moves the focus or changes a
+// field. Enter needs no more than that, since Stet has a held Enter press a control only once.
+fn listen_for_interruptions() {
+  document.on_pointerdown(_ => interrupt(), capture: true)
+  document.on_keydown(
+    key => if key.repeat { @is_repeating_idly = true } else { interrupt() },
+    capture: true,
+  )
+  document.on_keyup(_ => @is_repeating_idly = false, capture: true)
+  document.on_focusout(_ => if @is_repeating_idly { interrupt() }, capture: true)
+  document.on_input(_ => if @is_repeating_idly { interrupt() }, capture: true)
+}
+
+fn interrupt() {
+  @is_repeating_idly = false
+  if @is_on { Speech.hush() }
 }
 
 fn say_focused() {
