@@ -1,5 +1,5 @@
 import json
-import test_tabs { BrowserTab, css }
+import test_tabs { BrowserTab, css, open_tab }
 import ../helpers { open_having_heard }
 
 with test_tabs
@@ -44,4 +44,49 @@ test "Undo takes back just one mark, even when nothing can be saved" {
   tab.set_storage_full(true)
   for key in ["m", "m", "u", "h"] { tab.press(key) }
   expect tab.texts(css("#entries .entry a")) == ["Low Tide at Noon", "The Salt Ledger"]
+}
+
+fn followed_in(tab: BrowserTab) -> Text {
+  tab.press("n")
+  tab.value("Following")
+}
+
+fn toggle_at(tab: BrowserTab, book: Book) {
+  tab.press("a")
+  tab.click(css("#map a", showing: book.title()))
+  tab.press("m")
+}
+
+test "a detective whom she chose outlasts marking, unmarking, reloading and clearing" {
+  tab = open_tab("/")
+  tab.type("Following", "Ida Lark")
+  tab.click("Explore this book")
+  tab.press("m")
+  expect tab.is_visible("The Wolf Note is marked as heard.")
+  tab.press("m")
+  expect tab.is_visible("The Wolf Note is off your history.")
+  tab.reload()
+  toggle_at(tab, :empty_berth)
+  expect tab.is_visible("The Empty Berth is marked as heard.")
+  expect followed_in(tab) == "Ida Lark" and tab.texts(css("h1")) == ["Hear next: The Wolf Note"]
+  tab.press("h")
+  tab.click("Clear the history")
+  tab.click("Clear it")
+  toggle_at(tab, :salt_ledger)
+  expect followed_in(tab) == "Ida Lark"
+}
+
+test "pressing Follow for the detective she already follows is a choice, until it's undone" {
+  tab = open_tab("/")
+  toggle_at(tab, :wolf_note)
+  expect followed_in(tab) == "Ida Lark"
+  toggle_at(tab, :wolf_note)
+  expect followed_in(tab) == "Marian Teague"
+  tab.visit("/#detective-teague")
+  tab.click("Follow Marian Teague")
+  toggle_at(tab, :wolf_note)
+  expect followed_in(tab) == "Marian Teague"
+  for _ in 0..2 { tab.press("u") }
+  toggle_at(tab, :wolf_note)
+  expect followed_in(tab) == "Ida Lark"
 }
