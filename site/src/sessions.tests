@@ -6,7 +6,7 @@ import ./catalog/stories { Story, endings_told_in }
 import ./helpers { FakeSpeech }
 import ./rules/endings { endings_in }
 import ./rules/place { Place }
-import ./rules/thread { Thread }
+import ./rules/thread { Thread, all_threads }
 import ./state/voice { Speech }
 
 with test_tabs, Speech = FakeSpeech {}
@@ -25,13 +25,19 @@ type Steps = List<Step> where it.size <= 10
 
 type Mark { title: Text, stories: List<Story> }
 
-// `earlier` has her marks as they were before each change that she can still undo.
-type Patron { marks: List<Mark> = [], earlier: List<List<Mark>> = [] }
+// `earlier` has her marks and her choice as they were before each change that she can still undo.
+type Patron {
+  marks: List<Mark> = [],
+  chosen: Thread? = none,
+  earlier: List<(List<Mark>, Thread?)> = [],
+}
+
+fn Patron.begin_change(edit self) { @earlier.push((@marks, @chosen)) }
 
 fn Patron.has_heard(self, story: Story) -> Bool { @marks.any(mark => mark.stories.has(story)) }
 
 fn Patron.toggle(edit self, mark: Mark) {
-  @earlier.push(@marks)
+  @begin_change()
   if @marks.has(mark) { @marks.retain(other => other != mark) } else { @marks.push(mark) }
 }
 
@@ -55,6 +61,23 @@ test "only what she marked counts as heard, and warnings and endings go by that"
     if is_read_aloud and step == :reload { tab.press("r") }
     check_history_and_suggestion(tab, patron)
   }
+}
+
+test "whatever she has chosen to follow, she still does after marking and unmarking any book" {
+  set_time_limit(120s)
+  tab = open_tab("/")
+  var patron = Patron {}
+  thread = each(all_threads)
+  take_step(tab, :follow(thread), edit patron)
+  for book in Book.all {
+    open_by_name(tab, book.title())
+    for _ in 0..2 {
+      tab.press("m")
+      expect not tab.has_text(css(".toast", showing: "{book.title()} is"), "Now following")
+    }
+  }
+
+  check_history_and_suggestion(tab, patron)
 }
 
 test "whichever book she marks first, every suggestion after it has the warning that it needs" {
@@ -104,23 +127,24 @@ fn take_step(tab: BrowserTab, step: Step, edit patron: Patron) {
       patron.toggle(Mark { title: book.title(), stories: book.stories() })
     }
     :follow(thread) => {
-      if tab.value("Following") == thread.title() { return }
+      if patron.chosen == thread { return }
       open_by_name(tab, "{thread.title()}, {thread.kind()}")
       check_links(tab, patron)
       tab.click("Follow {thread.title()}")
-      patron.earlier.push(patron.marks)
+      patron.begin_change()
+      patron.chosen = thread
     }
     :clear => {
       if patron.marks.is_empty() { return }
       tab.press("h")
       tab.click("Clear the history")
       tab.click("Clear it")
-      patron.earlier.push(patron.marks)
+      patron.begin_change()
       patron.marks.clear()
     }
     :undo => {
       tab.press("u")
-      if patron.earlier.pop() is some(marks) { patron.marks = marks }
+      if patron.earlier.pop() is some(before) { (patron.marks, patron.chosen) = before }
     }
     :reload => {
       tab.reload()
@@ -154,6 +178,7 @@ fn check_history_and_suggestion(tab: BrowserTab, patron: Patron) {
   expect tab.has_text(css("main"), "You've heard {count} of 23 novels and stories.")
   check_endings(tab, asked_for: [])
   tab.press("n")
+  if patron.chosen is some(thread) { expect tab.value("Following") == thread.title() }
   check_endings(tab, asked_for: [])
   check_links(tab, patron)
   if suggested_book(tab) is some(book) { check_warning(tab, book, patron) }
