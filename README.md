@@ -14,7 +14,6 @@ It's written in Stet, and has no server. Stet's pages are experimental.
 The spec doesn't settle these, so they're left as they were built.
 - **Should a history from the first version be questioned?** That version began with *The Salt Ledger* marked. Whoever never heard it is offered *Low Tide at Noon* with no warning. The page can't tell that mark from her own, but it could ask her once.
 - **Should she be told that her saved history can't be read?** The page says that she hasn't marked anything, and her next mark moves the old text to the key "listener.unread". It could show a notice.
-- **Should a detective whom she chose stay chosen?** Marking another detective's book changes it, even one from "What to hear first", and so does unmarking her only book with them. The page says so, and offers Undo. A narrator or a series does stay chosen.
 - **Should detours keep their series' order?** Someone who follows Colm Brandt, and has read *A Bell Under Water*, can be sent to *The Pilot's Widow* before *The Salt Ledger*. Nothing is spoiled, but the earlier book is passed over because he doesn't read it, and then suggested anyway.
 - **Should the trail's links have spoiler tags?** They have none, so she's warned only once she's at the book.
 
@@ -58,7 +57,8 @@ It's also proved that:
 - Each gap's reason is true: the book is unrecorded for the cause given, or is held back, or isn't part of what you follow. A held-back book would spoil something, and is on the route that the page has planned for you. Once you've caught up, the gaps are exactly the books that have something left for you, and all are unrecorded.
 - A book's sequels are exactly the later volumes of its series. "Books that would spoil this one" is exact too, and so are the tags "heard" and, on an unfinished book, "not recorded".
 - Following a link never loses the stops behind you, and retracing the trail, or a link to where you are, loses none at all.
-- Marking the suggestion, or checking or clearing one story, never changes what you follow. No mark changes a narrator or a series that you follow.
+- Marking the suggestion, or checking or clearing one story, never changes what you follow.
+- No mark or unmark changes a detective, a narrator or a series that you chose, or makes the page's guess count as your choice. That the list and the Follow buttons record a choice, and that it outlasts reloading and clearing, is only tested.
 
 These are only tested:
 - Which books and stories belong to what you follow, which series you heard last, and that the catalog is in order of publication. The proofs about suggestions and gaps use the code's answers for those.
@@ -73,7 +73,8 @@ Nobody has tried the page with a real screen reader, or in any browser but Chrom
 
 - The series that you heard last comes first, and then the rest in the order of publication.
 - A spoiler is put off while anything safe is left, even if that takes a detour to another detective's book. An unrecorded book can be spoiled too, since you may read it in braille, and you can mark it as heard.
-- If you follow a detective, and mark a book without them that wasn't the suggestion, the page follows that book's detective and says so. If you remove your only book with the detective you follow, it follows the detective of your latest entry, or Marian Teague if there's none left. Checking or clearing one story of a collection never changes whom you follow.
+- A detective, a narrator or a series that you choose, in the **Following** list or by a **Follow** button, stays chosen until you choose again or undo the choice. That lasts through reloading and clearing the history. To keep the detective whom the list already shows, press **Follow** on their screen. A detective who was saved by an earlier version counts as not chosen.
+- Until you've chosen, the page follows your marks. If you mark a book that wasn't the suggestion, and hasn't the detective you follow, it follows that book's detective and says so. If you remove your only book with the detective you follow, it follows the detective of your latest entry, or Marian Teague if there's none left. Checking or clearing one story of a collection never changes whom you follow.
 - The history is kept in the browser and shared by its tabs. Once another tab has changed it, there's nothing to undo in this one. Each tab has its own trail. Going somewhere new from an earlier stop replaces the later stops, as a browser does.
 
 ## The code

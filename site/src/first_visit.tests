@@ -101,6 +101,23 @@ test "unmarking her first book also takes back the change of detective" {
   expect tab.is_visible("The Wolf Note is off your history. Now following Marian Teague.")
 }
 
+test "a detective who was saved by an earlier version isn't taken to be chosen, but a narrator is" {
+  (saved, after) =
+    each((`{"detective":"obi"}`, "Ida Lark"), (`{"narrator":"varga"}`, "Peter Varga"))
+  tab = open_blank_tab()
+  tab.store(
+    :local,
+    "listener",
+    `{"history":{"entries":[{"book":"empty_berth"}]},"following":` + saved + "}",
+  )
+  tab.visit("/#book-wolf_note")
+  tab.press("m")
+  tab.press("n")
+  expect tab.value("Following") == after
+  tab.press("h")
+  expect tab.texts(css("#entries a")) == ["The Wolf Note", "The Empty Berth"]
+}
+
 test "a saved history keeps The Salt Ledger, since she may have marked it herself" {
   tab = open_blank_tab()
   tab.store(

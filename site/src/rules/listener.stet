@@ -8,18 +8,36 @@ import ./thread { Thread }
 
 const first_thread = Thread.detective(:teague)
 
-pub data Listener { history: History, following: Thread }
+pub data Listener { history: History, following: Thread, is_detective_chosen: Bool = false }
 pub Listener is Json
 
 // A first visit supposes nothing, since a story that counts as heard gets no spoiler warning.
 pub fn Listener.new() -> Listener {
   claim every story: Story { not result.history.has_heard(story) }
+  claim not result.has_chosen()
 
   Listener { history: History(), following: first_thread }
 }
 
-// If she has gone to another detective of her own accord, the suggestions go with her. A detour
-// that the page suggested isn't such a change of heart.
+// Whether she chose what she follows. The page only ever guesses at a detective.
+fn Listener.has_chosen(self) -> Bool { @is_detective_chosen or @following is not :detective(_) }
+
+pub fn Listener.choose(edit self, thread: Thread) {
+  claim @following == thread and @has_chosen()
+  claim @history == old @history
+
+  @following = thread
+  @is_detective_chosen = thread is :detective(_)
+}
+
+// Nothing is guessed once she has chosen, and a guess never passes for her choice.
+spec fn respects_her_choice(before: Listener, after: Listener) -> Bool {
+  after.has_chosen() == before.has_chosen()
+    and if before.has_chosen() { after.following == before.following }
+}
+
+// Until she has chosen, the suggestions go with her to another detective's book. A detour that the
+// page suggested isn't such a change of heart.
 pub fn Listener.finish(edit self, book: Book) {
   claim every story: Story {
     @history.has_heard(story) == ((old @history).has_heard(story) or book.stories().has(story))
@@ -31,19 +49,19 @@ pub fn Listener.finish(edit self, book: Book) {
 
   // Taking the page's advice never costs her what she follows.
   claim if suggest(old @following, old @history)?.book == book { @following == old @following }
-  claim if old @following is not :detective(_) { @following == old @following }
+  claim respects_her_choice(old self, self)
 
   entry = Entry.book(book)
-  is_own_choice = suggest(@following, @history)?.book != book
+  is_own_idea = suggest(@following, @history)?.book != book
   @history.add(entry)
-  if @following is :detective(_) and is_own_choice and not @follows_detective_of(entry) {
+  if not @has_chosen() and is_own_idea and not @follows_detective_of(entry) {
     @following = lead_of(entry)
   }
 }
 
 // Nor is one story of a collection, even if it's also a book by itself.
 pub fn Listener.mark_story(edit self, story: Story, is_heard: Bool) {
-  claim @following == old @following
+  claim @following == old @following and respects_her_choice(old self, self)
   claim if is_heard { @history.has_heard(story) }
   claim every other: Entry {
     @history.entries.has(other)
@@ -65,13 +83,12 @@ pub fn Listener.take_back(edit self, entry: Entry) {
     @history.entries.has(other) == (other != entry and (old @history.entries).has(other))
   }
 
-  claim if entry is :story(_) or old @following is not :detective(_) {
-    @following == old @following
-  }
+  claim if entry is :story(_) { @following == old @following }
+  claim respects_her_choice(old self, self)
 
   @history.remove(entry)
   has_others = @history.entries.any(other => @follows_detective_of(other))
-  if entry is :book(_) and @follows_detective_of(entry) and not has_others {
+  if not @has_chosen() and entry is :book(_) and @follows_detective_of(entry) and not has_others {
     @following = @history.entries.last().map(lead_of) else first_thread
   }
 }

@@ -46,7 +46,7 @@ pub fn clear_history() {
 }
 
 pub fn follow(chosen: Thread) {
-  if change(listener => listener.following = chosen) is none { return }
+  if change(listener => listener.choose(chosen)) is none { return }
   outlook = @next.map(headline) else "You've caught up."
   announce("Now following {chosen.title()}. {outlook}", offers_undo: true)
 }
