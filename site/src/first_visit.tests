@@ -1,7 +1,9 @@
 // What someone meets in a browser that has no history of hers.
-import test_tabs { css, open_blank_tab, open_tab }
+import test_tabs { BrowserTab, css, open_blank_tab, open_tab }
+import ./helpers { FakeSpeech, nothing_marked, unreadable }
+import ./state/voice { Speech }
 
-with test_tabs
+with test_tabs, Speech = FakeSpeech {}
 
 const find_button = "Find a book you've finished"
 
@@ -16,6 +18,37 @@ test "with no history, or one that can't be read, nothing counts as heard" {
   expect tab.is_visible(css("#map a", text: "Low Tide at Noon, spoiler warning"))
   tab.click("Your history")
   expect tab.has_text(css("main"), "You've heard 0 of 23 novels and stories.")
+}
+
+const with_unknown_book =
+  `{"history":{"entries":[{"book":"moby_dick"}]},"following":{"detective":"obi"}}`
+
+fn open_with_saved(text: Str) -> BrowserTab {
+  tab = open_blank_tab()
+  tab.store(:local, "listener", text)
+  tab.visit("/")
+  tab
+}
+
+// Whether Your history and then Hear next say that her history couldn't be read.
+fn notices_in(tab: BrowserTab) -> List<Bool> {
+  ["h", "n"].map(key => {
+    tab.press(key)
+    tab.is_visible(unreadable)
+  })
+}
+
+test "a history that can't be read is said to be so, until she marks a book" {
+  tab = open_with_saved(with_unknown_book)
+  expect tab.texts(css("h1")) == ["Hear next: The Salt Ledger"]
+  expect notices_in(tab) == [true, true] and not tab.is_visible(nothing_marked)
+  tab.reload()
+  expect notices_in(tab) == [true, true]
+  tab.press("m")
+  expect notices_in(tab) == [false, false]
+  tab.reload()
+  expect notices_in(tab) == [false, false]
+  expect tab.stored(:local, "listener.unread") == with_unknown_book
 }
 
 test "a first visit to a sequel is warned, and isn't offered the earlier ending" {

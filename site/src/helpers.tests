@@ -14,6 +14,9 @@ pub fn open_having_heard(finished: [Book], address: Str) -> BrowserTab {
   tab
 }
 
+pub const nothing_marked = "You haven't marked anything as heard."
+pub const unreadable = "Your saved history couldn't be read. Please mark your books again."
+
 // `queued` is what she'd hear if she pressed nothing more. `begun` also has what was cut short.
 pub shared type FakeSpeech { pub queued: Text = "", pub begun: Text = "" }
 
