@@ -51,6 +51,50 @@ test "a history that can't be read is said to be so, until she marks a book" {
   expect tab.stored(:local, "listener.unread") == with_unknown_book
 }
 
+test "there's a notice whatever is wrong with the saved history, and not if it's only empty" {
+  (text, is_damaged) = each(
+    ("", true),
+    ("null", true),
+    (`{"history":{"entries":[{"book":"salt_le`, true),
+    (`{"history":{"entries":[{"story":"the_whale"}]},"following":{"detective":"obi"}}`, true),
+    (`{"history":{"entries":[]},"following":{"detective":"holmes"}}`, true),
+    (`{"history":{"entries":[]},"following":{"detective":"teague"}}`, false),
+  )
+  tab = open_with_saved(text)
+  expect notices_in(tab) == [is_damaged, is_damaged]
+  expect tab.is_visible(nothing_marked) == not is_damaged
+}
+
+type FirstChange = mark | check_story | pick_from_list | press_follow
+
+test "only a mark or a choice ends the notice, in every tab, or in this one if it can't be saved" {
+  (change, is_full) = (each(FirstChange.all), each(false, true))
+  (other_tab, tab) = (open_with_saved(with_unknown_book), open_tab("/"))
+  for key in ["u", "e", "b", "r", "a"] { tab.press(key) }
+  expect notices_in(tab) == [true, true]
+  tab.set_storage_full(is_full)
+  match change {
+    :mark => tab.click("Mark as heard")
+    :check_story => {
+      tab.click(css("#map a", showing: "Small Catches"))
+      tab.click("Heard The Borrowed Oar")
+    }
+    :pick_from_list => tab.type("Following", "Ida Lark")
+    :press_follow => {
+      tab.click("Explore this book")
+      tab.click("Marian Teague")
+      tab.click("Follow Marian Teague")
+    }
+  }
+
+  expect notices_in(tab) == [false, false]
+  expect notices_in(other_tab) == [is_full, is_full]
+  expect tab.stored(:local, if is_full { "listener" } else { "listener.unread" })
+    == with_unknown_book
+  tab.press("u")
+  expect notices_in(tab) == [false, false]
+}
+
 test "a first visit to a sequel is warned, and isn't offered the earlier ending" {
   tab = open_tab("/#book-low_tide")
   expect tab.texts(css("#warning, .recap")) == [

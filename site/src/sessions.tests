@@ -3,7 +3,7 @@
 import test_tabs { BrowserTab, css, open_blank_tab, open_tab }
 import ./catalog/books { Book, books_holding }
 import ./catalog/stories { Story, endings_told_in }
-import ./helpers { FakeSpeech }
+import ./helpers { FakeSpeech, nothing_marked, unreadable }
 import ./rules/endings { endings_in }
 import ./rules/place { Place }
 import ./rules/thread { Thread, all_threads }
@@ -29,10 +29,14 @@ type Mark { title: Text, stories: List<Story> }
 type Patron {
   marks: List<Mark> = [],
   chosen: Thread? = none,
+  is_owed_notice: Bool = false,
   earlier: List<(List<Mark>, Thread?)> = [],
 }
 
-fn Patron.begin_change(edit self) { @earlier.push((@marks, @chosen)) }
+fn Patron.begin_change(edit self) {
+  @earlier.push((@marks, @chosen))
+  @is_owed_notice = false
+}
 
 fn Patron.has_heard(self, story: Story) -> Bool { @marks.any(mark => mark.stories.has(story)) }
 
@@ -52,7 +56,7 @@ test "only what she marked counts as heard, and warnings and endings go by that"
   if is_torn { tab.store(:local, "listener", "torn") }
   tab.visit("/{start.address()}")
   if is_read_aloud { tab.press("r") }
-  var patron = Patron {}
+  var patron = Patron { is_owed_notice: is_torn }
   check_endings(tab, asked_for: [])
   if start is :book(book) { check_book_screen(tab, book, patron) }
   check_history_and_suggestion(tab, patron)
@@ -176,8 +180,11 @@ fn check_history_and_suggestion(tab: BrowserTab, patron: Patron) {
   expect tab.texts(css("#entries .entry a")) == patron.marks.map(mark => mark.title).reversed()
   count = Story.all.count(story => patron.has_heard(story))
   expect tab.has_text(css("main"), "You've heard {count} of 23 novels and stories.")
+  expect tab.is_visible(unreadable) == patron.is_owed_notice
   check_endings(tab, asked_for: [])
   tab.press("n")
+  expect tab.is_visible(unreadable) == patron.is_owed_notice
+  expect tab.is_visible(nothing_marked) == (patron.marks.is_empty() and not patron.is_owed_notice)
   if patron.chosen is some(thread) { expect tab.value("Following") == thread.title() }
   check_endings(tab, asked_for: [])
   check_links(tab, patron)
