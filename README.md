@@ -13,13 +13,14 @@ It's written in Stet, and has no server. Stet's pages are experimental.
 
 The spec doesn't settle these, so they're left as they were built.
 - **Should a history from the first version be questioned?** That version began with *The Salt Ledger* marked. Whoever never heard it is offered *Low Tide at Noon* with no warning. The page can't tell that mark from her own, but it could ask her once.
-- **Should she be told that her saved history can't be read?** The page says that she hasn't marked anything, and her next mark moves the old text to the key "listener.unread". It could show a notice.
 - **Should detours keep their series' order?** Someone who follows Colm Brandt, and has read *A Bell Under Water*, can be sent to *The Pilot's Widow* before *The Salt Ledger*. Nothing is spoiled, but the earlier book is passed over because he doesn't read it, and then suggested anyway.
 - **Should the trail's links have spoiler tags?** They have none, so she's warned only once she's at the book.
 
 ## Using it
 
-A first visit has an empty history, at whatever address it begins, and follows Marian Teague. So does a visit whose saved history can't be read. While the history is empty, **Hear next** says so, and has a button above its suggestion, **Find a book you've finished**. That opens Find, which takes you to the book so that you can mark it.
+A first visit has an empty history, at whatever address it begins, and follows Marian Teague. While the history is empty, **Hear next** says so, and has a button above its suggestion, **Find a book you've finished**. That opens Find, which takes you to the book so that you can mark it.
+
+A visit whose saved history can't be read begins the same way, but **Hear next** and **Your history** say "Your saved history couldn't be read. Please mark your books again." That lasts until you next mark something or choose what to follow, when the old text is moved to the key "listener.unread".
 
 Mark the suggestion as heard to get the next one, or explore a book for its sequels, crossovers and narrators. You can follow a detective, a narrator or a series. **Read aloud** has the browser speak whatever you move to, if you have no screen reader. A key or a click cuts it short. A key that's held leaves it talking, unless its repeats move the focus or change a field. To hear a heading again, press the letter that goes to it.
 
@@ -38,7 +39,7 @@ Tab and Enter reach everything, and these letters are quicker. Each also works w
 
 The proofs are about the functions that decide, and hold for every listening history, whenever the call returns. They take the catalog's tables on trust, including which stories give away which endings. That the page draws, speaks and saves their answers is only tested. What's checked at run time is that a saved history or trail names only things in the catalog, that the trail's position is one of its stops, and that indexes and sums are in range.
 
-**A story counts as heard only if you marked it, or a book that contains it.** It's proved that this is just what "heard" means, that a new listener has heard nothing, and that marking or taking back an entry adds or removes that one alone. That a first visit starts from that listener is only tested, and so are Undo, clearing, reloading and two tabs that act at once. Those tests include whole generated sessions, which compare the history, warnings, tags and endings with a plain list of what was marked. A saved history is taken as it stands, so one from an earlier version of the page may list *The Salt Ledger* though you never marked it. You can remove it under **Your history**.
+**A story counts as heard only if you marked it, or a book that contains it.** It's proved that this is just what "heard" means, that a new listener has heard nothing, and that marking or taking back an entry adds or removes that one alone. That a first visit starts from that listener is only tested, and so are the notice of an unreadable history, Undo, clearing, reloading and two tabs that act at once. Those tests include whole generated sessions, which compare the history, warnings, tags and endings with a plain list of what was marked. A saved history is taken as it stands, so one from an earlier version of the page may list *The Salt Ledger* though you never marked it. You can remove it under **Your history**.
 
 **Hearing a collection counts as hearing exactly the stories inside it.** It's proved that marking a book adds its stories and no others, that marking one story adds only that one, and that taking a book back keeps just the stories that were also heard elsewhere.
 

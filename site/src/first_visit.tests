@@ -9,12 +9,13 @@ const find_button = "Find a book you've finished"
 
 test "with no history, or one that can't be read, nothing counts as heard" {
   tab = open_blank_tab()
-  if each(false, true) { tab.store(:local, "listener", "torn") }
+  is_torn = each(false, true)
+  if is_torn { tab.store(:local, "listener", "torn") }
   tab.visit("/")
   expect tab.texts(css("h1, #warning, #gaps")) == ["Hear next: The Salt Ledger"]
   expect tab.value("Following") == "Marian Teague"
   expect tab.texts(css("main"))[0]
-    .starts_with("You haven't marked anything as heard. {find_button} Following")
+    .starts_with("{if is_torn { unreadable } else { nothing_marked }} {find_button} Following")
   expect tab.is_visible(css("#map a", text: "Low Tide at Noon, spoiler warning"))
   tab.click("Your history")
   expect tab.has_text(css("main"), "You've heard 0 of 23 novels and stories.")
@@ -33,7 +34,7 @@ fn open_with_saved(text: Str) -> BrowserTab {
 // Whether Your history and then Hear next say that her history couldn't be read.
 fn notices_in(tab: BrowserTab) -> List<Bool> {
   ["h", "n"].map(key => {
-    tab.press(key)
+    tab.press("alt+shift+{key}")
     tab.is_visible(unreadable)
   })
 }
@@ -91,7 +92,7 @@ test "only a mark or a choice ends the notice, in every tab, or in this one if i
   expect notices_in(other_tab) == [is_full, is_full]
   expect tab.stored(:local, if is_full { "listener" } else { "listener.unread" })
     == with_unknown_book
-  tab.press("u")
+  tab.press("alt+shift+u")
   expect notices_in(tab) == [false, false]
 }
 

@@ -21,6 +21,9 @@ pub live following = @saved.value.following
 pub live next = suggest(@following, @heard)
 pub live can_undo = @steps.can_undo()
 
+// Her next change ends this, even if it can't be saved and the old text is still there.
+pub live is_unreadable = @saved.is_unreadable and @saved.found is none
+
 pub fn finish(book: Book) {
   before = change(listener => listener.finish(book)) else return
   announce_mark(book.title(), true, before)

@@ -6,7 +6,7 @@ import ../rules/place { Place }
 import ../state/focus
 import ../state/listening
 import ../state/navigation
-import ../words/progress { entry_note }
+import ../words/progress { entry_note, unreadable_notice }
 import ./links { Listing }
 
 pub view HistoryScreen() {
@@ -15,6 +15,7 @@ pub view HistoryScreen() {
 
   <div class="intro">
     <h1 id="heading" tabindex="-1">"Your history"</h1>
+    if listening.is_unreadable { <p>{unreadable_notice}</p> }
     <p>
       "You've heard {count} of {Story.all.size} novels and stories. This is kept only in your browser."
     </p>

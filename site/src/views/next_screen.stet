@@ -10,6 +10,7 @@ import ../state/dialogs
 import ../state/listening
 import ../state/navigation
 import ../words/advice { explain, reason_for }
+import ../words/progress { unreadable_notice }
 import ./book_summary { BookSummary }
 import ./links { BookRow, Listing }
 import ./series_map { SeriesMap }
@@ -47,6 +48,8 @@ view StartingPoint() {
       if listening.heard.entries.last() is some(last) {
         "You last heard "
         <a href={Place.book(last.listed_under()).address()}>{last.title()}</a>"."
+      } else if listening.is_unreadable {
+        {unreadable_notice}
       } else {
         "You haven't marked anything as heard."
       }

@@ -5,6 +5,8 @@ import ../rules/history { Entry, History }
 import ./facts { names_of, place_in_series, titles_of }
 import ./phrases { spoken_list }
 
+pub const unreadable_notice = "Your saved history couldn't be read. Please mark your books again."
+
 pub fn book_progress(book: Book, history: History) -> Text {
   count = history.heard_count(book)
   if count == 0 { return "You haven't heard this." }
