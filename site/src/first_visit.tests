@@ -118,6 +118,27 @@ test "someone who began with another book hears The Salt Ledger before the book 
   expect listed == ["The Lamplighter's Round"]
 }
 
+test "a newcomer who skips to the content comes to the way in, and hears it with the suggestion" {
+  tab = open_tab("/")
+  tab.press("tab")
+  expect tab.is_focused("Skip to the content")
+  tab.press("enter")
+  for control in ["Mark as heard", "Explore this book", find_button] {
+    tab.press("tab")
+    expect tab.texts(css(":focus")) == [control]
+  }
+
+  tab.press("r")
+  expect Speech.queued.starts_with("Voice on. | Hear next: | The Salt Ledger | ")
+  expect Speech.queued.ends_with("Explore this book | {nothing_marked} | {find_button} | ")
+  expect not tab.screen().contains("couldn't be read")
+}
+
+test "turning Read aloud on at Hear next reads that her history couldn't be read" {
+  open_with_saved(with_unknown_book).press("r")
+  expect Speech.queued.ends_with("Explore this book | {unreadable} | {find_button} | ")
+}
+
 test "with the keyboard alone, she can find the book that she has finished and go on from it" {
   tab = open_tab("/")
   for _ in 0..tab.count(css("header :is(a, button)")) { tab.press("tab") }
