@@ -1,6 +1,8 @@
 // What someone meets in a browser that has no history of hers.
 import test_tabs { BrowserTab, css, open_blank_tab, open_tab }
-import ./helpers { FakeSpeech, nothing_marked, unreadable }
+import ./helpers { FakeSpeech, nothing_marked, open_having_heard, unreadable }
+import ./rules/place { Place, all_places }
+import ./rules/thread { all_threads }
 import ./state/voice { Speech }
 
 with test_tabs, Speech = FakeSpeech {}
@@ -137,6 +139,31 @@ test "a newcomer who skips to the content comes to the way in, and hears it with
 test "turning Read aloud on at Hear next reads that her history couldn't be read" {
   open_with_saved(with_unknown_book).press("r")
   expect Speech.queued.ends_with("Explore this book | {unreadable} | {find_button} | ")
+}
+
+test "whatever she follows, N reads the way in while nothing is marked" {
+  tab = open_tab("/{Place.thread(each(all_threads)).address()}")
+  tab.press("r")
+  tab.click(css("main button"))
+  tab.press("n")
+  expect Speech.queued.ends_with("Explore this book | {nothing_marked} | {find_button} | ")
+}
+
+test "on every screen, skipping to the content passes only what she last heard and what she follows" {
+  set_time_limit(120s)
+  patron = each("new", "unreadable", "returning")
+  tab = match patron {
+    "new" => open_tab("/")
+    "unreadable" => open_with_saved(with_unknown_book)
+    else => open_having_heard([:salt_ledger], "/")
+  }
+
+  place = each(all_places)
+  tab.visit("/{place.address()}")
+  passed = tab.texts(css("main"))[0].cut_text(tab.texts(css("h1"))[0]).0
+  last_heard = if patron == "returning" { "You last heard The Salt Ledger. " } else { "" }
+  list = tab.texts(css("label:has(select)")).join("")
+  expect passed.trim() == if place == :next { "{last_heard}{list}" } else { "" }
 }
 
 test "with the keyboard alone, she can find the book that she has finished and go on from it" {
