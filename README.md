@@ -18,7 +18,7 @@ The spec doesn't settle these, so they're left as they were built.
 
 ## Using it
 
-A first visit has an empty history, at whatever address it begins, and follows Marian Teague. While the history is empty, **Hear next** says so, and has a button above its suggestion, **Find a book you've finished**. That opens Find, which takes you to the book so that you can mark it.
+A first visit has an empty history, at whatever address it begins, and follows Marian Teague. While the history is empty, **Hear next** says so just after **Explore this book**, and has a button there, **Find a book you've finished**. Read aloud reads both with the suggestion. The button opens Find, which takes you to the book so that you can mark it.
 
 A visit whose saved history can't be read begins the same way, but **Hear next** and **Your history** say "Your saved history couldn't be read. Please mark your books again." That lasts until you next mark something or choose what to follow, when the old text is moved to the key "listener.unread".
 

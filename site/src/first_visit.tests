@@ -16,8 +16,9 @@ test "with no history, or one that can't be read, nothing counts as heard" {
   tab.visit("/")
   expect tab.texts(css("h1, #warning, #gaps")) == ["Hear next: The Salt Ledger"]
   expect tab.value("Following") == "Marian Teague"
-  expect tab.texts(css("main"))[0]
-    .starts_with("{if is_torn { unreadable } else { nothing_marked }} {find_button} Following")
+  expect tab.texts(css(".intro"))[0].ends_with(
+    "Explore this book {if is_torn { unreadable } else { nothing_marked }} {find_button}"
+  )
   expect tab.is_visible(css("#map a", text: "Low Tide at Noon, spoiler warning"))
   tab.click("Your history")
   expect tab.has_text(css("main"), "You've heard 0 of 23 novels and stories.")
@@ -169,8 +170,11 @@ test "on every screen, skipping to the content passes only what she last heard a
 test "with the keyboard alone, she can find the book that she has finished and go on from it" {
   tab = open_tab("/")
   for _ in 0..tab.count(css("header :is(a, button)")) { tab.press("tab") }
-  tab.press("tab")
-  expect tab.is_focused(find_button)
+  for control in ["Following", "Mark as heard", "Explore this book", find_button] {
+    tab.press("tab")
+    expect tab.is_focused(control)
+  }
+
   tab.press("enter")
   expect tab.is_focused(css("#finder"))
   tab.press("escape")

@@ -44,20 +44,11 @@ view StartingPoint() {
   }
 
   <div class="starting-point">
-    <p>
-      if listening.heard.entries.last() is some(last) {
+    if listening.heard.entries.last() is some(last) {
+      <p>
         "You last heard "
         <a href={Place.book(last.listed_under()).address()}>{last.title()}</a>"."
-      } else if listening.is_unreadable {
-        {unreadable_notice}
-      } else {
-        "You haven't marked anything as heard."
-      }
-    </p>
-    if listening.heard.entries.is_empty() {
-      <button on.click={dialogs.open(:finder)}>
-        <Icon name={icons.search}/>"Find a book you've finished"
-      </button>
+      </p>
     }
     <label>
       "Following"
@@ -90,7 +81,20 @@ view Suggested(next: Suggestion) {
       </button>
       <a class="button" href={Place.book(next.book).address()}>"Explore this book"</a>
     </div>
+    if listening.heard.entries.is_empty() { <WayIn/> }
   </BookSummary>
+}
+
+// This comes after the heading, since that's where N and the skip link put her.
+view WayIn() {
+  <div class="way-in">
+    <p>
+      if listening.is_unreadable { {unreadable_notice} } else { "You haven't marked anything as heard." }
+    </p>
+    <button on.click={dialogs.open(:finder)}>
+      <Icon name={icons.search}/>"Find a book you've finished"
+    </button>
+  </div>
 }
 
 view CaughtUp() {
