@@ -1,4 +1,5 @@
 import test_tabs { BrowserTab, css, open_tab }
+import ./catalog/books { Book }
 import ./helpers { open_having_heard }
 import ./rules/place { all_places, read_address }
 
@@ -93,6 +94,29 @@ test "a spoiler that isn't part of what she follows isn't said to be held back" 
     "The Empty Berth It comes earlier in the series, but Ida Lark isn't in it.",
     "Signal at Danger, spoiler warning It comes earlier in the series, but Ida Lark isn't in it.",
   ]
+}
+
+test "two safe detours come in their series' order, and one with a warning still waits" {
+  has_read_the_bell = each(true, false)
+  finished: List<Book> = [:bell_under_water, :lamplighter, :wet_footprints, :small_catches]
+  tab = open_having_heard(finished[if has_read_the_bell { 0 } else { 1 }..], "/")
+  tab.type("Following", "Colm Brandt")
+  var suggested = List<Text>()
+  for _ in 0..4 {
+    suggested.extend(
+      tab.texts(css("h1, #warning")).map(line => Text(line.cut(':').1?.trim() else line))
+    )
+    tab.press("alt+shift+m")
+  }
+
+  warning = "this book gives away the ending of A Bell Under Water, which you haven't heard."
+  if has_read_the_bell {
+    expect suggested
+      == ["The Salt Ledger", "The Pilot's Widow", "Low Tide at Noon", "The Last Ferry Out"]
+  } else {
+    expect suggested
+      == ["The Salt Ledger", "Low Tide at Noon", "The Pilot's Widow", warning, "The Last Ferry Out"]
+  }
 }
 
 test "choosing what to follow says the new suggestion aloud, with its warning" {
