@@ -1,5 +1,6 @@
 // Chooses the next recording.
 import ../catalog/books { Book, recordings_of }
+import ../catalog/series { comes_before }
 import ../catalog/stories { Story }
 import ./history { History }
 import ./route { Leg, Purpose, is_due_before, plan_route, serves_its_purpose }
@@ -56,6 +57,15 @@ pub fn suggest(thread: Thread, history: History) -> Suggestion? {
     if thread.has_more_in(book, history) and is_ready(book, history) and result is some(next) {
       next.purpose is :stands_in_for(_)
         or (next.purpose == :on_thread and not is_due_before(book, next.book, history))
+    }
+  }
+
+  // No detour goes to a later volume while an earlier one of its series is a safe detour too.
+  claim if result is some(next) and next.purpose is :clears_the_way_for(_) {
+    every leg in plan_route(thread, history) {
+      if leg.purpose is :clears_the_way_for(_) and is_ready(leg.book, history) {
+        not comes_before(leg.book, next.book)
+      }
     }
   }
 
