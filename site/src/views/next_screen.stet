@@ -89,7 +89,11 @@ view Suggested(next: Suggestion) {
 view WayIn() {
   <div class="way-in">
     <p>
-      if listening.is_unreadable { {unreadable_notice} } else { "You haven't marked anything as heard." }
+      if listening.is_unreadable {
+        {unreadable_notice}
+      } else {
+        "You haven't marked anything as heard."
+      }
     </p>
     <button on.click={dialogs.open(:finder)}>
       <Icon name={icons.search}/>"Find a book you've finished"
