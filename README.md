@@ -13,7 +13,6 @@ It's written in Stet, and has no server. Stet's pages are experimental.
 
 The spec doesn't settle these, so they're left as they were built.
 - **Should a history from the first version be questioned?** That version began with *The Salt Ledger* marked. Whoever never heard it is offered *Low Tide at Noon* with no warning. The page can't tell that mark from her own, but it could ask her once.
-- **Should detours keep their series' order?** Someone who follows Colm Brandt, and has read *A Bell Under Water*, can be sent to *The Pilot's Widow* before *The Salt Ledger*. Nothing is spoiled, but the earlier book is passed over because he doesn't read it, and then suggested anyway.
 - **Should the trail's links have spoiler tags?** They have none, so she's warned only once she's at the book.
 
 ## Using it
@@ -54,6 +53,7 @@ That no ending is drawn or spoken otherwise is only tested. The tests look for a
 It's also proved that:
 - A suggestion is a recorded book that you haven't finished. While any edition has a recording of an unheard story from what you follow, there's a suggestion.
 - If what you follow has a safe recording with something new in it, the suggestion is safe. That recording isn't put off for a later one of those books, or for a detour. That a stand-in waits its turn is only tested. A stand-in really has a story from an unrecorded book, and a detour has one that the other book would spoil.
+- You're never sent on a detour to a later volume while an earlier one of that series is a safe detour on your route too. That the route has every detour you need is only tested.
 - Every unfinished earlier volume of the suggestion's series is among its gaps. Any other gap is an unfinished book from what you follow. Unless the suggestion is a stand-in or a detour, those others are exactly the books that were due before it.
 - Each gap's reason is true: the book is unrecorded for the cause given, or is held back, or isn't part of what you follow. A held-back book would spoil something, and is on the route that the page has planned for you. Once you've caught up, the gaps are exactly the books that have something left for you, and all are unrecorded.
 - A book's sequels are exactly the later volumes of its series. "Books that would spoil this one" is exact too, and so are the tags "heard" and, on an unfinished book, "not recorded".
@@ -73,7 +73,7 @@ Nobody has tried the page with a real screen reader, or in any browser but Chrom
 ## Where the brief was silent
 
 - The series that you heard last comes first, and then the rest in the order of publication.
-- A spoiler is put off while anything safe is left, even if that takes a detour to another detective's book. An unrecorded book can be spoiled too, since you may read it in braille, and you can mark it as heard.
+- A spoiler is put off while anything safe is left, even if that takes a detour to another detective's book. Of two safe detours in one series, the earlier volume comes first. An unrecorded book can be spoiled too, since you may read it in braille, and you can mark it as heard.
 - A detective, a narrator or a series that you choose, in the **Following** list or by a **Follow** button, stays chosen until you choose again or undo the choice. That lasts through reloading and clearing the history. To keep the detective whom the list already shows, press **Follow** on their screen. A detective who was saved by an earlier version counts as not chosen.
 - Until you've chosen, the page follows your marks. If you mark a book that wasn't the suggestion, and hasn't the detective you follow, it follows that book's detective and says so. If you remove your only book with the detective you follow, it follows the detective of your latest entry, or Marian Teague if there's none left. Checking or clearing one story of a collection never changes whom you follow.
 - The history is kept in the browser and shared by its tabs. Once another tab has changed it, there's nothing to undo in this one. Each tab has its own trail. Going somewhere new from an earlier stop replaces the later stops, as a browser does.

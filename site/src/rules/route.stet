@@ -1,7 +1,7 @@
 // Puts in order the books that a listener might hear next. This only proposes, and suggestion.stet
 // decides which of them is safe.
 import ../catalog/books { Book, is_as_published, recordings_of_any }
-import ../catalog/series { Series, series_of }
+import ../catalog/series { Series, earlier_volumes, series_of }
 import ../catalog/stories { Story }
 import ./history { History }
 import ./spoilers { spoiled_by, spoils }
@@ -65,6 +65,13 @@ spec fn may_precede(first: Leg, second: Leg, history: History) -> Bool {
     or (first.purpose == :on_thread and is_due_before(first.book, second.book, history))
 }
 
+// Of two safe detours in one series, the earlier volume comes first.
+pub spec fn has_detours_in_order(route: [Leg], history: History) -> Bool {
+  every later in 0..route.size {
+    every earlier in 0..later { not must_wait_for(route[earlier], route[later], history) }
+  }
+}
+
 pub fn plan_route(thread: Thread, history: History) -> List<Leg> {
   claim every book: Book {
     if thread.has_more_in(book, history) { result.has(Leg { book, purpose: :on_thread }) }
@@ -80,6 +87,7 @@ pub fn plan_route(thread: Thread, history: History) -> List<Leg> {
 
   claim every leg in result { serves_its_purpose(leg, thread, history) }
   claim is_in_order(result, history)
+  claim has_detours_in_order(result, history)
 
   books = current_series_first(thread.books_to_come(history), history)
   var route = List<Leg>()
@@ -104,7 +112,7 @@ pub fn plan_route(thread: Thread, history: History) -> List<Leg> {
     route.extend(stand_ins(book, thread, history))
   }
 
-  route + detours(route, history)
+  route + earlier_volumes_first(detours(route, history), history)
 }
 
 fn current_series_first(books: [Book], history: History) -> List<Book> {
@@ -156,6 +164,44 @@ fn detours(route: [Leg], history: History) -> List<Leg> {
   }
 
   legs.split_off(route.size)
+}
+
+// A detour only moves up to pass a later volume, so the others keep their order.
+fn earlier_volumes_first(legs: [Leg], history: History) -> List<Leg> {
+  claim every leg in result { legs.has(leg) }
+  claim has_detours_in_order(result, history)
+
+  var ordered = List<Leg>()
+  for leg in legs {
+    invariant every other in ordered { legs.has(other) }
+    invariant has_detours_in_order(ordered, history)
+
+    at = ordered.find_where(other => must_wait_for(other, leg, history)) else ordered.size
+    prove every passed in at..ordered.size { not must_wait_for(leg, ordered[passed], history) } by {
+      waiting_is_passed_on(ordered[at], leg, ordered[passed], history)
+    }
+
+    ordered.insert(at, leg)
+  }
+
+  ordered
+}
+
+fn must_wait_for(leg: Leg, other: Leg, history: History) -> Bool {
+  earlier_volumes(leg.book).has(other.book)
+    and is_safe_detour(leg, history)
+    and is_safe_detour(other, history)
+}
+
+proof fn waiting_is_passed_on(third: Leg, second: Leg, first: Leg, history: History) {
+  require must_wait_for(third, second, history)
+  claim if must_wait_for(second, first, history) {
+    must_wait_for(third, first, history) and third != first
+  }
+}
+
+fn is_safe_detour(leg: Leg, history: History) -> Bool {
+  leg.purpose is :clears_the_way_for(_) and spoiled_by(leg.book, history).is_empty()
 }
 
 fn recordings_spoiled_by(later: Book, history: History) -> List<Book> {
