@@ -51,6 +51,22 @@ test "the browser's Back and Forward find the right visit to a place that's ther
   expect is_at(tab, "The Lamplighter's Round", "Stop 4 of 6.")
 }
 
+test "from an address that names nothing, B returns to the present stop and loses none" {
+  tab = open_tab("/")
+  for key in ["e", "a", "b"] { tab.press(key) }
+  tab.visit("/#book-moby_dick")
+  tab.press("b")
+  expect is_at(tab, "The Salt Ledger", "Stop 2 of 3.")
+  tab.press("f")
+  expect is_at(tab, "All books", "Stop 3 of 3.")
+}
+
+test "in a new tab at such an address, Back goes to Hear next" {
+  tab = open_tab("/#book-moby_dick")
+  tab.click("Back")
+  expect is_at(tab, "Hear next: The Salt Ledger", "Stop 1 of 1.")
+}
+
 test "a link to where she already is adds no stop" {
   tab = open_having_heard([:salt_ledger], "/#books")
   tab.press_in(css("header a", text: "All books"), "enter")
