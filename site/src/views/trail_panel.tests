@@ -67,6 +67,24 @@ test "in a new tab at such an address, Back goes to Hear next" {
   expect is_at(tab, "Hear next: The Salt Ledger", "Stop 1 of 1.")
 }
 
+test "from any stop, Back returns to the screen that she left, wherever she went from it" {
+  set_time_limit(120s)
+  tab = open_tab("/")
+  for key in ["e", "a"] { tab.press(key) }
+  for _ in 0..each(0..3) { tab.press("b") }
+  (left, stops) = (tab.texts(css("h1")), tab.texts(css("#trail a")))
+  address = tab.address()
+  is_lost = each(true, false)
+  for slug in if is_lost { ["book-moby_dick", "nowhere.1"][..each(1, 2)] } else { ["history"] } {
+    tab.visit("/#{slug}")
+  }
+
+  if each(false, true) { tab.reload() }
+  if each(false, true) { tab.click("Back") } else { tab.press("b") }
+  expect tab.texts(css("h1:focus")) == left and tab.address() == address
+  if is_lost { expect tab.texts(css("#trail a")) == stops }
+}
+
 test "a link to where she already is adds no stop" {
   tab = open_having_heard([:salt_ledger], "/#books")
   tab.press_in(css("header a", text: "All books"), "enter")
