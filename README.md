@@ -76,7 +76,7 @@ Nobody has tried the page with a real screen reader, or in any browser but Chrom
 - A spoiler is put off while anything safe is left, even if that takes a detour to another detective's book. Of two safe detours in one series, the earlier volume comes first. An unrecorded book can be spoiled too, since you may read it in braille, and you can mark it as heard.
 - A detective, a narrator or a series that you choose, in the **Following** list or by a **Follow** button, stays chosen until you choose again or undo the choice. That lasts through reloading and clearing the history. To keep the detective whom the list already shows, press **Follow** on their screen. A detective who was saved by an earlier version counts as not chosen.
 - Until you've chosen, the page follows your marks. If you mark a book that wasn't the suggestion, and hasn't the detective you follow, it follows that book's detective and says so. If you remove your only book with the detective you follow, it follows the detective of your latest entry, or Marian Teague if there's none left. Checking or clearing one story of a collection never changes whom you follow.
-- The history is kept in the browser and shared by its tabs. Once another tab has changed it, there's nothing to undo in this one. Each tab has its own trail. Going somewhere new from an earlier stop replaces the later stops, as a browser does.
+- The history is kept in the browser and shared by its tabs. Once another tab has changed it, there's nothing to undo in this one. Each tab has its own trail. Going somewhere new from an earlier stop replaces the later stops, as a browser does. An address that names nothing is no stop, so B and **Back** return from it to the present one.
 
 ## The code
 

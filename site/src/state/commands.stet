@@ -62,8 +62,8 @@ fn run(command: Command) {
     :sequels => go_to_list(book => if book.is_collection() { "stories" } else { "sequels" })
     :crossovers => go_to_list(_ => "crossovers")
     :narrators => go_to_list(_ => "narrators")
-    :back => navigation.retrace(-1)
-    :forward => navigation.retrace(1)
+    :back => navigation.go_back()
+    :forward => navigation.go_forward()
     :trail => focus.move_to("trail-heading")
     :shelves => navigation.go_to(:shelves)
     :history => navigation.go_to(:history)

@@ -15,6 +15,9 @@ pub live walked = @saved.value
 // This is none if the address names nothing in the catalog.
 pub live here: Place? = read_address(router.fragment())?.place
 
+// Such an address is no stop on the trail, so the way back from it is to the present stop.
+pub live stop_behind = if @here is none { @walked.position } else { @walked.position - 1 }
+
 task follow_address {
   restart on router.fragment()
 
@@ -36,12 +39,15 @@ pub fn go_to(destination: Place) {
   if @here == destination { go_to_heading() } else { router.push(destination.address()) }
 }
 
-pub fn retrace(step: Int) {
-  stop = @walked.position + step
+pub fn go_back() { retrace_to(@stop_behind) }
+
+pub fn go_forward() { retrace_to(@walked.position + 1) }
+
+fn retrace_to(stop: Int) {
   match @walked.stops.get(stop) {
     some(destination) => router.push(destination.address_at(stop))
     none =>
-      listening.announce("This is the {if step < 0 { "start" } else { "end" }} of your trail.")
+      listening.announce("This is the {if stop < 0 { "start" } else { "end" }} of your trail.")
   }
 }
 

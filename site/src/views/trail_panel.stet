@@ -14,10 +14,10 @@ pub view TrailPanel() {
     <h2 id="trail-heading" tabindex="-1">"Your trail"</h2>
     <p id="trail-position" class="muted">"Stop {position + 1} of {stops.size}."</p>
     <div class="row">
-      <button disabled={position == 0} on.click={navigation.retrace(-1)}>
+      <button disabled={navigation.stop_behind < 0} on.click={navigation.go_back()}>
         <Icon name={icons.arrow_up}/>"Back"
       </button>
-      <button disabled={position == stops.size - 1} on.click={navigation.retrace(1)}>
+      <button disabled={position == stops.size - 1} on.click={navigation.go_forward()}>
         <Icon name={icons.arrow_down}/>"Forward"
       </button>
     </div>
