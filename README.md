@@ -51,6 +51,7 @@ That no ending is drawn or spoken otherwise is only tested. The tests look for a
 **Every link works without a mouse.** This is only tested. On all 34 screens, with an empty history and with one book heard, Tab reaches every link, and Enter on each puts the focus on the heading that its words name. The arrows and Enter reach every name in Find.
 
 It's also proved that:
+- A detective's books are exactly those with a story of theirs, a narrator's are all that they read, alone or with someone else, and a series' are its volumes. The twelve lists are also tested against ones written by hand.
 - A suggestion is a recorded book that you haven't finished. While any edition has a recording of an unheard story from what you follow, there's a suggestion.
 - If what you follow has a safe recording with something new in it, the suggestion is safe. That recording isn't put off for a later one of those books, or for a detour. That a stand-in waits its turn is only tested. A stand-in really has a story from an unrecorded book, and a detour has one that the other book would spoil.
 - You're never sent on a detour to a later volume while an earlier one of that series is a safe detour on your route too. That the route has every detour you need is only tested.
@@ -62,7 +63,7 @@ It's also proved that:
 - No mark or unmark changes a detective, a narrator or a series that you chose, or makes the page's guess count as your choice. That the list and the Follow buttons record a choice, and that it outlasts reloading and clearing, is only tested.
 
 These are only tested:
-- Which books and stories belong to what you follow, which series you heard last, and that the catalog is in order of publication. The proofs about suggestions and gaps use the code's answers for those.
+- Which of a collection's stories belong to your detective, which series you heard last, and that the catalog is in order of publication. The proofs about suggestions and gaps use the code's answers for those.
 - The choice among spoilers when nothing safe is left, and that taking every suggestion never spoils a story that has a recording.
 - That a stand-in or a detour lists the books that it puts off, that no gap is listed twice, and that the suggestions bring you to each held-back book in the end.
 - The rest of the wording of the reasons.

@@ -26,6 +26,13 @@ test "a series is heard whole, by way of a collection and a detour" {
     == [:empty_berth, :signal_at_danger, :left_luggage, :wolf_note, :midnight_connection]
 }
 
+test "a narrator is followed through the books that she shares with another, too" {
+  expect journey(:narrator(:adeyemi), []) == [
+    :salt_ledger, :low_tide, :empty_berth, :signal_at_danger, :wolf_note, :eighty_seven_keys,
+    :duet_for_strangers, :pilots_widow,
+  ]
+}
+
 test "when only spoilers are left, the suggestion has a warning" {
   next = suggest(:series(:harbor), History.of([:salt_ledger, :low_tide]))
   expect next?.book == :pilots_widow

@@ -2,7 +2,7 @@
 import json { Json }
 import ../catalog/books { Book, is_as_published }
 import ../catalog/people { Detective, Narrator }
-import ../catalog/series { Series, volumes }
+import ../catalog/series { Series, series_of, volumes }
 import ../catalog/stories { Story }
 import ./history { History }
 
@@ -38,6 +38,13 @@ pub fn Thread.about(self) -> Text {
 }
 
 pub fn Thread.includes(self, book: Book) -> Bool {
+  // A book belongs to everyone whom it credits, whether or not they're named first.
+  claim result == match self {
+    :detective(detective) => book.detectives().has(detective)
+    :narrator(narrator) => book.audio is :recorded(readers, _) and readers.has(narrator)
+    :series(series) => series_of(book) == series
+  }
+
   match self {
     :detective(detective) => book.stories().any(story => story.detectives.has(detective))
     :narrator(narrator) => book.narrators().has(narrator)
@@ -45,7 +52,11 @@ pub fn Thread.includes(self, book: Book) -> Bool {
   }
 }
 
-pub fn Thread.books(self) -> List<Book> { Book.all.filter(book => @includes(book)) }
+pub fn Thread.books(self) -> List<Book> {
+  claim every book: Book { result.has(book) == @includes(book) }
+
+  Book.all.filter(book => @includes(book))
+}
 
 // Someone who follows a detective has no need of the other detectives' stories in an anthology.
 pub fn Thread.wants(self, story: Story, history: History) -> Bool {
