@@ -9,12 +9,6 @@ It's written in Stet, and has no server. Stet's pages are experimental.
     stet test
     stet release        # writes the site to site/dist
 
-## Open questions
-
-The spec doesn't settle these, so they're left as they were built.
-- **Should a history from the first version be questioned?** That version began with *The Salt Ledger* marked. Whoever never heard it is offered *Low Tide at Noon* with no warning. The page can't tell that mark from her own, but it could ask her once.
-- **Should the trail's links have spoiler tags?** They have none, so she's warned only once she's at the book.
-
 ## Using it
 
 A first visit has an empty history, at whatever address it begins, and follows Marian Teague. While the history is empty, **Hear next** says so just after **Explore this book**, and has a button there, **Find a book you've finished**. Read aloud reads both with the suggestion. The button opens Find, which takes you to the book so that you can mark it.
@@ -38,7 +32,7 @@ Tab and Enter reach everything, and these letters are quicker. Each also works w
 
 The proofs are about the functions that decide, and hold for every listening history, whenever the call returns. They take the catalog's tables on trust, including which stories give away which endings. That the page draws, speaks and saves their answers is only tested. What's checked at run time is that a saved history or trail names only things in the catalog, that the trail's position is one of its stops, and that indexes and sums are in range.
 
-**A story counts as heard only if you marked it, or a book that contains it.** It's proved that this is just what "heard" means, that a new listener has heard nothing, and that marking or taking back an entry adds or removes that one alone. That a first visit starts from that listener is only tested, and so are the notice of an unreadable history, Undo, clearing, reloading and two tabs that act at once. Those tests include whole generated sessions, which compare the history, warnings, tags and endings with a plain list of what was marked. A saved history is taken as it stands, so one from an earlier version of the page may list *The Salt Ledger* though you never marked it. You can remove it under **Your history**.
+**A story counts as heard only if you marked it, or a book that contains it.** It's proved that this is just what "heard" means, that a new listener has heard nothing, and that marking or taking back an entry adds or removes that one alone. That a first visit starts from that listener is only tested, and so are the notice of an unreadable history, Undo, clearing, reloading and two tabs that act at once. Those tests include whole generated sessions, which compare the history, warnings, tags and endings with a plain list of what was marked. A saved history is taken as it stands. The first version of the page began with *The Salt Ledger* marked, so a history from then may list it though you never heard it, and *Low Tide at Noon* then comes with no warning. You can remove it under **Your history**.
 
 **Hearing a collection counts as hearing exactly the stories inside it.** It's proved that marking a book adds its stories and no others, that marking one story adds only that one, and that taking a book back keeps just the stories that were also heard elsewhere.
 
