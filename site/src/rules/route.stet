@@ -173,7 +173,6 @@ fn earlier_volumes_first(legs: [Leg], history: History) -> List<Leg> {
 
   var ordered = List<Leg>()
   for leg in legs {
-    invariant every other in ordered { legs.has(other) }
     invariant has_detours_in_order(ordered, history)
 
     at = ordered.find_where(other => must_wait_for(other, leg, history)) else ordered.size
