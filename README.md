@@ -61,6 +61,7 @@ These are only tested:
 - The choice among spoilers when nothing safe is left, and that taking every suggestion never spoils a story that has a recording.
 - That a stand-in or a detour lists the books that it puts off, that no gap is listed twice, and that the suggestions bring you to each held-back book in the end.
 - The rest of the wording of the reasons.
+- That Back from an address that names nothing returns to the present stop.
 - That Read aloud answers every shortcut, reads a changed suggestion with its warning, names each control truly and says when a change couldn't be saved. That a held key doesn't silence it. That marking a book never loses the focus.
 
 Nobody has tried the page with a real screen reader, or in any browser but Chromium. The tests check the words that Read aloud is given, and not the sound.

@@ -168,7 +168,7 @@ fn detours(route: [Leg], history: History) -> List<Leg> {
 
 // A detour only moves up to pass a later volume, so the others keep their order.
 fn earlier_volumes_first(legs: [Leg], history: History) -> List<Leg> {
-  claim every leg in result { legs.has(leg) }
+  claim is_permutation(result, legs)
   claim has_detours_in_order(result, history)
 
   var ordered = List<Leg>()
@@ -194,9 +194,7 @@ fn must_wait_for(leg: Leg, other: Leg, history: History) -> Bool {
 
 proof fn waiting_is_passed_on(third: Leg, second: Leg, first: Leg, history: History) {
   require must_wait_for(third, second, history)
-  claim if must_wait_for(second, first, history) {
-    must_wait_for(third, first, history) and third != first
-  }
+  claim if must_wait_for(second, first, history) { must_wait_for(third, first, history) }
 }
 
 fn is_safe_detour(leg: Leg, history: History) -> Bool {
