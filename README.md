@@ -11,9 +11,9 @@ It's written in Stet, and has no server. Stet's pages are experimental.
 
 ## Using it
 
-A first visit has an empty history, at whatever address it begins, and follows Marian Teague. While the history is empty, **Hear next** says so just after **Explore this book**, and has a button there, **Find a book you've finished**. Read aloud reads both with the suggestion. The button opens Find, which takes you to the book so that you can mark it.
+A first visit has an empty history, at whatever address it begins, and follows Marian Teague. While the history is empty, **Hear next** says so just after **Not for me**, and has a button there, **Find a book you've finished**. Read aloud reads both with the suggestion. The button opens Find, which takes you to the book so that you can mark it.
 
-A visit whose saved history can't be read begins the same way, but **Hear next** and **Your history** say "Your saved history couldn't be read. Please mark your books again." That lasts until you next mark something or choose what to follow, when the old text is moved to the key "listener.unread".
+A visit whose saved history can't be read begins the same way, but **Hear next** and **Your history** say "Your saved history couldn't be read. Please mark your books again." That lasts until you next mark something, set a book aside or choose what to follow, when the old text is moved to the key "listener.unread".
 
 Mark the suggestion as heard to get the next one, or explore a book for its sequels, crossovers and narrators. You can follow a detective, a narrator or a series. **Read aloud** has the browser speak whatever you move to, if you have no screen reader. A key or a click cuts it short. A key that's held leaves it talking, unless its repeats move the focus or change a field. To hear a heading again, press the letter that goes to it.
 
@@ -22,11 +22,28 @@ Tab and Enter reach everything, and these letters are quicker. Each also works w
 | To | Press |
 |-|-|
 | Go to the next book to hear, or explore it | N, E |
+| Go to your plan | P |
 | Mark or unmark a book, or undo a change | M, U |
+| Set a book aside, or bring it back | X |
 | Jump to a book's sequels, crossovers or voices | S, C, V |
 | Go back or forward on the trail, or to its list | B, F, T |
 | Go to all the books, your history, or a name | A, H, G |
 | Turn reading aloud on or off, or list the keys | R, K |
+
+### Setting a book aside
+
+**Not for me** sets aside any book that you haven't finished. It's on Hear next, on the book's screen and in your plan. **Bring it back** is on its screen, and under **Set aside** on Your history. Finishing it by any marks brings it back too, and clearing the history doesn't. Like a mark, each change is announced, saved, shared by tabs and undone by U. It never changes what you follow or have heard.
+
+- A set-aside book is never suggested, planned or named in "You can hear it in…", and its links have the tag "set aside".
+- Setting aside any book but a collection gives up its story. Nothing is suggested just for that story's sake, and no book is held back to protect it. A book that spoils only given-up stories comes in its turn, with its warning.
+- Setting aside a collection gives up no story. A story whose recordings are all set aside is protected as an unrecorded one is.
+- "What this skips, and why" lists a set-aside book only if it's an earlier volume of the suggestion's series. Once you've caught up, Hear next lists the set-aside books of what you follow.
+
+### Your plan
+
+**Your plan** numbers the five books that Hear next would give if you marked each in turn, or fewer if you'd catch up sooner. **Copy this list** copies it as plain text, for an order.
+
+Books may arrive in any order, so its warnings go by what you've really heard. If a book would spoil stories that earlier rows hold, it says "hear this only after" the first row with each. The usual warning follows, for any other stories that it would spoil.
 
 ## The rules that it keeps
 
@@ -72,6 +89,9 @@ Nobody has tried the page with a real screen reader, or in any browser but Chrom
 - A spoiler is put off while anything safe is left, even if that takes a detour to another detective's book. Of two safe detours in one series, the earlier volume comes first. An unrecorded book can be spoiled too, since you may read it in braille, and you can mark it as heard.
 - A detective, a narrator or a series that you choose, in the **Following** list or by a **Follow** button, stays chosen until you choose again or undo the choice. That lasts through reloading and clearing the history. To keep the detective whom the list already shows, press **Follow** on their screen. A detective who was saved by an earlier version counts as not chosen.
 - Until you've chosen, the page follows your marks. If you mark a book that wasn't the suggestion, and hasn't the detective you follow, it follows that book's detective and says so. If you remove your only book with the detective you follow, it follows the detective of your latest entry, or Marian Teague if there's none left. Checking or clearing one story of a collection never changes whom you follow.
+- A held-back book's note names only the stories that it's held back for. Its warning still names the given-up ones too.
+- Nothing stands in for a collection that you set aside, so following a narrator doesn't lead to someone else's reading of its stories.
+- A book's own lists, such as "What to hear first", still show a set-aside book, with its tag. Set-aside books are listed in the order of publication.
 - The history is kept in the browser and shared by its tabs. Once another tab has changed it, there's nothing to undo in this one. Each tab has its own trail. Going somewhere new from an earlier stop replaces the later stops, as a browser does. An address that names nothing is no stop, so B and **Back** return from it to the present one.
 
 ## The code
