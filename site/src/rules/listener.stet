@@ -2,18 +2,26 @@
 import json { Json }
 import ../catalog/books { Book }
 import ../catalog/stories { Story }
+import ./aside { Aside }
 import ./history { Entry, History }
 import ./suggestion { suggest }
 import ./thread { Thread }
 
 const first_thread = Thread.detective(:teague)
 
-pub data Listener { history: History, following: Thread, is_detective_chosen: Bool = false }
+pub data Listener {
+  history: History,
+  following: Thread,
+  is_detective_chosen: Bool = false,
+  aside: Aside = Aside(),
+}
+
 pub Listener is Json
 
 // A first visit supposes nothing, since a story that counts as heard gets no spoiler warning.
 pub fn Listener.new() -> Listener {
   claim every story: Story { not result.history.has_heard(story) }
+  claim every book: Book { not result.aside.has(book) }
   claim not result.has_chosen()
 
   Listener { history: History(), following: first_thread }
@@ -24,7 +32,7 @@ fn Listener.has_chosen(self) -> Bool { @is_detective_chosen or @following is not
 
 pub fn Listener.choose(edit self, thread: Thread) {
   claim @following == thread and @has_chosen()
-  claim @history == old @history
+  claim @history == old @history and @aside == old @aside
 
   @following = thread
   @is_detective_chosen = thread is :detective(_)
@@ -34,6 +42,13 @@ pub fn Listener.choose(edit self, thread: Thread) {
 spec fn respects_her_choice(before: Listener, after: Listener) -> Bool {
   after.has_chosen() == before.has_chosen()
     and if before.has_chosen() { after.following == before.following }
+}
+
+// A mark sets nothing aside, and brings back just the books that are now finished.
+spec fn brings_back_the_finished(before: Listener, after: Listener) -> Bool {
+  every book: Book {
+    after.aside.has(book) == (before.aside.has(book) and not after.history.has_finished(book))
+  }
 }
 
 // Until she has chosen, the suggestions go with her to another detective's book. A detour that the
@@ -50,10 +65,12 @@ pub fn Listener.finish(edit self, book: Book) {
   // Taking the page's advice never costs her what she follows.
   claim if suggest(old @following, old @history)?.book == book { @following == old @following }
   claim respects_her_choice(old self, self)
+  claim brings_back_the_finished(old self, self)
 
   entry = Entry.book(book)
   is_own_idea = suggest(@following, @history)?.book != book
   @history.add(entry)
+  @aside.remove_finished(@history)
   if not @has_chosen() and is_own_idea and not @follows_detective_of(entry) {
     @following = lead_of(entry)
   }
@@ -62,6 +79,7 @@ pub fn Listener.finish(edit self, book: Book) {
 // Nor is one story of a collection, even if it's also a book by itself.
 pub fn Listener.mark_story(edit self, story: Story, is_heard: Bool) {
   claim @following == old @following and respects_her_choice(old self, self)
+  claim brings_back_the_finished(old self, self)
   claim if is_heard { @history.has_heard(story) }
   claim every other: Entry {
     @history.entries.has(other)
@@ -70,6 +88,7 @@ pub fn Listener.mark_story(edit self, story: Story, is_heard: Bool) {
 
   entry = Entry.for_story(story)
   if is_heard { @history.add(entry) } else { @history.remove(entry) }
+  @aside.remove_finished(@history)
 }
 
 // Taking back her only book with this detective also takes back the change that it made.
@@ -85,12 +104,35 @@ pub fn Listener.take_back(edit self, entry: Entry) {
 
   claim if entry is :story(_) { @following == old @following }
   claim respects_her_choice(old self, self)
+  claim @aside == old @aside
 
   @history.remove(entry)
   has_others = @history.entries.any(other => @follows_detective_of(other))
   if not @has_chosen() and entry is :book(_) and @follows_detective_of(entry) and not has_others {
     @following = @history.entries.last().map(lead_of) else first_thread
   }
+}
+
+pub fn Listener.set_aside(edit self, book: Book) {
+  claim every other: Book {
+    @aside.has(other)
+      == ((old @aside).has(other) or (other == book and not @history.has_finished(book)))
+  }
+
+  // It doesn't count as heard, and she follows what she did.
+  claim identical(self, Listener { ..old self, aside: @aside })
+
+  if not @history.has_finished(book) { @aside.add(book) }
+}
+
+pub fn Listener.bring_back(edit self, book: Book) {
+  claim every other: Book {
+    @aside.has(other) == (other != book and (old @aside).has(other))
+  }
+
+  claim identical(self, Listener { ..old self, aside: @aside })
+
+  @aside.remove(book)
 }
 
 fn Listener.follows_detective_of(self, entry: Entry) -> Bool {

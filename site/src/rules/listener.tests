@@ -1,3 +1,5 @@
+import json
+
 fn after_the_salt_ledger() -> Listener {
   Listener { history: History.of([:salt_ledger]), following: :detective(:teague) }
 }
@@ -35,4 +37,38 @@ test "checking off an anthology's stories doesn't hop from one detective to anot
   var listener = after_the_salt_ledger()
   listener.mark_story(:metronome, true)
   expect listener.following == :detective(:teague)
+}
+
+test "only an unfinished book can be set aside, recorded or not, and only once" {
+  var listener = after_the_salt_ledger()
+  for book in [Book.salt_ledger, Book.bell_under_water, Book.wolf_note, Book.wolf_note] {
+    listener.set_aside(book)
+  }
+
+  expect listener
+    == Listener { ..after_the_salt_ledger(), aside: Aside.of([:bell_under_water, :wolf_note]) }
+  listener.bring_back(:wolf_note)
+  expect listener.aside == Aside.of([:bell_under_water])
+}
+
+test "finishing a book in another edition brings it back, and unmarking that leaves it so" {
+  var listener = Listener()
+  listener.set_aside(:snow_on_the_line)
+  listener.finish(:left_luggage)
+  listener.take_back(:book(:left_luggage))
+  expect listener == Listener()
+}
+
+test "a collection comes back with the last of its stories, and no sooner" {
+  var listener = Listener()
+  listener.set_aside(:small_catches)
+  listener.finish(:table_for_three)
+  expect listener.aside.has(:small_catches)
+  listener.mark_story(:borrowed_oar, true)
+  expect not listener.aside.has(:small_catches)
+}
+
+test "an earlier version's save opens with nothing set aside" {
+  saved = `{"history":{"entries":[{"book":"salt_ledger"}]},"following":{"detective":"teague"}}`
+  expect json.decode<Listener>(saved) == after_the_salt_ledger()
 }
