@@ -1,7 +1,7 @@
 // The books that a listener has turned down. They're kept apart from her history, so that none of
 // them can count as heard, and no warning can depend on them.
 import json { Json }
-import ../catalog/books { Book }
+import ../catalog/books { Book, recordings_of }
 import ../catalog/stories { Story }
 import ./history { History }
 
@@ -29,6 +29,15 @@ pub fn Aside.gives_up(self, story: Story) -> Bool {
   }
 
   @books.any(book => book.contents == :novel(story))
+}
+
+// The recordings of a story that she could still be sent to.
+pub fn Aside.recordings_left(self, story: Story) -> List<Book> {
+  claim every book: Book {
+    result.has(book) == (book.is_recorded() and book.stories().has(story) and not @has(book))
+  }
+
+  recordings_of(story).filter(book => not @has(book))
 }
 
 pub fn Aside.add(edit self, book: Book) {

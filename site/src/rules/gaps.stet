@@ -2,24 +2,26 @@
 import ../catalog/books { Absence, Book }
 import ../catalog/series { comes_before, earlier_volumes }
 import ../catalog/stories { Story }
+import ./aside { Aside }
 import ./history { History }
 import ./route { Leg, is_due_before, is_in_order, plan_route, serves_its_purpose }
-import ./spoilers { spoils, warning_for }
+import ./spoilers { awaited_by, waits_for }
 import ./suggestion { is_ready, passes_nothing_ready, suggest }
 import ./thread { Thread }
 
-pub type Reason = unrecorded(Absence) | would_spoil | off_thread
+pub type Reason = unrecorded(Absence) | would_spoil | off_thread | set_aside
 
 pub data Gap { key book: Book, reason: Reason }
 
 // A book is only held back if she's on her way to it, for its own sake or as a detour.
-spec fn has_true_reason(gap: Gap, thread: Thread, history: History) -> Bool {
+spec fn has_true_reason(gap: Gap, thread: Thread, history: History, aside: Aside) -> Bool {
   match gap.reason {
     :unrecorded(absence) => gap.book.audio == :missing(absence)
     :would_spoil => gap.book.is_recorded()
-      and is_on(plan_route(thread, history), gap.book)
-      and any story: Story { spoils(gap.book, story, history) }
+      and is_on(plan_route(thread, history, aside), gap.book)
+      and any story: Story { waits_for(gap.book, story, history, aside) }
     :off_thread => gap.book.is_recorded() and not thread.includes(gap.book)
+    :set_aside => aside.has(gap.book)
   }
 }
 
@@ -32,12 +34,12 @@ spec fn mentions(gaps: [Gap], book: Book) -> Bool {
 }
 
 // Whether she'd have expected to hear `book` before `next`, which is one of the thread's own.
-spec fn is_skipped(book: Book, next: Book, thread: Thread, history: History) -> Bool {
+spec fn is_skipped(book: Book, next: Book, thread: Thread, history: History, aside: Aside) -> Bool {
   (comes_before(book, next) and not history.has_finished(book))
-    or (thread.has_more_in(book, history) and is_due_before(book, next, history))
+    or (thread.has_more_in(book, history, aside) and is_due_before(book, next, history))
 }
 
-pub fn gaps_before(next: Book, thread: Thread, history: History) -> List<Gap> {
+pub fn gaps_before(next: Book, thread: Thread, history: History, aside: Aside) -> List<Gap> {
   // No volume is skipped in silence.
   claim every book: Book {
     if comes_before(book, next) and not history.has_finished(book) { mentions(result, book) }
@@ -50,68 +52,88 @@ pub fn gaps_before(next: Book, thread: Thread, history: History) -> List<Gap> {
       and (comes_before(gap.book, next) or thread.includes(gap.book))
   }
 
-  claim if thread.has_more_in(next, history) {
+  // A book that she set aside only comes up as an earlier volume, and with that as its reason.
+  claim every gap in result {
+    if aside.has(gap.book) { comes_before(gap.book, next) and gap.reason == :set_aside }
+  }
+
+  claim if thread.has_more_in(next, history, aside) {
     every book: Book {
-      mentions(result, book) == is_skipped(book, next, thread, history)
+      mentions(result, book) == is_skipped(book, next, thread, history, aside)
     }
   }
 
-  claim if suggest(thread, history)?.book == next {
-    every gap in result { has_true_reason(gap, thread, history) }
+  claim if suggest(thread, history, aside)?.book == next {
+    every gap in result { has_true_reason(gap, thread, history, aside) }
   }
 
-  route = plan_route(thread, history)
-  passed = passed_over(route, next, thread, history)
+  route = plan_route(thread, history, aside)
+  passed = passed_over(route, next, thread, history, aside)
   skipped =
     earlier_volumes(next).filter(book => not history.has_finished(book) and not passed.has(book))
   prove every book in skipped {
-    if suggest(thread, history)?.book == next and thread.includes(book) {
-      is_on(route, book) and not is_ready(book, history)
+    if suggest(thread, history, aside)?.book == next
+        and thread.includes(book)
+        and not aside.has(book) {
+      is_on(route, book) and not is_ready(book, history, aside)
     }
   } by {
-    an_earlier_volume_is_due(book, next, thread, history)
+    an_earlier_volume_is_due(book, next, thread, history, aside)
   }
 
   prove every book in passed + skipped {
     not history.has_finished(book)
-      and if suggest(thread, history)?.book == next and thread.includes(book) {
-        is_on(route, book) and not is_ready(book, history)
-      }
+      and if suggest(thread, history, aside)?.book == next
+          and thread.includes(book)
+          and not aside.has(book) {
+            is_on(route, book) and not is_ready(book, history, aside)
+          }
   }
 
-  gaps_at(passed + skipped, route, history)
+  gaps_at(passed + skipped, route, history, aside)
 }
 
 // The thread's books that are ahead of `next` on the route.
-fn passed_over(route: [Leg], next: Book, thread: Thread, history: History) -> List<Book> {
+fn passed_over(
+  route: [Leg],
+  next: Book,
+  thread: Thread,
+  history: History,
+  aside: Aside,
+) -> List<Book> {
   proved require is_in_order(route, history)
-  proved require every leg in route { serves_its_purpose(leg, thread, history) }
+  proved require every leg in route { serves_its_purpose(leg, thread, history, aside) }
   proved require every book: Book {
-    if thread.has_more_in(book, history) { route.has(Leg { book, purpose: :on_thread }) }
+    if thread.has_more_in(book, history, aside) { route.has(Leg { book, purpose: :on_thread }) }
   }
 
   claim every book in result {
-    thread.includes(book) and is_on(route, book) and not history.has_finished(book) and book != next
+    thread.includes(book)
+      and not aside.has(book)
+      and is_on(route, book)
+      and not history.has_finished(book)
+      and book != next
   }
 
-  claim if thread.has_more_in(next, history) {
+  claim if thread.has_more_in(next, history, aside) {
     every book: Book {
-      result.has(book) == (thread.has_more_in(book, history) and is_due_before(book, next, history))
+      result.has(book)
+        == (thread.has_more_in(book, history, aside) and is_due_before(book, next, history))
     }
   }
 
-  claim if passes_nothing_ready(route, next, history) {
-    every book in result { not is_ready(book, history) }
+  claim if passes_nothing_ready(route, next, history, aside) {
+    every book in result { not is_ready(book, history, aside) }
   }
 
   books = route.map(leg => leg.book)
   ahead = books[..(books.find(next) else 0)]
-  prove if thread.has_more_in(next, history) {
+  prove if thread.has_more_in(next, history, aside) {
     route.get(ahead.size) == Leg { book: next, purpose: :on_thread }
   }
 
   prove every at, leg in route {
-    if thread.has_more_in(next, history) and leg.purpose == :on_thread {
+    if thread.has_more_in(next, history, aside) and leg.purpose == :on_thread {
       is_due_before(leg.book, next, history) == (at < ahead.size)
     }
   }
@@ -121,52 +143,70 @@ fn passed_over(route: [Leg], next: Book, thread: Thread, history: History) -> Li
 }
 
 // What's left of a thread that has no more recordings.
-pub fn gaps_at_end(thread: Thread, history: History) -> List<Gap> {
-  claim every book: Book { mentions(result, book) == thread.has_more_in(book, history) }
+pub fn gaps_at_end(thread: Thread, history: History, aside: Aside) -> List<Gap> {
+  claim every book: Book {
+    mentions(result, book) == thread.has_more_in(book, history, aside)
+  }
 
-  claim if suggest(thread, history) is none {
+  claim if suggest(thread, history, aside) is none {
     every gap in result {
-      gap.reason is :unrecorded(_) and has_true_reason(gap, thread, history)
+      gap.reason is :unrecorded(_) and has_true_reason(gap, thread, history, aside)
     }
   }
 
-  gaps_at(thread.books_to_come(history), plan_route(thread, history), history)
+  gaps_at(thread.books_to_come(history, aside), plan_route(thread, history, aside), history, aside)
 }
 
-fn gaps_at(books: [Book], route: [Leg], history: History) -> List<Gap> {
+fn gaps_at(books: [Book], route: [Leg], history: History, aside: Aside) -> List<Gap> {
   claim every book: Book { mentions(result, book) == books.has(book) }
   claim every gap in result {
-    books.has(gap.book) and gap == gap_at(gap.book, route, history)
+    books.has(gap.book) and gap == gap_at(gap.book, route, history, aside)
   }
 
-  books.map(book => gap_at(book, route, history))
+  books.map(book => gap_at(book, route, history, aside))
 }
 
-fn gap_at(book: Book, route: [Leg], history: History) -> Gap {
+fn gap_at(book: Book, route: [Leg], history: History, aside: Aside) -> Gap {
   claim result.book == book
+  claim (result.reason == :set_aside) == aside.has(book)
   claim match result.reason {
     :unrecorded(absence) => book.audio == :missing(absence)
     :would_spoil => book.is_recorded()
       and is_on(route, book)
-      and any story: Story { spoils(book, story, history) }
+      and any story: Story { waits_for(book, story, history, aside) }
     :off_thread => book.is_recorded()
-      and (not is_on(route, book) or every story: Story { not spoils(book, story, history) })
+      and (not is_on(route, book)
+        or every story: Story { not waits_for(book, story, history, aside) })
+    :set_aside => true
   }
 
+  if aside.has(book) { return Gap { book, reason: :set_aside } }
   if book.audio is :missing(absence) { return Gap { book, reason: :unrecorded(absence) } }
-  is_held_back = route.any(leg => leg.book == book) and warning_for(book, history) is not none
+  is_held_back =
+    route.any(leg => leg.book == book) and not awaited_by(book, history, aside).is_empty()
   Gap { book, reason: if is_held_back { :would_spoil } else { :off_thread } }
 }
 
 // This rests on the catalog: a volume is one story, and only a collection stands in for a book.
-proof fn an_earlier_volume_is_due(book: Book, next: Book, thread: Thread, history: History) {
+proof fn an_earlier_volume_is_due(
+  book: Book,
+  next: Book,
+  thread: Thread,
+  history: History,
+  aside: Aside,
+) {
   require comes_before(book, next)
   claim is_due_before(book, next, history)
-  claim if thread.includes(book) and not history.has_finished(book) {
-    thread.has_more_in(book, history)
+  claim if thread.includes(book) and not aside.has(book) and not history.has_finished(book) {
+    thread.has_more_in(book, history, aside)
   }
 
   claim every missing: Book {
-    not serves_its_purpose(Leg { book: next, purpose: :stands_in_for(missing) }, thread, history)
+    not serves_its_purpose(
+      Leg { book: next, purpose: :stands_in_for(missing) },
+      thread,
+      history,
+      aside,
+    )
   }
 }

@@ -63,12 +63,15 @@ pub fn Listener.finish(edit self, book: Book) {
   }
 
   // Taking the page's advice never costs her what she follows.
-  claim if suggest(old @following, old @history)?.book == book { @following == old @following }
+  claim if suggest(old @following, old @history, old @aside)?.book == book {
+    @following == old @following
+  }
+
   claim respects_her_choice(old self, self)
   claim brings_back_the_finished(old self, self)
 
   entry = Entry.book(book)
-  is_own_idea = suggest(@following, @history)?.book != book
+  is_own_idea = suggest(@following, @history, @aside)?.book != book
   @history.add(entry)
   @aside.remove_finished(@history)
   if not @has_chosen() and is_own_idea and not @follows_detective_of(entry) {

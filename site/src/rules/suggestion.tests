@@ -1,11 +1,13 @@
+import ../catalog/books { recordings_of }
 import ../catalog/series { Series, earlier_volumes, volumes }
 import ../catalog/stories { endings_told_in }
+import ./spoilers { spoiled_by }
 import ./thread { all_threads }
 
 // Every book that she'd hear if she took each suggestion until there were none.
-fn journey(thread: Thread, finished: [Book]) -> List<Book> {
+fn journey(thread: Thread, finished: [Book], unwanted: [Book] = []) -> List<Book> {
   var history = History.of(finished), books = List<Book>()
-  while suggest(thread, history) is some(next) {
+  while suggest(thread, history, Aside.of(unwanted)) is some(next) {
     books.push(next.book)
     history.add(:book(next.book))
   }
@@ -34,7 +36,7 @@ test "a narrator is followed through the books that she shares with another, too
 }
 
 test "when only spoilers are left, the suggestion has a warning" {
-  next = suggest(:series(:harbor), History.of([:salt_ledger, :low_tide]))
+  next = suggest(:series(:harbor), History.of([:salt_ledger, :low_tide]), Aside())
   expect next?.book == :pilots_widow
   expect next?.warning is some(warning) and warning.contains("A Bell Under Water")
 }
@@ -64,7 +66,7 @@ fn is_in_the_way(novel: Book, thread: Thread, history: History) -> Bool {
   Book.all.any(later => {
     later.is_recorded()
       and spoiled_by(later, history).has(novel.stories()[0])
-      and (thread.has_more_in(later, history) or is_in_the_way(later, thread, history))
+      and (thread.has_more_in(later, history, Aside()) or is_in_the_way(later, thread, history))
   })
 }
 
@@ -78,7 +80,7 @@ test "whichever volumes of a series she has heard, no detour passes an earlier o
 
   for finished in selections {
     history = History.of(finished)
-    next = suggest(thread, history) else continue
+    next = suggest(thread, history, Aside()) else continue
     if next.purpose is not :clears_the_way_for(_) { continue }
     for earlier in earlier_volumes(next.book) {
       is_safe = earlier.is_recorded() and warning_for(earlier, history) is none
@@ -92,5 +94,77 @@ test "detours in different series come as the books that they clear are due, and
     :salt_ledger, :low_tide, :lamplighter, :wet_footprints, :small_catches, :table_for_three,
     :wolf_note,
   ])
-  expect suggest(:detective(:teague), history)?.book == :eighty_seven_keys
+  expect suggest(:detective(:teague), history, Aside())?.book == :eighty_seven_keys
+}
+
+test "a book that spoils only a given-up story comes in its turn, with its warning" {
+  next = suggest(:detective(:teague), History.of([:salt_ledger]), Aside.of([:bell_under_water]))
+  expect next?.book == :pilots_widow
+  expect next?.warning is some(warning) and warning.contains("A Bell Under Water")
+}
+
+test "a given-up story gets no stand-in and no detour, and nor do the books that it would spoil" {
+  expect journey(:series(:night_train), [], unwanted: [:snow_on_the_line, :wolf_note])
+    == [:empty_berth, :signal_at_danger, :midnight_connection]
+  expect journey(:narrator(:adeyemi), [], unwanted: [:signal_at_danger, :eighty_seven_keys])
+    == [:salt_ledger, :low_tide, :duet_for_strangers, :pilots_widow]
+}
+
+test "a collection isn't suggested when all that's new in it has been given up" {
+  thread = each(Thread.detective(:obi), Thread.narrator(:varga))
+  var history = History.of([:empty_berth, :signal_at_danger, :wolf_note])
+  history.add(:story(:wrong_hat))
+  aside = Aside.of([:snow_on_the_line])
+  expect suggest(thread, history, aside)?.book == :left_luggage
+  history.add(:story(:ticket_for_the_dog))
+  expect suggest(thread, history, aside)?.book == :midnight_connection
+}
+
+test "a story whose only recording is set aside is protected as an unrecorded one is" {
+  heard: List<Book> = [:empty_berth, :signal_at_danger, :wolf_note]
+
+  // The Midnight Connection waits for every safe book, but not for one that spoils a recording.
+  expect journey(:detective(:obi), heard, unwanted: [:left_luggage])
+    == [:small_catches, :table_for_three, :midnight_connection]
+  expect journey(:detective(:lark), heard + [:duet_for_strangers, :eighty_seven_keys], unwanted: [
+    :left_luggage, :small_catches,
+  ]) == [:midnight_connection, :table_for_three]
+}
+
+test "a safe detour that spoils a given-up story still comes before a later volume" {
+  heard: List<Book> = [:lamplighter, :wet_footprints, :small_catches]
+  expect journey(:narrator(:brandt), heard, unwanted: [:bell_under_water])
+    == [:salt_ledger, :pilots_widow, :low_tide, :last_ferry]
+}
+
+// This asks neither the route nor Aside what's given up.
+test "whatever is set aside, she gets all the rest, and no detour or spoiler that she could do without" (
+  finished: List<Book>,
+  unwanted: List<Book>,
+) {
+  thread = each(all_threads)
+  given_up = unwanted.filter(book => not book.is_collection()).flat_map(book => book.stories())
+  left = Book.all.filter(book => book.is_recorded() and not unwanted.has(book))
+  books = journey(thread, finished, unwanted: unwanted)
+  var history = History.of(finished)
+  for at, book in books {
+    expect left.has(book)
+    fresh = book.stories().filter(story => not history.has_heard(story) and not given_up.has(story))
+    expect fresh.any(story => {
+      is_followed = thread.books().any(own => not unwanted.has(own) and own.stories().has(story))
+      is_followed or books[at + 1..].any(later => spoiled_by(later, history).has(story))
+    })
+
+    for story in spoiled_by(book, history) {
+      expect given_up.has(story)
+        or left.all(other => other == book or not other.stories().has(story))
+    }
+
+    history.add(:book(book))
+  }
+
+  for story in left.filter(book => thread.includes(book)).flat_map(book => book.stories()) {
+    is_anothers = thread is :detective(followed) and not story.detectives.has(followed)
+    expect history.has_heard(story) or given_up.has(story) or is_anothers
+  }
 }

@@ -4,6 +4,7 @@ import ../catalog/books { Book, is_as_published }
 import ../catalog/people { Detective, Narrator }
 import ../catalog/series { Series, series_of, volumes }
 import ../catalog/stories { Story }
+import ./aside { Aside }
 import ./history { History }
 
 pub type Thread = detective(Detective) | narrator(Narrator) | series(Series)
@@ -59,21 +60,23 @@ pub fn Thread.books(self) -> List<Book> {
 }
 
 // Someone who follows a detective has no need of the other detectives' stories in an anthology.
-pub fn Thread.wants(self, story: Story, history: History) -> Bool {
+pub fn Thread.wants(self, story: Story, history: History, aside: Aside) -> Bool {
   if self is :detective(detective) and not story.detectives.has(detective) { return false }
-  not history.has_heard(story)
+  not history.has_heard(story) and not aside.gives_up(story)
 }
 
-pub fn Thread.has_more_in(self, book: Book, history: History) -> Bool {
-  @includes(book) and book.stories().any(story => @wants(story, history))
+pub fn Thread.has_more_in(self, book: Book, history: History, aside: Aside) -> Bool {
+  @includes(book)
+    and not aside.has(book)
+    and book.stories().any(story => @wants(story, history, aside))
 }
 
-pub fn Thread.books_to_come(self, history: History) -> List<Book> {
-  claim every book: Book { result.has(book) == @has_more_in(book, history) }
+pub fn Thread.books_to_come(self, history: History, aside: Aside) -> List<Book> {
+  claim every book: Book { result.has(book) == @has_more_in(book, history, aside) }
   claim is_as_published(result)
 
-  proof filter_keeps_order(Book.all, book => @has_more_in(book, history))
-  Book.all.filter(book => @has_more_in(book, history))
+  proof filter_keeps_order(Book.all, book => @has_more_in(book, history, aside))
+  Book.all.filter(book => @has_more_in(book, history, aside))
 }
 
 proof fn filter_keeps_order(books: [Book], is_kept: fn(Book) -> Bool) {

@@ -18,7 +18,8 @@ var steps = undo.History<Listener>.new()
 
 pub live heard = @saved.value.history
 pub live following = @saved.value.following
-pub live next = suggest(@following, @heard)
+pub live aside = @saved.value.aside
+pub live next = suggest(@following, @heard, @aside)
 pub live can_undo = @steps.can_undo()
 
 // Her next change ends this, even if it can't be saved and the old text is still there.

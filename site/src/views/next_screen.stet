@@ -19,7 +19,7 @@ import ./series_map { SeriesMap }
 const short_list_size = 3
 
 pub view NextScreen() {
-  (heard, following) = (listening.heard, listening.following)
+  (heard, following, aside) = (listening.heard, listening.following, listening.aside)
 
   <StartingPoint/>
   if listening.next is some(next) {
@@ -27,11 +27,11 @@ pub view NextScreen() {
     <Gaps
       key={next.book}
       heading="What this skips, and why"
-      passed={gaps_before(next.book, following, heard)}
+      passed={gaps_before(next.book, following, heard, aside)}
     />
   } else {
     <CaughtUp/>
-    <Gaps heading="What's still unrecorded" passed={gaps_at_end(following, heard)}/>
+    <Gaps heading="What's still unrecorded" passed={gaps_at_end(following, heard, aside)}/>
   }
   <SeriesMap heading="All of {following.title()}" shown={following.books()}/>
 }
@@ -102,7 +102,7 @@ view WayIn() {
 }
 
 view CaughtUp() {
-  others = Detective.all.filter(it => suggest(:detective(it), listening.heard) is not none)
+  others = Detective.all.filter(it => suggest(:detective(it), listening.heard, listening.aside) is not none)
 
   fn follow(detective: Detective) {
     listening.follow(:detective(detective))
@@ -138,7 +138,7 @@ view Gaps(heading: Str, passed: [Gap]) {
   if passed.is_empty() { return }
   <Listing id="gaps" heading={heading}>
     for at, gap in passed if at < @limit {
-      <BookRow book={gap.book} note={explain(gap, listening.following, listening.heard)}/>
+      <BookRow book={gap.book} note={explain(gap, listening.following, listening.heard, listening.aside)}/>
     }
     if passed.size > @limit {
       <li><button on.click={await show_the_rest()}>"Show {passed.size - @limit} more"</button></li>

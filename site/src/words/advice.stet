@@ -1,10 +1,11 @@
 // The sentences that explain a suggestion and its gaps. They're built from titles and names alone.
-import ../catalog/books { Book, recordings_of }
+import ../catalog/books { Book }
 import ../catalog/series { earlier_volumes, series_of }
 import ../catalog/stories { Story }
+import ../rules/aside { Aside }
 import ../rules/gaps { Gap }
 import ../rules/history { History }
-import ../rules/spoilers { spoiled_by, spoils, warning_for }
+import ../rules/spoilers { awaited_by, spoils, warning_for }
 import ../rules/suggestion { Suggestion }
 import ../rules/thread { Thread }
 import ./facts { titles_of }
@@ -49,22 +50,23 @@ fn new_stories_in(collection: Book, history: History) -> Text {
   "{fresh} of its {total} stories {if fresh == 1 { "is" } else { "are" }} new to you."
 }
 
-pub fn explain(gap: Gap, thread: Thread, history: History) -> Text {
+pub fn explain(gap: Gap, thread: Thread, history: History, aside: Aside) -> Text {
   // Like a warning, this has no room for plot.
   claim if gap.reason == :would_spoil {
     result
       == "It's held back, because it gives away "
-        + said_in_turn(spoiled_by(gap.book, history).map(story => Text(story.title)))
+        + said_in_turn(awaited_by(gap.book, history, aside).map(story => Text(story.title)))
         + "."
   }
 
   claim if gap.reason is :unrecorded(absence) { result.starts_with(absence.explanation) }
 
   match gap.reason {
-    :unrecorded(absence) => "{absence.explanation}{other_editions(gap.book, history)}"
+    :unrecorded(absence) => "{absence.explanation}{other_editions(gap.book, history, aside)}"
     :would_spoil =>
-      "It's held back, because it gives away {titles_of(spoiled_by(gap.book, history))}."
+      "It's held back, because it gives away {titles_of(awaited_by(gap.book, history, aside))}."
     :off_thread => "It comes earlier in the series, but {why_off(thread)}."
+    :set_aside => "You set it aside."
   }
 }
 
@@ -76,11 +78,11 @@ fn why_off(thread: Thread) -> Text {
   }
 }
 
-fn other_editions(missing: Book, history: History) -> Text {
+fn other_editions(missing: Book, history: History, aside: Aside) -> Text {
   var sentences = ""
   for story in missing.stories() {
     if history.has_heard(story) { continue }
-    edition = recordings_of(story).first() else continue
+    edition = aside.recordings_left(story).first() else continue
     what = if missing.is_collection() { story.title } else { "it" }
     sentences.add(pointer_to(edition, what, history))
   }
