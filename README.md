@@ -37,7 +37,7 @@ Tab and Enter reach everything, and these letters are quicker. Each also works w
 - A set-aside book is never suggested, planned or named in "You can hear it in…", and its links have the tag "set aside".
 - Setting aside any book but a collection gives up its story. Nothing is suggested just for that story's sake, and no book is held back to protect it. A book that spoils only given-up stories comes in its turn, with its warning.
 - Setting aside a collection gives up no story. A story whose recordings are all set aside is protected as an unrecorded one is.
-- "What this skips, and why" lists a set-aside book only if it's an earlier volume of the suggestion's series. Once you've caught up, Hear next lists the set-aside books of what you follow.
+- "What this skips, and why" lists a set-aside book only if it's an earlier volume of the suggestion's series, and lists those first. Once you've caught up, Hear next lists the set-aside books of what you follow.
 
 ### Your plan
 

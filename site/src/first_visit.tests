@@ -17,7 +17,7 @@ test "with no history, or one that can't be read, nothing counts as heard" {
   expect tab.texts(css("h1, #warning, #gaps")) == ["Hear next: The Salt Ledger"]
   expect tab.value("Following") == "Marian Teague"
   expect tab.texts(css(".intro"))[0].ends_with(
-    "Explore this book {if is_torn { unreadable } else { nothing_marked }} {find_button}"
+    "Explore this book Not for me {if is_torn { unreadable } else { nothing_marked }} {find_button}"
   )
   expect tab.is_visible(css("#map a", text: "Low Tide at Noon, spoiler warning"))
   tab.click("Your history")
@@ -69,7 +69,7 @@ test "there's a notice whatever is wrong with the saved history, and not if it's
   expect tab.is_visible(nothing_marked) == not is_damaged
 }
 
-type FirstChange = mark | check_story | pick_from_list | press_follow
+type FirstChange = mark | check_story | set_aside | pick_from_list | press_follow
 
 test "only a mark or a choice ends the notice, in every tab, or in this one if it can't be saved" {
   (change, is_full) = (each(FirstChange.all), each(false, true))
@@ -83,6 +83,7 @@ test "only a mark or a choice ends the notice, in every tab, or in this one if i
       tab.click(css("#map a", showing: "Small Catches"))
       tab.click("Heard The Borrowed Oar")
     }
+    :set_aside => tab.click("Not for me")
     :pick_from_list => tab.type("Following", "Ida Lark")
     :press_follow => {
       tab.click("Explore this book")
@@ -126,20 +127,22 @@ test "a newcomer who skips to the content comes to the way in, and hears it with
   tab.press("tab")
   expect tab.is_focused("Skip to the content")
   tab.press("enter")
-  for control in ["Mark as heard", "Explore this book", find_button] {
+  for control in ["Mark as heard", "Explore this book", "Not for me", find_button] {
     tab.press("tab")
     expect tab.texts(css(":focus")) == [control]
   }
 
   tab.press("r")
   expect Speech.queued.starts_with("Voice on. | Hear next: | The Salt Ledger | ")
-  expect Speech.queued.ends_with("Explore this book | {nothing_marked} | {find_button} | ")
+  expect Speech.queued.ends_with(
+    "Explore this book | Not for me | {nothing_marked} | {find_button} | "
+  )
   expect not tab.screen().contains("couldn't be read")
 }
 
 test "turning Read aloud on at Hear next reads that her history couldn't be read" {
   open_with_saved(with_unknown_book).press("r")
-  expect Speech.queued.ends_with("Explore this book | {unreadable} | {find_button} | ")
+  expect Speech.queued.ends_with("Explore this book | Not for me | {unreadable} | {find_button} | ")
 }
 
 test "whatever she follows, N reads the way in while nothing is marked" {
@@ -147,7 +150,9 @@ test "whatever she follows, N reads the way in while nothing is marked" {
   tab.press("r")
   tab.click(css("main button"))
   tab.press("n")
-  expect Speech.queued.ends_with("Explore this book | {nothing_marked} | {find_button} | ")
+  expect Speech.queued.ends_with(
+    "Explore this book | Not for me | {nothing_marked} | {find_button} | "
+  )
 }
 
 test "on every screen, skipping to the content passes only what she last heard and what she follows" {
@@ -170,7 +175,7 @@ test "on every screen, skipping to the content passes only what she last heard a
 test "with the keyboard alone, she can find the book that she has finished and go on from it" {
   tab = open_tab("/")
   for _ in 0..tab.count(css("header :is(a, button)")) { tab.press("tab") }
-  for control in ["Following", "Mark as heard", "Explore this book", find_button] {
+  for control in ["Following", "Mark as heard", "Explore this book", "Not for me", find_button] {
     tab.press("tab")
     expect tab.is_focused(control)
   }

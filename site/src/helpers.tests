@@ -1,17 +1,33 @@
 import json
 import test_tabs { BrowserTab, open_blank_tab }
 import ./catalog/books { Book }
+import ./rules/aside { Aside }
 import ./rules/history { History }
 import ./rules/listener { Listener }
+import ./rules/thread { Thread }
 import ./state/voice { Speech }
 
 // Opens the page for someone who follows Marian Teague, and has heard just these books.
 pub fn open_having_heard(finished: [Book], address: Str) -> BrowserTab {
-  saved = Listener { history: History.of(finished), following: :detective(:teague) }
+  open_as(Listener { history: History.of(finished), following: :detective(:teague) }, address)
+}
+
+// Opens Hear next for someone who has chosen what to follow.
+pub fn open_following(thread: Thread, finished: [Book], unwanted: [Book] = []) -> BrowserTab {
+  var saved = Listener { history: History.of(finished), following: thread, aside: Aside.of(unwanted) }
+  saved.choose(thread)
+  open_as(saved, "/")
+}
+
+fn open_as(saved: Listener, address: Str) -> BrowserTab {
   tab = open_blank_tab()
   tab.store(:local, "listener", json.encode(saved))
   tab.visit(address)
   tab
+}
+
+pub fn usual_warning(titles: Str) -> Text {
+  "Spoiler warning: this book gives away the ending of {titles}, which you haven't heard."
 }
 
 pub const nothing_marked = "You haven't marked anything as heard."

@@ -90,7 +90,8 @@ pub fn gaps_before(next: Book, thread: Thread, history: History, aside: Aside) -
           }
   }
 
-  gaps_at(passed + skipped, route, history, aside)
+  // A long list is cut short, which mustn't hide the volumes that she set aside.
+  gaps_at((passed + skipped).sorted_by(book => not aside.has(book)), route, history, aside)
 }
 
 // The thread's books that are ahead of `next` on the route.

@@ -12,6 +12,7 @@ pub table Command | letter: Str | label: Str {
   next            | "n"         | "Next book to hear"
   explore         | "e"         | "Explore that book"
   mark            | "m"         | "Mark or unmark"
+  set_aside | "x" | "Set aside or bring back"
   undo            | "u"         | "Undo a change"
   sequels         | "s"         | "Sequels or stories"
   crossovers      | "c"         | "Crossovers"
@@ -58,6 +59,7 @@ fn run(command: Command) {
     :next => navigation.go_to(:next)
     :explore => explore_suggestion()
     :mark => mark_shown_book()
+    :set_aside => set_shown_book_aside()
     :undo => listening.undo_last_change()
     :sequels => go_to_list(book => if book.is_collection() { "stories" } else { "sequels" })
     :crossovers => go_to_list(_ => "crossovers")
@@ -91,6 +93,17 @@ pub fn mark_shown_book() {
     }
     (some(:next), some(next)) => {
       listening.finish(next.book)
+      navigation.go_to_heading()
+    }
+    else => listening.announce("Open a book first.")
+  }
+}
+
+pub fn set_shown_book_aside() {
+  match (navigation.here, listening.next) {
+    (some(:book(book)), _) => listening.toggle_aside(book)
+    (some(:next), some(next)) => {
+      listening.set_aside(next.book)
       navigation.go_to_heading()
     }
     else => listening.announce("Open a book first.")

@@ -44,6 +44,21 @@ pub fn mark_story(story: Story, is_heard: Bool) {
   announce_mark(story.title, is_heard, before)
 }
 
+pub fn set_aside(book: Book) {
+  if change(listener => listener.set_aside(book)) is none { return }
+  announce("{book.title()} is set aside.", offers_undo: true)
+}
+
+pub fn bring_back(book: Book) {
+  if change(listener => listener.bring_back(book)) is none { return }
+  announce("{book.title()} is brought back.", offers_undo: true)
+}
+
+pub fn toggle_aside(book: Book) {
+  if @heard.has_finished(book) { return announce("You've already heard {book.title()}.") }
+  if @aside.has(book) { bring_back(book) } else { set_aside(book) }
+}
+
 pub fn clear_history() {
   if change(listener => listener.history = History()) is none { return }
   announce("Your history is cleared.", offers_undo: true)

@@ -90,3 +90,14 @@ test "pressing Follow for the detective she already follows is a choice, until i
   toggle_at(tab, :wolf_note)
   expect followed_in(tab) == "Ida Lark"
 }
+
+test "setting a book aside keeps another tab's mark, and does nothing if that finished the book" {
+  finished = each(Book.lamplighter, Book.salt_ledger)
+  tab = open_having_heard([], "/#book-salt_ledger")
+  save_unnoticed(tab, [finished])
+  tab.press("x")
+  expect saved_titles(tab) == [finished.title()]
+  toggle_at(tab, finished)
+  tab.press("a")
+  expect tab.is_visible("The Salt Ledger, set aside") == (finished != :salt_ledger)
+}

@@ -135,7 +135,9 @@ test "so do the repeats of Enter, which presses a link or a button only once" {
     ("/", "Skip to the content"),
     ("/", "Mark as heard"),
     ("/", "Explore this book"),
+    ("/", "Not for me"),
     ("/#book-wolf_note", "Mark as heard"),
+    ("/#book-wolf_note", "Not for me"),
     ("/#book-low_tide", "Remind me how The Salt Ledger ended"),
     ("/#series-harbor", "Follow The Harbor Mysteries"),
   )
@@ -188,7 +190,7 @@ test "a mark that couldn't be saved is said to be so" {
   expect Speech.queued == "{unsaved} | The Salt Ledger is marked as heard. | "
 }
 
-type Change = mark | unmark | check_story | follow | clear | undo
+type Change = mark | unmark | check_story | follow | set_aside | clear | undo
 
 test "the voice says that a change is unsaved just when the screen does, whatever the change" {
   (change, is_full) = (each(Change.all), each(false, true))
@@ -196,7 +198,7 @@ test "the voice says that a change is unsaved just when the screen does, whateve
   tab.press("r")
   tab.click("Heard The Wrong Hat")
   tab.press(match change {
-    :mark | :follow => "n"
+    :mark | :follow | :set_aside => "n"
     :unmark | :clear | :undo => "h"
     :check_story => "s"
   })
@@ -207,6 +209,7 @@ test "the voice says that a change is unsaved just when the screen does, whateve
     :unmark => tab.click("Remove The Salt Ledger")
     :check_story => tab.click("Heard A Ticket for the Dog")
     :follow => tab.type("Following", "Ida Lark")
+    :set_aside => tab.click("Not for me")
     :clear => {
       tab.click("Clear the history")
       tab.click("Clear it")

@@ -21,6 +21,11 @@ pub view BookScreen(book: Book) {
         <Icon name={if is_marked { icons.x } else { icons.check }}/>
         if is_marked { "Remove from history" } else { "Mark as heard" }
       </button>
+      if not listening.heard.has_finished(book) {
+        <button on.click={commands.set_shown_book_aside()}>
+          if listening.aside.has(book) { "Bring it back" } else { "Not for me" }
+        </button>
+      }
       <p>{book_progress(book, listening.heard)}</p>
     </div>
     <Recaps book={book}/>

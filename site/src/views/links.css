@@ -47,7 +47,7 @@
 }
 
 .tag-heard, .tag-begun { color: var(--line) }
-.tag-unrecorded { border-style: dashed; color: var(--muted-foreground) }
+.tag-unrecorded, .tag-set_aside { border-style: dashed; color: var(--muted-foreground) }
 .tag-next { border-color: var(--line); background: var(--line); color: var(--panel); font-weight: 600 }
 .book-link:has(.tag-next) .token { box-shadow: 0 0 0 2px var(--panel), 0 0 0 5px var(--line) }
 .tag-spoiler { background: var(--caution-wash); color: var(--caution) }

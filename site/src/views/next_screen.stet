@@ -80,6 +80,7 @@ view Suggested(next: Suggestion) {
         <Icon name={icons.check}/>"Mark as heard"
       </button>
       <a class="button" href={Place.book(next.book).address()}>"Explore this book"</a>
+      <button on.click={commands.set_shown_book_aside()}>"Not for me"</button>
     </div>
     if listening.heard.entries.is_empty() { <WayIn/> }
   </BookSummary>
