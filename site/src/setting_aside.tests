@@ -1,7 +1,7 @@
 // Turning a book down, and bringing it back.
 import test_tabs { css, open_tab }
 import ./catalog/books { Book }
-import ./helpers { FakeSpeech, open_following, open_having_heard, usual_warning }
+import ./helpers { FakeSpeech, nothing_marked, open_following, open_having_heard, usual_warning }
 import ./state/voice { Speech }
 
 with test_tabs, Speech = FakeSpeech {}
@@ -70,6 +70,11 @@ test "an unrecorded book can be set aside for good, and its sequel then comes in
     usual_warning("A Bell Under Water"),
     "A Bell Under Water, not recorded, set aside You set it aside.",
   ]
+  tab.press("h")
+  tab.press_in("Bring it back: A Bell Under Water", "enter")
+  expect tab.is_focused(css("h1")) and tab.count(css("#aside")) == 0
+  tab.press("n")
+  expect tab.texts(css("h1")) == ["Hear next: Low Tide at Noon"]
 }
 
 test "marking a set-aside book brings it back, and one Undo sets it aside again" {
@@ -114,4 +119,65 @@ test "X says why it can do nothing where no book is shown" {
   tab = open_tab("/#books")
   tab.press("x")
   expect tab.is_visible("Open a book first.")
+}
+
+test "Your history lists what's set aside, and hands on the focus when one is brought back" {
+  tab = open_following(:detective(:teague), [], unwanted: [:wolf_note, :low_tide, :salt_ledger])
+  tab.press("h")
+  tab.press("r")
+  tab.focus(css("#aside a", showing: "The Wolf Note"))
+  expect Speech.queued.ends_with(" | The Wolf Note, set aside | Link | ")
+  tab.press("tab")
+  tab.press("enter")
+  expect tab.is_focused(css("h2", text: "Set aside"))
+  expect tab.texts(css("#aside li")) == [
+    "The Salt Ledger, set aside Bring it back",
+    "Low Tide at Noon, spoiler warning, set aside Bring it back",
+  ]
+  tab.click("Undo the last change")
+  expect tab.count(css("#aside li")) == 3
+}
+
+test "once she's caught up, her thread's set-aside books are listed, and outlast clearing" {
+  tab = open_following(:series(:constable), [:lamplighter], unwanted: [:wolf_note])
+  tab.press("x")
+  expect tab.is_focused(css("h1", text: "You've caught up with The Constable Years"))
+  expect tab.texts(css(".blurb, #aside h2, #aside li, #gaps h2, #gaps a")) == [
+    "There's nothing more on record that you haven't set aside, but there are other cases to hear.",
+    "Set aside",
+    "Nine Wet Footprints, set aside",
+    "What's still unrecorded",
+    "A Whistle in the Fog, not recorded",
+  ]
+  tab.press("h")
+  tab.click("Clear the history")
+  tab.click("Clear it")
+  expect tab.texts(css("#aside .book-title")) == ["The Wolf Note", "Nine Wet Footprints"]
+}
+
+test "a book that she set aside doesn't change what's said when another thread runs out" {
+  tab = open_following(:series(:constable), [:lamplighter, :wet_footprints], unwanted: [:wolf_note])
+  expect tab.texts(css(".blurb, #aside"))
+    == ["There's nothing more on record, but there are other cases to hear."]
+}
+
+test "she isn't told that she has heard everything while a recording is set aside" {
+  unwanted = each(Book.last_ferry, Book.left_luggage, Book.whistle_in_the_fog)
+  heard = Book.all.filter(book => book.is_recorded() and book != unwanted)
+  tab = open_following(:detective(:teague), heard, unwanted: [unwanted])
+  expect tab.texts(css(".intro p, .intro button")) == [
+    if unwanted.is_recorded() {
+      "In fact, there's nothing more on record that you haven't set aside."
+    } else {
+      "In fact, you've heard every story that has been recorded."
+    },
+  ]
+}
+
+test "someone who turns down every suggestion has heard nothing, and still has the way in" {
+  tab = open_tab("/")
+  for _ in Book.all { tab.press("x") }
+  expect tab.texts(css("h1")) == ["You've caught up with Marian Teague"]
+  expect tab.is_visible(nothing_marked) and tab.is_visible("Find a book you've finished")
+  expect tab.texts(css("#aside .book-title")).size == 10
 }

@@ -22,6 +22,12 @@ pub fn Aside.of(unwanted: [Book]) -> Aside {
 
 pub fn Aside.has(self, book: Book) -> Bool { @books.has(book) }
 
+pub fn Aside.among(self, shelf: [Book]) -> List<Book> {
+  claim every book: Book { result.has(book) == (shelf.has(book) and @has(book)) }
+
+  shelf.filter(book => @has(book))
+}
+
 // Turning down a collection says nothing about any one of its stories.
 pub fn Aside.gives_up(self, story: Story) -> Bool {
   claim result == any book: Book {

@@ -1,5 +1,6 @@
 // Everything that she has marked, with ways to correct it.
 import widgets/dialog
+import ../catalog/books { Book }
 import ../catalog/stories { Story }
 import ../rules/history { Entry }
 import ../rules/place { Place }
@@ -7,7 +8,7 @@ import ../state/focus
 import ../state/listening
 import ../state/navigation
 import ../words/progress { entry_note, unreadable_notice }
-import ./links { Listing }
+import ./links { BookLink, Listing }
 
 pub view HistoryScreen() {
   entries = listening.heard.entries
@@ -31,6 +32,28 @@ pub view HistoryScreen() {
     if entries.is_empty() {
       <li>
         "Nothing yet. " <a href={Place.shelves.address()}>"Choose a book that you've heard"</a>"."
+      </li>
+    }
+  </Listing>
+  <SetAside/>
+}
+
+view SetAside() {
+  live unwanted = listening.aside.among(Book.all)
+
+  fn bring_back(book: Book) {
+    listening.bring_back(book)
+    focus.move_to(if @unwanted.is_empty() { "heading" } else { "aside-heading" })
+  }
+
+  if @unwanted.is_empty() { return }
+  <Listing id="aside" heading="Set aside">
+    for book in @unwanted {
+      <li class="entry">
+        <div><BookLink book={book}/></div>
+        <button aria-label="Bring it back: {book.title()}" on.click={bring_back(book)}>
+          "Bring it back"
+        </button>
       </li>
     }
   </Listing>

@@ -1,7 +1,7 @@
 // Follows every link with Enter. Where a link should lead is judged by its words, and not by its
 // address. app.tests has the test that Tab reaches them all.
 import test_tabs { BrowserTab, css, open_tab }
-import ../helpers { open_having_heard }
+import ../helpers { open_following, open_having_heard }
 import ../rules/place { all_places }
 
 with test_tabs
@@ -10,7 +10,7 @@ with test_tabs
 const regions: List<Text> = [
   "#trail", "header", ".starting-point", "main > p", ".intro", "#gaps", "#map", "#entries",
   "#hear-first", "#sequels", "#crossovers", "#narrators", "#detectives", "#series", "#editions",
-  "#given-away",
+  "#given-away", "#aside",
 ]
 
 test "on every screen, Enter on each link puts the focus on the heading that it names" {
@@ -27,6 +27,14 @@ test "so it does at the end of a thread" {
   set_time_limit(120s)
   tab = open_having_heard(Book.all.filter(book => book.is_recorded()), "/")
   expect tab.is_visible("What's still unrecorded")
+  follow_every_link(tab)
+}
+
+test "so it does in the lists of what she has set aside" {
+  set_time_limit(120s)
+  tab = open_following(:series(:constable), [:lamplighter], unwanted: [:wet_footprints])
+  tab.press(each("n", "h"))
+  expect tab.count(css("#aside a")) == 1
   follow_every_link(tab)
 }
 

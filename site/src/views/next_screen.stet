@@ -1,5 +1,6 @@
 // The first screen: one suggestion, why it was chosen, and what it passes over.
 import icons { Icon }
+import ../catalog/books { Book }
 import ../catalog/people { Detective }
 import ../rules/gaps { Gap, gaps_at_end, gaps_before }
 import ../rules/place { Place }
@@ -9,7 +10,7 @@ import ../state/commands
 import ../state/dialogs
 import ../state/listening
 import ../state/navigation
-import ../words/advice { explain, reason_for }
+import ../words/advice { explain, outlook_at_end, reason_for }
 import ../words/progress { unreadable_notice }
 import ./book_summary { BookSummary }
 import ./links { BookRow, Listing }
@@ -31,6 +32,7 @@ pub view NextScreen() {
     />
   } else {
     <CaughtUp/>
+    <SetAside unwanted={aside.among(following.books())}/>
     <Gaps heading="What's still unrecorded" passed={gaps_at_end(following, heard, aside)}/>
   }
   <SeriesMap heading="All of {following.title()}" shown={following.books()}/>
@@ -113,18 +115,22 @@ view CaughtUp() {
   <div class="intro">
     <h1 id="heading" tabindex="-1">"You've caught up with {listening.following.title()}"</h1>
     <p class="blurb">
-      if others.is_empty() {
-        "In fact, you've heard every story that has been recorded."
-      } else {
-        "There's nothing more on record, but there are other cases to hear."
-      }
+      {outlook_at_end(listening.following, listening.heard, not others.is_empty())}
     </p>
     <div class="row">
       for detective in others {
         <button class="primary" on.click={follow(detective)}>"Follow {detective.full_name}"</button>
       }
     </div>
+    if listening.heard.entries.is_empty() { <WayIn/> }
   </div>
+}
+
+view SetAside(unwanted: [Book]) {
+  if unwanted.is_empty() { return }
+  <Listing id="aside" heading="Set aside">
+    for book in unwanted { <BookRow book={book}/> }
+  </Listing>
 }
 
 view Gaps(heading: Str, passed: [Gap]) {

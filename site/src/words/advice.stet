@@ -6,7 +6,7 @@ import ../rules/aside { Aside }
 import ../rules/gaps { Gap }
 import ../rules/history { History }
 import ../rules/spoilers { awaited_by, spoils, warning_for }
-import ../rules/suggestion { Suggestion }
+import ../rules/suggestion { Suggestion, suggest }
 import ../rules/thread { Thread }
 import ./facts { titles_of }
 import ./phrases { said_in_turn }
@@ -48,6 +48,24 @@ fn new_stories_in(collection: Book, history: History) -> Text {
   fresh = total - history.heard_count(collection)
   if fresh == total { return "All {total} of its stories are new to you." }
   "{fresh} of its {total} stories {if fresh == 1 { "is" } else { "are" }} new to you."
+}
+
+// She can catch up by setting books aside, and mustn't then be told that she has heard them, or
+// that they have no recording.
+pub fn outlook_at_end(thread: Thread, history: History, has_other_cases: Bool) -> Text {
+  if has_other_cases {
+    if suggest(thread, history, Aside()) is none {
+      return "There's nothing more on record, but there are other cases to hear."
+    }
+
+    return "There's nothing more on record that you haven't set aside, but there are other cases to hear."
+  }
+
+  if Book.all.all(book => history.has_finished(book) or not book.is_recorded()) {
+    return "In fact, you've heard every story that has been recorded."
+  }
+
+  "In fact, there's nothing more on record that you haven't set aside."
 }
 
 pub fn explain(gap: Gap, thread: Thread, history: History, aside: Aside) -> Text {

@@ -1,5 +1,3 @@
-import ../rules/suggestion { suggest }
-
 fn reason(thread: Thread, finished: [Book]) -> Text? {
   history = History.of(finished)
   reason_for(try suggest(thread, history, Aside()), thread, history)
