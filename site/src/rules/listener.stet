@@ -4,7 +4,7 @@ import ../catalog/books { Book }
 import ../catalog/stories { Story }
 import ./aside { Aside }
 import ./history { Entry, History }
-import ./suggestion { suggest }
+import ./suggestion { Suggestion, suggest }
 import ./thread { Thread }
 
 const first_thread = Thread.detective(:teague)
@@ -26,6 +26,8 @@ pub fn Listener.new() -> Listener {
 
   Listener { history: History(), following: first_thread }
 }
+
+pub fn Listener.next(self) -> Suggestion? { suggest(@following, @history, @aside) }
 
 // Whether she chose what she follows. The page only ever guesses at a detective.
 fn Listener.has_chosen(self) -> Bool { @is_detective_chosen or @following is not :detective(_) }
@@ -71,7 +73,7 @@ pub fn Listener.finish(edit self, book: Book) {
   claim brings_back_the_finished(old self, self)
 
   entry = Entry.book(book)
-  is_own_idea = suggest(@following, @history, @aside)?.book != book
+  is_own_idea = @next()?.book != book
   @history.add(entry)
   @aside.remove_finished(@history)
   if not @has_chosen() and is_own_idea and not @follows_detective_of(entry) {

@@ -87,7 +87,17 @@ pub fn warning_for(book: Book, history: History) -> Text? {
         + ", which you haven't heard."
   }
 
-  titles = spoiled_by(book, history).map(story => Text(story.title))
-  if titles.is_empty() { return none }
+  spoiled = spoiled_by(book, history)
+  if spoiled.is_empty() { none } else { warning_about(spoiled) }
+}
+
+pub fn warning_about(spoiled: [Story]) -> Text {
+  claim every story in spoiled { result.contains(story.title) }
+  claim result
+    == "Spoiler warning: this book gives away the ending of "
+      + said_in_turn(spoiled.map(story => Text(story.title)))
+      + ", which you haven't heard."
+
+  titles = spoiled.map(story => Text(story.title))
   "Spoiler warning: this book gives away the ending of {spoken_list(titles)}, which you haven't heard."
 }
