@@ -12,6 +12,7 @@ import ./views/history_screen { HistoryScreen }
 import ./views/keys { KeyReminders, KeysDialog }
 import ./views/masthead { Masthead }
 import ./views/next_screen { NextScreen }
+import ./views/plan_screen { PlanScreen }
 import ./views/thread_screen { ShelvesScreen, ThreadScreen }
 import ./views/trail_panel { TrailPanel }
 
@@ -37,6 +38,7 @@ view Page() {
 view Screen(shown: Place?) {
   match shown {
     some(:next) => <NextScreen/>
+    some(:plan) => <PlanScreen/>
     some(:book(book)) => <BookScreen book={book}/>
     some(:thread(subject)) => <ThreadScreen subject={subject}/>
     some(:shelves) => <ShelvesScreen/>

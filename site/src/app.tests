@@ -166,7 +166,7 @@ test "every kind of screen fits a small phone" {
   tab = open_as_each_patron("/")
   tab.resize(320, 640)
   for slug in [
-    "next", "books", "history", "book-low_tide", "book-table_for_three", "series-harbor",
+    "next", "plan", "books", "history", "book-low_tide", "book-table_for_three", "series-harbor",
   ] {
     tab.visit("/#{slug}")
     expect not tab.overflows_horizontally(css("html"))

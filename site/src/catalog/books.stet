@@ -72,6 +72,13 @@ pub fn Book.narrators(self) -> List<Narrator> {
   }
 }
 
+pub fn Book.minutes(self) -> Int {
+  match @audio {
+    :recorded(_, minutes) => minutes
+    :missing(_) => 0
+  }
+}
+
 // Everyone who investigates in this book, in order of appearance.
 pub fn Book.detectives(self) -> List<Detective> {
   Set.of(@stories().flat_map(story => story.detectives.list())).keys()

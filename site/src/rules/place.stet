@@ -4,16 +4,17 @@ import json { Json }
 import ../catalog/books { Book }
 import ./thread { Thread, all_threads }
 
-pub type Place = next | shelves | history | book(Book) | thread(Thread)
+pub type Place = next | plan | shelves | history | book(Book) | thread(Thread)
 pub Place is Json
 
-pub const all_places: List<Place> = [Place.next, Place.shelves, Place.history]
+pub const all_places: List<Place> = [Place.next, Place.plan, Place.shelves, Place.history]
   + Book.all.map(book => Place.book(book))
   + all_threads.map(thread => Place.thread(thread))
 
 pub fn Place.title(self) -> Text {
   match self {
     :next => "Hear next"
+    :plan => "Your plan"
     :shelves => "All books"
     :history => "Your history"
     :book(book) => book.title()
@@ -24,6 +25,7 @@ pub fn Place.title(self) -> Text {
 pub fn Place.slug(self) -> Text {
   match self {
     :next => "next"
+    :plan => "plan"
     :shelves => "books"
     :history => "history"
     :book(book) => "book-{book.name}"

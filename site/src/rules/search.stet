@@ -29,7 +29,7 @@ fn entry_for(place: Place) -> Match? {
   match place {
     :book(book) => Match { label: book.title(), place }
     :thread(thread) => Match { label: "{thread.title()}, {thread.kind().lower_ascii()}", place }
-    :next | :shelves | :history => none
+    :next | :plan | :shelves | :history => none
   }
 }
 

@@ -11,8 +11,9 @@ import ./voice
 pub table Command | letter: Str | label: Str {
   next            | "n"         | "Next book to hear"
   explore         | "e"         | "Explore that book"
+  plan            | "p"         | "Plan your next books"
   mark            | "m"         | "Mark or unmark"
-  set_aside | "x" | "Set aside or bring back"
+  set_aside       | "x"         | "Set aside or bring back"
   undo            | "u"         | "Undo a change"
   sequels         | "s"         | "Sequels or stories"
   crossovers      | "c"         | "Crossovers"
@@ -58,6 +59,7 @@ fn run(command: Command) {
   match command {
     :next => navigation.go_to(:next)
     :explore => explore_suggestion()
+    :plan => navigation.go_to(:plan)
     :mark => mark_shown_book()
     :set_aside => set_shown_book_aside()
     :undo => listening.undo_last_change()

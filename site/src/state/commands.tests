@@ -15,6 +15,7 @@ test "each letter goes where the list of keys says" {
     ("b", css("h1", text: "Low Tide at Noon")),
     ("f", css("h1", text: "All books")),
     ("h", css("h1", text: "Your history")),
+    ("p", css("h1", text: "Your plan")),
     ("t", css("h2", text: "Your trail")),
     ("n", css("h1", text: "Hear next: Low Tide at Noon")),
     ("g", css("#finder")),

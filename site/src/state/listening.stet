@@ -6,6 +6,7 @@ import ../catalog/books { Book }
 import ../catalog/stories { Story }
 import ../rules/history { Entry, History }
 import ../rules/listener { Listener }
+import ../rules/plan { plan_for }
 import ../rules/thread { Thread }
 import ../words/advice { headline }
 import ./focus
@@ -19,6 +20,7 @@ pub live heard = @saved.value.history
 pub live following = @saved.value.following
 pub live aside = @saved.value.aside
 pub live next = @saved.value.next()
+pub live plan = plan_for(@saved.value)
 pub live can_undo = @steps.can_undo()
 
 // Her next change ends this, even if it can't be saved and the old text is still there.

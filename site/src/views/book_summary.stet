@@ -12,13 +12,15 @@ pub view BookSummary(book: Book, warning: Text?, lead_in: Str = "", children: vi
         if not lead_in.is_empty() { <span class="lead-in">"{lead_in}: "</span> }
         {book.title()}
       </h1>
-      if warning is some(text) {
-        <p id="warning" class="spoiler-warning"><Icon name={icons.triangle_alert}/>{text}</p>
-      }
+      if warning is some(text) { <SpoilerWarning id="warning" text={text}/> }
       <p class="facts">{byline(book)}" "<br/>{audio_details(book)}</p>
       <p class="blurb">{blurb(book)}</p>
       children()
     </div>
     <Cover book={book}/>
   </div>
+}
+
+pub view SpoilerWarning(text: Str, ...p) {
+  <p class="spoiler-warning" ...><Icon name={icons.triangle_alert}/>{text}</p>
 }

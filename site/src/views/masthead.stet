@@ -13,7 +13,7 @@ pub view Masthead() {
     </a>
     <span class="name"><Icon name={icons.headphones}/>"The Next Book to Hear"</span>
     <nav aria-label="Main">
-      for item in [Place.next, Place.shelves, Place.history] key item.slug() {
+      for item in [Place.next, Place.plan, Place.shelves, Place.history] key item.slug() {
         <a href={item.address()} aria-current={if navigation.here == item { "page" }}>
           {item.title()}
         </a>

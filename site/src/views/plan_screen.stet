@@ -1,0 +1,39 @@
+// The next few books, to order together.
+import ../rules/plan { Row }
+import ../state/listening
+import ../state/navigation
+import ../words/order { plan_summary, row_note }
+import ./book_summary { SpoilerWarning }
+import ./links { BookLink }
+
+// The list is part of the intro, so that Read aloud reads all of it with the heading.
+pub view PlanScreen() {
+  rows = listening.plan
+
+  <div class="intro">
+    <h1 id="heading" tabindex="-1">"Your plan"</h1>
+    <p class="blurb">{plan_summary(rows)}</p>
+    if not rows.is_empty() {
+      <ol id="plan" role="list" aria-labelledby="heading">
+        for at, row in rows key row.book { <PlanRow number={at + 1} row={row}/> }
+      </ol>
+    }
+  </div>
+}
+
+view PlanRow(number: Int, row: Row) {
+  fn set_aside() {
+    listening.set_aside(row.book)
+    navigation.go_to_heading()
+  }
+
+  <li class="entry">
+    <div>
+      // The number is text, since Read aloud can't see a list's own markers.
+      <div class="title"><span class="position">"{number}. "</span><BookLink book={row.book}/></div>
+      <p class="muted">{row_note(row)}</p>
+      for warning in row.warnings { <SpoilerWarning text={warning}/> }
+    </div>
+    <button aria-label="Not for me: {row.book.title()}" on.click={set_aside()}>"Not for me"</button>
+  </li>
+}

@@ -1,0 +1,156 @@
+import test_tabs { BrowserTab, css, open_tab }
+import ../helpers { FakeSpeech, open_following, usual_warning }
+import ../rules/thread { all_threads }
+import ../state/voice { Speech }
+
+with test_tabs, Speech = FakeSpeech {}
+
+fn titles(tab: BrowserTab) -> List<Text> { tab.texts(css("#plan .book-title")) }
+
+fn summary(tab: BrowserTab) -> Text { tab.texts(css("h1 + p"))[0] }
+
+fn warnings_in_row(tab: BrowserTab, number: Int) -> List<Text> {
+  tab.texts(css("#plan li:nth-child({number}) .spoiler-warning"))
+}
+
+test "P shows five books and marks none, and B goes back" {
+  tab = open_tab("/")
+  tab.press(each("p", "alt+shift+p"))
+  expect tab.is_focused(css("h1", text: "Your plan"))
+  expect summary(tab) == "5 books, 33 hours 15 minutes."
+  expect tab.texts(css("#plan li")) == [
+    "1. The Salt Ledger, hear next Read by Ruth Adeyemi, in 8 hours 10 minutes. Not for me",
+    "2. Low Tide at Noon, spoiler warning Read by Ruth Adeyemi, in 9 hours 20 minutes. Spoiler warning: hear this only after The Salt Ledger. Not for me",
+    "3. The Lamplighter's Round Read by Colm Brandt, in 6 hours 15 minutes. Not for me",
+    "4. Nine Wet Footprints, spoiler warning Read by Colm Brandt, in 6 hours 40 minutes. Spoiler warning: hear this only after The Lamplighter's Round. Not for me",
+    "5. Small Catches Read by Colm Brandt, in 2 hours 50 minutes. Not for me",
+  ]
+  expect tab.texts(css("header [aria-current]")) == ["Your plan"]
+  tab.reload()
+  expect tab.texts(css("#trail a")) == ["Hear next", "Your plan"]
+  tab.press("b")
+  expect tab.is_focused(css("h1", text: "Hear next: The Salt Ledger"))
+  tab.press("h")
+  expect tab.has_text(css("main"), "You've heard 0 of 23")
+}
+
+test "a book that spoils a given-up story is planned in its turn" {
+  tab = open_following(:detective(:teague), [:salt_ledger], unwanted: [:bell_under_water])
+  tab.click("Your plan")
+  expect summary(tab) == "5 books, 42 hours 21 minutes."
+  expect titles(tab) == [
+    "The Pilot's Widow",
+    "Low Tide at Noon",
+    "The Last Ferry Out",
+    "The Lamplighter's Round",
+    "Nine Wet Footprints",
+  ]
+  expect warnings_in_row(tab, 3)
+    == ["Spoiler warning: hear this only after The Pilot's Widow and Low Tide at Noon."]
+}
+
+test "detours are called so, and setting a row aside plans again from the heading" {
+  tab = open_following(:narrator(:adeyemi), [:salt_ledger, :low_tide])
+  tab.press("p")
+  expect titles(tab) == [
+    "The Empty Berth",
+    "Signal at Danger",
+    "The Wolf Note",
+    "Eighty-Seven Keys",
+    "A Duet for Strangers",
+  ]
+  expect tab.texts(css("#plan li")).map(row => row.contains("This is a detour."))
+    == [true, false, true, true, false]
+  tab.press_in("Not for me: The Empty Berth", "enter")
+  expect tab.is_focused(css("h1")) and tab.is_visible("The Empty Berth is set aside.")
+  expect summary(tab) == "5 books, 41 hours 50 minutes."
+  expect titles(tab) == [
+    "Signal at Danger",
+    "The Wolf Note",
+    "Eighty-Seven Keys",
+    "A Duet for Strangers",
+    "The Pilot's Widow",
+  ]
+  expect warnings_in_row(tab, 1) == [usual_warning("The Empty Berth")]
+  tab.press("u")
+  expect titles(tab)[0] == "The Empty Berth"
+}
+
+test "a double click sets only one row aside" {
+  tab = open_tab("/#plan")
+  tab.double_click("Not for me: The Salt Ledger")
+  expect titles(tab)[0] == "Low Tide at Noon"
+}
+
+test "a story loses its row with its collection, and then gets the usual warning" {
+  tab = open_following(:series(:night_train), [:empty_berth, :signal_at_danger])
+  tab.press("p")
+  expect titles(tab) == ["Left Luggage", "The Wolf Note", "The Midnight Connection"]
+  expect warnings_in_row(tab, 3)
+    == ["Spoiler warning: hear this only after Left Luggage and The Wolf Note."]
+  tab.click("Not for me: Left Luggage")
+  expect summary(tab) == "2 books, 15 hours 50 minutes."
+  expect warnings_in_row(tab, 2)
+    == ["Spoiler warning: hear this only after The Wolf Note.", usual_warning("Snow on the Line")]
+  tab.press("n")
+  tab.press("m")
+  expect tab.texts(css("#gaps li"))
+    == ["Snow on the Line, not recorded It was thought too short to record by itself."]
+}
+
+test "a given-up story has no stand-in in the plan" {
+  tab = open_following(:series(:night_train), [:empty_berth, :signal_at_danger], unwanted: [
+    :snow_on_the_line,
+  ])
+  tab.press("p")
+  expect titles(tab) == ["The Wolf Note", "The Midnight Connection"]
+}
+
+test "a plan may have one book" {
+  tab = open_following(:detective(:lark), [
+    :wolf_note, :eighty_seven_keys, :duet_for_strangers, :left_luggage, :midnight_connection,
+  ])
+  for key in ["x", "p"] { tab.press(key) }
+  expect summary(tab) == "1 book, 3 hours 55 minutes."
+}
+
+test "an empty plan says so and has no button, until the history is cleared" {
+  tab = open_following(:series(:constable), [:lamplighter])
+  for key in ["x", "p"] { tab.press(key) }
+  expect tab.texts(css("main")) == ["Your plan There's nothing left to plan."]
+  tab.press("h")
+  tab.click("Clear the history")
+  tab.click("Clear it")
+  tab.press("p")
+  expect titles(tab) == ["The Lamplighter's Round"]
+}
+
+test "Read aloud reads the whole plan with the heading, and a row's warnings with its link" {
+  tab = open_following(:series(:night_train), [:empty_berth, :signal_at_danger], unwanted: [
+    :left_luggage,
+  ])
+  tab.press("r")
+  tab.press("p")
+  first = "1. | The Wolf Note, hear next | Read by June Sato, in 7 hours. This is a detour."
+  second = "2. | The Midnight Connection, spoiler warning | Read by Peter Varga, in 8 hours 50 minutes. | Spoiler warning: hear this only after The Wolf Note. | {usual_warning("Snow on the Line")}"
+  expect Speech.queued.starts_with(
+    "Your plan | 2 books, 15 hours 50 minutes. | {first} | Not for me | {second} | Not for me | "
+  )
+  for words in ["{first} | Link", "Not for me: The Wolf Note | Button", "{second} | Link"] {
+    tab.press("tab")
+    expect Speech.queued == "{words} | "
+  }
+}
+
+test "marking each suggestion in another tab gives the plan's books in order" {
+  set_time_limit(120s)
+  tab = open_following(each(all_threads), [], unwanted: [:bell_under_water, :left_luggage])
+  other_tab = open_tab("/#plan")
+  planned = titles(other_tab)
+  for title in planned {
+    expect tab.texts(css("h1")) == ["Hear next: {title}"] and titles(other_tab)[0] == title
+    tab.press("m")
+  }
+
+  expect planned.size == 5 or tab.texts(css("h1"))[0].starts_with("You've caught up")
+}
