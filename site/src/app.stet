@@ -3,6 +3,7 @@ import widgets/dialog
 import widgets/toasts
 import ./rules/place { Place }
 import ./state/commands
+import ./state/copying { BrowserCopier, Copier }
 import ./state/dialogs
 import ./state/navigation
 import ./state/voice { BrowserSpeech, Speech }
@@ -18,7 +19,7 @@ import ./views/trail_panel { TrailPanel }
 
 const config = site.Config { base: "./" }
 
-with Speech = BrowserSpeech {}
+with Speech = BrowserSpeech {}, Copier = BrowserCopier {}
 
 view Page() {
   <div id="top" on.mount={voice.follow_the_focus()} on.keydown={commands.press(event)}>

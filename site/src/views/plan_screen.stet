@@ -1,5 +1,7 @@
 // The next few books, to order together.
+import icons { Icon }
 import ../rules/plan { Row }
+import ../state/copying
 import ../state/listening
 import ../state/navigation
 import ../words/order { plan_summary, row_note }
@@ -17,6 +19,11 @@ pub view PlanScreen() {
       <ol id="plan" role="list" aria-labelledby="heading">
         for at, row in rows key row.book { <PlanRow number={at + 1} row={row}/> }
       </ol>
+      <div class="row">
+        <button class="primary" on.click={await copying.copy_plan()}>
+          <Icon name={icons.clipboard_list}/>"Copy this list"
+        </button>
+      </div>
     }
   </div>
 }

@@ -1,6 +1,7 @@
 import test_tabs { BrowserTab, css, open_tab }
 import ../helpers { FakeSpeech, open_following, usual_warning }
 import ../rules/thread { all_threads }
+import ../state/copying { Copier }
 import ../state/voice { Speech }
 
 with test_tabs, Speech = FakeSpeech {}
@@ -133,9 +134,8 @@ test "Read aloud reads the whole plan with the heading, and a row's warnings wit
   tab.press("p")
   first = "1. | The Wolf Note, hear next | Read by June Sato, in 7 hours. This is a detour."
   second = "2. | The Midnight Connection, spoiler warning | Read by Peter Varga, in 8 hours 50 minutes. | Spoiler warning: hear this only after The Wolf Note. | {usual_warning("Snow on the Line")}"
-  expect Speech.queued.starts_with(
-    "Your plan | 2 books, 15 hours 50 minutes. | {first} | Not for me | {second} | Not for me | "
-  )
+  expect Speech.queued
+    == "Your plan | 2 books, 15 hours 50 minutes. | {first} | Not for me | {second} | Not for me | Copy this list | "
   for words in ["{first} | Link", "Not for me: The Wolf Note | Button", "{second} | Link"] {
     tab.press("tab")
     expect Speech.queued == "{words} | "
@@ -153,4 +153,54 @@ test "marking each suggestion in another tab gives the plan's books in order" {
   }
 
   expect planned.size == 5 or tab.texts(css("h1"))[0].starts_with("You've caught up")
+}
+
+fn copied_lines(tab: BrowserTab) -> List<Text> {
+  tab.press_in("Copy this list", "enter")
+  expect tab.is_visible("Your plan is copied.") and tab.is_focused("Copy this list")
+  (tab.copied() else panic("nothing was copied")).split('\n').list().map(line => Text(line))
+}
+
+test "the copy has one line to a book, with no tags or buttons" {
+  tab = open_tab("/#plan")
+  tab.press("r")
+  expect copied_lines(tab) == [
+    "1. The Salt Ledger. Read by Ruth Adeyemi, in 8 hours 10 minutes.",
+    "2. Low Tide at Noon. Read by Ruth Adeyemi, in 9 hours 20 minutes. Spoiler warning: hear this only after The Salt Ledger.",
+    "3. The Lamplighter's Round. Read by Colm Brandt, in 6 hours 15 minutes.",
+    "4. Nine Wet Footprints. Read by Colm Brandt, in 6 hours 40 minutes. Spoiler warning: hear this only after The Lamplighter's Round.",
+    "5. Small Catches. Read by Colm Brandt, in 2 hours 50 minutes.",
+  ]
+  expect Speech.queued == "Your plan is copied. | "
+}
+
+test "a copied line says that it's a detour before its warning" {
+  tab = open_following(:narrator(:adeyemi), [:salt_ledger, :low_tide])
+  tab.press("p")
+  expect copied_lines(tab)[3]
+    == "4. Eighty-Seven Keys. Read by June Sato, in 7 hours 30 minutes. This is a detour. Spoiler warning: hear this only after The Wolf Note."
+}
+
+test "the copy is of the plan as it now stands, and has both of a row's warnings" {
+  tab = open_following(:series(:night_train), [:empty_berth, :signal_at_danger])
+  tab.press("p")
+  tab.click("Not for me: Left Luggage")
+  expect copied_lines(tab) == [
+    "1. The Wolf Note. Read by June Sato, in 7 hours. This is a detour.",
+    "2. The Midnight Connection. Read by Peter Varga, in 8 hours 50 minutes. Spoiler warning: hear this only after The Wolf Note. {usual_warning("Snow on the Line")}",
+  ]
+}
+
+data RefusingCopier {}
+
+RefusingCopier is Copier {
+  fn write(self, text: Str) -> Copier.write { :refused }
+}
+
+test "she's told when the browser refuses to copy" with Copier = RefusingCopier {} {
+  tab = open_tab("/#plan")
+  tab.press("r")
+  tab.click("Copy this list")
+  expect tab.is_visible("Your plan couldn't be copied.") and tab.copied() is none
+  expect Speech.queued.ends_with("Your plan couldn't be copied. | ")
 }

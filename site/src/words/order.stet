@@ -11,3 +11,21 @@ pub fn plan_summary(rows: [Row]) -> Text {
 pub fn row_note(row: Row) -> Text {
   "{audio_details(row.book)}{if row.is_detour { " This is a detour." } else { "" }}"
 }
+
+// One line to a book, for her to paste into an order.
+pub fn plain_text(rows: [Row]) -> Text {
+  // Whoever reads the copy has no page to warn them.
+  claim every row in rows {
+    every warning in row.warnings { result.contains(warning) }
+  }
+
+  List.filled_by(rows.size, at => line_for(at + 1, rows[at])).join("\n")
+}
+
+fn line_for(number: Int, row: Row) -> Text {
+  claim every warning in row.warnings { result.contains(warning) }
+
+  var line = "{number}. {row.book.title()}. {row_note(row)}"
+  for warning in row.warnings { line.add(" {warning}") }
+  line
+}
