@@ -16,6 +16,8 @@ type Step =
   | toggle_book(Book)
   | toggle_story(Story)
   | take_suggestion
+  | toggle_aside(Book)
+  | refuse_suggestion
   | follow(Thread)
   | clear
   | undo
@@ -25,16 +27,18 @@ type Steps = List<Step> where it.size <= 10
 
 type Mark { title: Text, stories: List<Story> }
 
-// `earlier` has her marks and her choice as they were before each change that she can still undo.
+// `earlier` has her marks, her choice and what she had set aside, as they were before each change
+// that she can still undo.
 type Patron {
   marks: List<Mark> = [],
   chosen: Thread? = none,
+  unwanted: List<Book> = [],
   is_owed_notice: Bool = false,
-  earlier: List<(List<Mark>, Thread?)> = [],
+  earlier: List<(List<Mark>, Thread?, List<Book>)> = [],
 }
 
 fn Patron.begin_change(edit self) {
-  @earlier.push((@marks, @chosen))
+  @earlier.push((@marks, @chosen, @unwanted))
   @is_owed_notice = false
 }
 
@@ -43,6 +47,15 @@ fn Patron.has_heard(self, story: Story) -> Bool { @marks.any(mark => mark.storie
 fn Patron.toggle(edit self, mark: Mark) {
   @begin_change()
   if @marks.has(mark) { @marks.retain(other => other != mark) } else { @marks.push(mark) }
+  @unwanted = @unwanted.filter(book => not @has_finished(book))
+}
+
+fn Patron.has_finished(self, book: Book) -> Bool { book.stories().all(story => @has_heard(story)) }
+
+fn Patron.toggle_aside(edit self, book: Book) {
+  if @has_finished(book) { return }
+  @begin_change()
+  if @unwanted.has(book) { @unwanted.retain(other => other != book) } else { @unwanted.push(book) }
 }
 
 test "only what she marked counts as heard, and warnings and endings go by that" (
@@ -65,6 +78,17 @@ test "only what she marked counts as heard, and warnings and endings go by that"
     if is_read_aloud and step == :reload { tab.press("r") }
     check_history_and_suggestion(tab, patron)
   }
+
+  check_plan(tab, patron)
+}
+
+test "whichever book she sets aside first, the plan has the warnings that it needs" {
+  set_time_limit(120s)
+  tab = open_tab("/")
+  var patron = Patron {}
+  take_step(tab, :toggle_aside(each(Book.all)), edit patron)
+  check_history_and_suggestion(tab, patron)
+  check_plan(tab, patron)
 }
 
 test "whatever she has chosen to follow, she still does after marking and unmarking any book" {
@@ -130,6 +154,16 @@ fn take_step(tab: BrowserTab, step: Step, edit patron: Patron) {
       tab.press("m")
       patron.toggle(Mark { title: book.title(), stories: book.stories() })
     }
+    :toggle_aside(book) => {
+      open_book(tab, book, patron)
+      tab.press("x")
+      patron.toggle_aside(book)
+    }
+    :refuse_suggestion => {
+      book = suggested_book(tab) else return
+      tab.press("x")
+      patron.toggle_aside(book)
+    }
     :follow(thread) => {
       if patron.chosen == thread { return }
       open_by_name(tab, "{thread.title()}, {thread.kind()}")
@@ -148,7 +182,9 @@ fn take_step(tab: BrowserTab, step: Step, edit patron: Patron) {
     }
     :undo => {
       tab.press("u")
-      if patron.earlier.pop() is some(before) { (patron.marks, patron.chosen) = before }
+      if patron.earlier.pop() is some(before) {
+        (patron.marks, patron.chosen, patron.unwanted) = before
+      }
     }
     :reload => {
       tab.reload()
@@ -178,6 +214,8 @@ fn suggested_book(tab: BrowserTab) -> Book? {
 fn check_history_and_suggestion(tab: BrowserTab, patron: Patron) {
   tab.press("h")
   expect tab.texts(css("#entries .entry a")) == patron.marks.map(mark => mark.title).reversed()
+  expect tab.texts(css("#aside .book-title"))
+    == Book.all.filter(book => patron.unwanted.has(book)).map(book => book.title())
   count = Story.all.count(story => patron.has_heard(story))
   expect tab.has_text(css("main"), "You've heard {count} of 23 novels and stories.")
   expect tab.is_visible(unreadable) == patron.is_owed_notice
@@ -188,13 +226,42 @@ fn check_history_and_suggestion(tab: BrowserTab, patron: Patron) {
   if patron.chosen is some(thread) { expect tab.value("Following") == thread.title() }
   check_endings(tab, asked_for: [])
   check_links(tab, patron)
-  if suggested_book(tab) is some(book) { check_warning(tab, book, patron) }
+  if suggested_book(tab) is some(book) {
+    expect not patron.unwanted.has(book)
+    check_warning(tab, book, patron)
+  }
+}
+
+// This begins at Hear next.
+fn check_plan(tab: BrowserTab, patron: Patron) {
+  suggested = suggested_book(tab)
+  tab.press("p")
+  planned = tab.texts(css("#plan .book-title"))
+    .flat_map(title => Book.all.filter(it => it.title() == title))
+  expect planned.first() == suggested and not planned.any(book => patron.unwanted.has(book))
+  check_links(tab, patron)
+  if planned.is_empty() { return }
+  tab.click("Copy this list")
+  check_endings(tab, asked_for: [])
+  copied = (tab.copied() else "").lines()
+  for at, book in planned {
+    warnings = tab.texts(css("#plan li:nth-child({at + 1}) .spoiler-warning")).join(" ")
+    spoiled = given_away_by(book).filter(story => not patron.has_heard(story))
+    expect warnings.is_empty() == spoiled.is_empty() and copied[at].ends_with(warnings)
+    for story in spoiled {
+      holder = planned[..at].first_where(earlier => earlier.stories().has(story))
+      expect warnings.contains(holder?.title() else story.title)
+    }
+  }
 }
 
 fn check_book_screen(tab: BrowserTab, book: Book, patron: Patron) {
   expect tab.texts(css("h1")) == [book.title()]
   check_warning(tab, book, patron)
   check_links(tab, patron)
+  offered = if patron.unwanted.has(book) { "Bring it back" } else { "Not for me" }
+  expect tab.texts(css(".intro .row button"))[1..]
+    == if patron.has_finished(book) { [] } else { [offered] }
   known = given_away_by(book).filter(story => patron.has_heard(story))
   expect tab.texts(css(".recap")) == known.map(story => "Remind me how {story.title} ended")
   check_endings(tab, asked_for: [])
@@ -225,10 +292,11 @@ fn check_links(tab: BrowserTab, patron: Patron) {
     parts =
       words.split_text(", ").list().map(part => Text(part.strip_prefix("a story in ") else part))
     book = Book.all.first_where(it => parts.has(it.title())) else continue
-    is_heard = book.stories().all(story => patron.has_heard(story))
+    is_heard = patron.has_finished(book)
     is_spoiler = given_away_by(book).any(story => not patron.has_heard(story))
     expect parts.has("heard") == is_heard
     expect parts.has("spoiler warning") == (is_spoiler and not is_heard)
+    expect parts.has("set aside") == patron.unwanted.has(book)
     expect parts.has("not recorded") == (book.audio is :missing(_) and not is_heard)
   }
 }
