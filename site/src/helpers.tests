@@ -14,7 +14,12 @@ pub fn open_having_heard(finished: [Book], address: Str) -> BrowserTab {
 
 // Opens Hear next for someone who has chosen what to follow.
 pub fn open_following(thread: Thread, finished: [Book], unwanted: [Book] = []) -> BrowserTab {
-  var saved = Listener { history: History.of(finished), following: thread, aside: Aside.of(unwanted) }
+  var saved = Listener {
+    history: History.of(finished),
+    following: thread,
+    aside: Aside.of(unwanted),
+  }
+
   saved.choose(thread)
   open_as(saved, "/")
 }

@@ -90,8 +90,14 @@ pub fn gaps_before(next: Book, thread: Thread, history: History, aside: Aside) -
           }
   }
 
-  // A long list is cut short, which mustn't hide the volumes that she set aside.
-  gaps_at((passed + skipped).sorted_by(book => not aside.has(book)), route, history, aside)
+  gaps_at(set_aside_first(passed + skipped, aside), route, history, aside)
+}
+
+// A long list is cut short, which mustn't hide the volumes that she set aside.
+fn set_aside_first(books: [Book], aside: Aside) -> List<Book> {
+  claim every book: Book { result.has(book) == books.has(book) }
+
+  aside.among(books) + books.filter(book => not aside.has(book))
 }
 
 // The thread's books that are ahead of `next` on the route.

@@ -19,9 +19,13 @@ pub type Row {
 // How things would stand once she had marked this many suggestions in turn.
 spec fn after_taking(listener: Listener, count: Int) -> Listener {
   if count <= 0 { return listener }
-  var ahead = after_taking(listener, count - 1)
-  if ahead.next() is some(next) { ahead.finish(next.book) }
-  ahead
+  before = after_taking(listener, count - 1)
+  if before.next() is some(next) { having_finished(before, next.book) } else { before }
+}
+
+// She never orders a book that she can't play, has turned down or has heard.
+spec fn may_order(book: Book, listener: Listener) -> Bool {
+  book.is_recorded() and not listener.aside.has(book) and not listener.history.has_finished(book)
 }
 
 // Whether one of the warnings names the story, or a book among `earlier` that holds it.
@@ -43,12 +47,7 @@ pub fn plan_for(listener: Listener) -> List<Row> {
 
   claim result.size == 5 or (result.size < 5 and after_taking(listener, result.size).next() is none)
 
-  // She never orders a book that she has turned down, has heard or can't play.
-  claim every row in result {
-    row.book.is_recorded()
-      and not listener.aside.has(row.book)
-      and not listener.history.has_finished(row.book)
-  }
+  claim every row in result { may_order(row.book, listener) }
 
   // Books may arrive in any order, so the warnings go by what she has really heard.
   claim every at, row in result {
@@ -59,24 +58,58 @@ pub fn plan_for(listener: Listener) -> List<Row> {
     }
   }
 
+  claim every row in result {
+    row.warnings.is_empty() == every story: Story { not spoils(row.book, story, listener.history) }
+  }
+
   coming = suggestions_in_turn(listener)
   books = coming.map(next => next.book)
-  List.filled_by(coming.size, at => Row {
+  rows = List.filled_by(coming.size, at => Row {
     book: books[at],
     is_detour: coming[at].purpose is :clears_the_way_for(_),
     warnings: warnings_after(books[..at], books[at], listener.history),
   })
+
+  prove rows.map(it => it.book) == books
+  prove every at, row in rows {
+    every story: Story {
+      if spoils(row.book, story, listener.history) { warns_of(story, row.warnings, books[..at]) }
+    }
+  }
+
+  rows
 }
 
 fn suggestions_in_turn(listener: Listener) -> List<Suggestion> {
-  var ahead = copy listener, coming = List<Suggestion>()
+  claim every at, next in result { after_taking(listener, at).next() == next }
+  claim result.size == 5 or (result.size < 5 and after_taking(listener, result.size).next() is none)
+  claim every next in result { may_order(next.book, listener) }
+
+  var ahead = listener, coming = List<Suggestion>()
   while coming.size < plan_size {
+    invariant coming.size <= plan_size and ahead == after_taking(listener, coming.size)
+    invariant every at, next in coming { after_taking(listener, at).next() == next }
+    invariant every next in coming { may_order(next.book, listener) }
+    invariant every story: Story {
+      if listener.history.has_heard(story) { ahead.history.has_heard(story) }
+    }
+
+    invariant every book: Book {
+      if listener.aside.has(book) { ahead.aside.has(book) or ahead.history.has_finished(book) }
+    }
+
     next = ahead.next() else break
-    ahead.finish(next.book)
+    ahead = having_finished(ahead, next.book)
     coming.push(next)
   }
 
   coming
+}
+
+// This makes the same change as Mark as heard does.
+fn having_finished(take listener: Listener, book: Book) -> Listener {
+  listener.finish(book)
+  listener
 }
 
 fn warnings_after(earlier: [Book], book: Book, history: History) -> List<Text> {
@@ -89,13 +122,22 @@ fn warnings_after(earlier: [Book], book: Book, history: History) -> List<Text> {
   spoiled = spoiled_by(book, history)
   holders = earlier.filter(it => spoiled.any(story => first_holder(story, earlier) == it))
   others = spoiled.filter(story => first_holder(story, earlier) is none)
+  prove every story in spoiled {
+    others.has(story) or (first_holder(story, earlier) is some(holder) and holders.has(holder))
+  }
+
   var warnings = List<Text>()
   if not holders.is_empty() { warnings.push(warning_to_wait_for(holders)) }
   if not others.is_empty() { warnings.push(warning_about(others)) }
+  prove every holder in holders { warnings[0].contains(holder.title()) }
+  prove every story in others { warnings[warnings.size - 1].contains(story.title) }
+  prove every story in spoiled { warns_of(story, warnings, earlier) }
   warnings
 }
 
 fn first_holder(story: Story, books: [Book]) -> Book? {
+  claim if result is some(book) { books.has(book) and book.stories().has(story) }
+
   books.first_where(book => book.stories().has(story))
 }
 

@@ -10,7 +10,7 @@ pub table Tag | label: Str {
   unrecorded  | "not recorded"
   spoiler     | "spoiler warning"
   begun       | "partly heard"
-  set_aside | "set aside"
+  set_aside   | "set aside"
 }
 
 pub fn tags_for(book: Book, history: History, aside: Aside) -> List<Tag> {

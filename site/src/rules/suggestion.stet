@@ -35,7 +35,13 @@ pub fn suggest(thread: Thread, history: History, aside: Aside) -> Suggestion? {
     next.book.is_recorded() and not history.has_finished(next.book)
   }
 
-  claim if result is some(next) { not aside.has(next.book) }
+  // It's never a book that she has turned down, or one whose only news she has given up.
+  claim if result is some(next) {
+    not aside.has(next.book) and any story in next.book.stories() {
+      not history.has_heard(story) and not aside.gives_up(story)
+    }
+  }
+
   claim if result is some(next) { next.warning == warning_for(next.book, history) }
 
   // She is never told an ending without having been warned.
@@ -130,6 +136,8 @@ fn is_playable(book: Book, history: History) -> Bool {
 type Cost = nothing | an_unrecorded_ending | an_ending_she_could_hear
 
 fn cost_of(book: Book, history: History, aside: Aside) -> Cost {
+  claim (result == :nothing) == every story: Story { not waits_for(book, story, history, aside) }
+
   awaited = awaited_by(book, history, aside)
   if awaited.is_empty() { return :nothing }
   could_hear = awaited.any(story => not aside.recordings_left(story).is_empty())

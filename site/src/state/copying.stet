@@ -16,5 +16,7 @@ pub BrowserCopier is Copier {
 
 pub fn copy_plan() {
   is_copied = await Copier.write(plain_text(listening.plan)) is :copied
-  listening.announce(if is_copied { "Your plan is copied." } else { "Your plan couldn't be copied." })
+  listening.announce(
+    if is_copied { "Your plan is copied." } else { "Your plan couldn't be copied." }
+  )
 }

@@ -265,7 +265,17 @@ test "the switch for single letters says how it has been set" {
 // Opens each kind of screen and dialog with the voice on. Gives a selector for what can be reached.
 fn open_each_kind() -> (BrowserTab, Text) {
   tab = open_having_heard([:salt_ledger, :low_tide], "/")
-  match each("n", "p", "a", "h", "g", "k", "book-last_ferry", "book-left_luggage", "narrator-sato") {
+  match each(
+    "n",
+    "p",
+    "a",
+    "h",
+    "g",
+    "k",
+    "book-last_ferry",
+    "book-left_luggage",
+    "narrator-sato",
+  ) {
     slug if slug.size > 1 => {
       tab.visit("/#{slug}")
       tab.press("r")

@@ -105,7 +105,9 @@ view WayIn() {
 }
 
 view CaughtUp() {
-  others = Detective.all.filter(it => suggest(:detective(it), listening.heard, listening.aside) is not none)
+  others = Detective.all.filter(
+    it => suggest(:detective(it), listening.heard, listening.aside) is not none
+  )
 
   fn follow(detective: Detective) {
     listening.follow(:detective(detective))
@@ -145,7 +147,10 @@ view Gaps(heading: Str, passed: [Gap]) {
   if passed.is_empty() { return }
   <Listing id="gaps" heading={heading}>
     for at, gap in passed if at < @limit {
-      <BookRow book={gap.book} note={explain(gap, listening.following, listening.heard, listening.aside)}/>
+      <BookRow
+        book={gap.book}
+        note={explain(gap, listening.following, listening.heard, listening.aside)}
+      />
     }
     if passed.size > @limit {
       <li><button on.click={await show_the_rest()}>"Show {passed.size - @limit} more"</button></li>
