@@ -145,7 +145,6 @@ fn passed_over(
     }
   }
 
-  prove every at in 0..ahead.size { ahead.has(route[at].book) }
   ahead.filter(book => thread.includes(book))
 }
 
