@@ -1,6 +1,6 @@
 # The Next Book to Hear
 
-A talking-book catalog for someone who listens to the page as well as to the books. She has finished a mystery and wants more of its detective, who turns up in four series. The page suggests one recording, says which volumes that skips and why, and keeps a trail that she can retrace. Its 19 books and everyone in them are invented, so there's no audio to play.
+A talking-book catalog for someone who listens to the page as well as to the books. She has finished a mystery and wants more of its detective, who turns up in four series. The page suggests one recording, says which volumes that skips and why, plans her next order of five, and keeps a trail that she can retrace. Its 19 books and everyone in them are invented, so there's no audio to play.
 
 It's written in Stet, and has no server. Stet's pages are experimental.
 
@@ -47,39 +47,46 @@ Books may arrive in any order, so its warnings go by what you've really heard. I
 
 ## The rules that it keeps
 
-The proofs are about the functions that decide, and hold for every listening history, whenever the call returns. They take the catalog's tables on trust, including which stories give away which endings. That the page draws, speaks and saves their answers is only tested. What's checked at run time is that a saved history or trail names only things in the catalog, that the trail's position is one of its stops, and that indexes and sums are in range.
+The proofs are about the functions that decide, and hold for every listening history and whatever is set aside, whenever the call returns. They take the catalog's tables on trust, including which stories give away which endings. That the page draws, speaks and saves their answers is only tested. What's checked at run time is that a saved history or trail names only things in the catalog, that the trail's position is one of its stops, and that indexes and sums are in range.
 
 **A story counts as heard only if you marked it, or a book that contains it.** It's proved that this is just what "heard" means, that a new listener has heard nothing, and that marking or taking back an entry adds or removes that one alone. That a first visit starts from that listener is only tested, and so are the notice of an unreadable history, Undo, clearing, reloading and two tabs that act at once. Those tests include whole generated sessions, which compare the history, warnings, tags and endings with a plain list of what was marked. A saved history is taken as it stands. The first version of the page began with *The Salt Ledger* marked, so a history from then may list it though you never heard it, and *Low Tide at Noon* then comes with no warning. You can remove it under **Your history**.
 
 **Hearing a collection counts as hearing exactly the stories inside it.** It's proved that marking a book adds its stories and no others, that marking one story adds only that one, and that taking a book back keeps just the stories that were also heard elsewhere.
 
-**A book that spoils an unheard one is never suggested without a warning.** It's proved that a suggestion has a warning exactly when playing it would tell an ending before that story has been heard, and that the warning names every such story. That covers a collection that reads its own stories in the wrong order. It's proved that an unfinished book in the catalog's lists has a spoiler tag in just those cases, and that the sentence "You can hear it in…" warns you of a spoiler too. The trail, your history and "You last heard" aren't suggestions, so their links have no tags. The book's own screen still warns you.
+**A book that spoils an unheard one is never suggested without a warning.** It's proved that a suggestion has a warning exactly when playing it would tell an ending before that story has been heard, and that the warning names every such story. That covers a collection that reads its own stories in the wrong order. It's proved that an unfinished book in the catalog's lists has a spoiler tag in just those cases, and that the sentence "You can hear it in…" warns you of a spoiler too. The trail, your history's entries and "You last heard" aren't suggestions, so their links have no tags. The book's own screen still warns you.
 
-**The warning reveals no plot.** It's proved to be one fixed sentence around the spoiled stories' titles, each said once, with only commas and "and" between them. So is the note on a book that's held back. The endings are private to one file, whose only public function is proved to give just those that a book takes for granted and that you've heard, for "Remind me how it ended".
+**Nor is one planned or copied without a warning.** It's proved that a row of the plan has a warning exactly when it would spoil a story that you haven't really heard, and that its warnings name each such story or an earlier row that holds it. The copied text is proved to contain every one of those warnings. That each is on its own book's line is only tested, and so is the choice of the first such row, once, in the plan's order.
+
+**The plan is exactly what Hear next would give you, in order.** It's proved that each row is the suggestion that you'd get after marking the rows before it, that it's a detour just when that would be, and that there are five unless you'd catch up sooner. Its count and total length are only tested.
+
+**A book that you set aside is never suggested or planned, and never counts as heard.** It's proved that no suggestion or row is a set-aside book, and that a suggestion always has an unheard story that you haven't given up. It's proved that setting aside or bringing back changes that one book and nothing else, that a finished book can't be set aside, and that a mark brings back just the books that are then finished. That "You can hear it in…" names none is only tested, and so are the lists headed "Set aside", what's said once you've caught up, and that clearing the history brings nothing back.
+
+**The warning reveals no plot.** It's proved to be one fixed sentence around the spoiled stories' titles, each said once, with only commas and "and" between them. So are the note on a book that's held back, and the plan's "hear this only after", around its books' titles. The endings are private to one file, whose only public function is proved to give just those that a book takes for granted and that you've heard, for "Remind me how it ended".
 
 That no ending is drawn or spoken otherwise is only tested. The tests look for any three words in a row from any ending, in the generated sessions, on every screen with nothing heard and with everything heard, and when a story is unmarked while its reminder is open. That the titles and blurbs give nothing away is the writer's judgment, with a rough test for shared words.
 
-**Every link works without a mouse.** This is only tested. On all 34 screens, with an empty history and with one book heard, Tab reaches every link, and Enter on each puts the focus on the heading that its words name. The arrows and Enter reach every name in Find.
+**Every link works without a mouse.** This is only tested. On all 35 screens, with an empty history and with one book heard, Tab reaches every link, and Enter on each puts the focus on the heading that its words name. The arrows and Enter reach every name in Find.
 
-It's also proved that:
+Below, a recording is safe if it spoils nothing but stories that you've given up. It's also proved that:
 - A detective's books are exactly those with a story of theirs, a narrator's are all that they read, alone or with someone else, and a series' are its volumes. The twelve lists are also tested against ones written by hand.
-- A suggestion is a recorded book that you haven't finished. While any edition has a recording of an unheard story from what you follow, there's a suggestion.
-- If what you follow has a safe recording with something new in it, the suggestion is safe. That recording isn't put off for a later one of those books, or for a detour. That a stand-in waits its turn is only tested. A stand-in really has a story from an unrecorded book, and a detour has one that the other book would spoil.
+- A suggestion is a recorded book that you haven't finished. While any edition has a recording of an unheard story from what you follow, there's a suggestion, unless you've given up that story, or set aside that edition or the followed book that has it.
+- If what you follow has a safe recording that isn't set aside, with something new in it that you haven't given up, the suggestion is safe. That recording isn't put off for a later one of those books, or for a detour. That a stand-in waits its turn is only tested. A stand-in really has a story from an unrecorded book, and a detour has one that the other book would spoil. That story isn't given up, and the other book isn't set aside.
 - You're never sent on a detour to a later volume while an earlier one of that series is a safe detour on your route too. That the route has every detour you need is only tested.
-- Every unfinished earlier volume of the suggestion's series is among its gaps. Any other gap is an unfinished book from what you follow. Unless the suggestion is a stand-in or a detour, those others are exactly the books that were due before it.
-- Each gap's reason is true: the book is unrecorded for the cause given, or is held back, or isn't part of what you follow. A held-back book would spoil something, and is on the route that the page has planned for you. Once you've caught up, the gaps are exactly the books that have something left for you, and all are unrecorded.
-- A book's sequels are exactly the later volumes of its series. "Books that would spoil this one" is exact too, and so are the tags "heard" and, on an unfinished book, "not recorded".
+- Every unfinished earlier volume of the suggestion's series is among its gaps. Any other gap is an unfinished book from what you follow, and isn't set aside. Unless the suggestion is a stand-in or a detour, those others are exactly the books that were due before it.
+- Each gap's reason is true: the book is unrecorded for the cause given, or is held back, or is set aside, or isn't part of what you follow. A held-back book would spoil a story that you haven't given up, and is on the route that the page has planned for you. Once you've caught up, the gaps are exactly the books that have something left for you and aren't set aside, and all are unrecorded.
+- A book's sequels are exactly the later volumes of its series. "Books that would spoil this one" is exact too, and so are the tags "heard" and, on an unfinished book, "not recorded" and "set aside".
 - Following a link never loses the stops behind you, and retracing the trail, or a link to where you are, loses none at all.
 - Marking the suggestion, or checking or clearing one story, never changes what you follow.
 - No mark or unmark changes a detective, a narrator or a series that you chose, or makes the page's guess count as your choice. That the list and the Follow buttons record a choice, and that it outlasts reloading and clearing, is only tested.
 
 These are only tested:
 - Which of a collection's stories belong to your detective, which series you heard last, and that the catalog is in order of publication. The proofs about suggestions and gaps use the code's answers for those.
-- The choice among spoilers when nothing safe is left, and that taking every suggestion never spoils a story that has a recording.
+- The choice among spoilers when nothing safe is left, and that taking every suggestion never spoils a story that you could have heard first and haven't given up.
 - That a stand-in or a detour lists the books that it puts off, that no gap is listed twice, and that the suggestions bring you to each held-back book in the end.
 - The rest of the wording of the reasons.
 - That Back from an address that names nothing returns to the present stop.
-- That Read aloud answers every shortcut, reads a changed suggestion with its warning, names each control truly and says when a change couldn't be saved. That a held key doesn't silence it. That marking a book never loses the focus.
+- That Read aloud answers every shortcut, reads a changed suggestion with its warning, names each control truly and says when a change couldn't be saved. That a held key doesn't silence it. That marking a book, setting it aside or bringing it back never loses the focus.
+- That the page says whether the plan was copied. The refusal is tested with a stand-in for the clipboard.
 
 Nobody has tried the page with a real screen reader, or in any browser but Chromium. The tests check the words that Read aloud is given, and not the sound.
 
@@ -91,6 +98,7 @@ Nobody has tried the page with a real screen reader, or in any browser but Chrom
 - Until you've chosen, the page follows your marks. If you mark a book that wasn't the suggestion, and hasn't the detective you follow, it follows that book's detective and says so. If you remove your only book with the detective you follow, it follows the detective of your latest entry, or Marian Teague if there's none left. Checking or clearing one story of a collection never changes whom you follow.
 - A held-back book's note names only the stories that it's held back for. Its warning still names the given-up ones too.
 - Nothing stands in for a collection that you set aside, so following a narrator doesn't lead to someone else's reading of its stories.
+- If you've only caught up because of what you set aside, Hear next says "there's nothing more on record that you haven't set aside". X on a book that you've finished says that you've already heard it.
 - A book's own lists, such as "What to hear first", still show a set-aside book, with its tag. Set-aside books are listed in the order of publication.
 - The history is kept in the browser and shared by its tabs. Once another tab has changed it, there's nothing to undo in this one. Each tab has its own trail. Going somewhere new from an earlier stop replaces the later stops, as a browser does. An address that names nothing is no stop, so B and **Back** return from it to the present one.
 
