@@ -11,7 +11,10 @@ test "no screen shows or speaks an ending unasked, whether she has heard nothing
   finished = Book.all[..each(0, Book.all.size)]
   tab = open_having_heard(finished, "/{each(all_places).address()}")
   tab.press("r")
-  for _ in 0..tab.count(css("main :is(a, :enabled:not(option, optgroup))")) { tab.press("tab") }
+
+  // An empty plan has no link of its own, so two more presses go on to the trail's.
+  stops = tab.count(css("main :is(a, :enabled:not(option, optgroup))")) + 2
+  for _ in 0..stops { tab.press("tab") }
   spoken = Speech.take_begun()
   expect spoken.contains("Link") and endings_in(spoken).is_empty()
   expect endings_in(tab.screen() + tab.title()).is_empty()
