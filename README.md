@@ -45,6 +45,18 @@ Tab and Enter reach everything, and these letters are quicker. Each also works w
 
 Books may arrive in any order, so its warnings go by what you've really heard. If a book would spoil stories that earlier rows hold, it says "hear this only after" the first row with each. The usual warning follows, for any other stories that it would spoil.
 
+### Which story to skip to
+
+If the suggestion is a collection, and the first story that you're there for isn't its first, Hear next says after its reason, "You can skip to story 2, Snow on the Line, and play on from there." You're there for a story that you haven't heard or given up, and that is:
+
+- the missing volume, if the collection is a stand-in;
+- one that the later book would spoil, if it's a detour;
+- otherwise one with the detective whom you follow, or any story if you follow a narrator.
+
+A row of the plan has the sentence that Hear next would have once you'd marked the rows before it, and so does its line in the copy. The book's own screen doesn't have it. Lengths, warnings and **Mark as heard** are still for the whole collection.
+
+**The sentence is left out if following it would spoil a story without a warning.** That happens in one case. If you follow Tom Baptiste, you're sent to *Small Catches* for its second story, but its third gives away its first, *The Herring Alibi*. So you're only told to skip that once you've heard it.
+
 ## The rules that it keeps
 
 The proofs are about the functions that decide, and hold for every listening history and whatever is set aside, whenever the call returns. They take the catalog's tables on trust, including which stories give away which endings. That the page draws, speaks and saves their answers is only tested. What's checked at run time is that a saved history or trail names only things in the catalog, that the trail's position is one of its stops, and that indexes and sums are in range.
