@@ -5,6 +5,7 @@ import ../catalog/stories { Story }
 import ./aside { Aside }
 import ./history { History }
 import ./route { Leg, Purpose, is_due_before, plan_route, serves_its_purpose }
+import ./skip { Skip, skip_for }
 import ./spoilers { awaited_by, spoils, waits_for, warning_for }
 import ./thread { Thread }
 
@@ -13,6 +14,7 @@ pub type Suggestion {
   pub readonly book: Book,
   pub readonly purpose: Purpose,
   pub readonly warning: Text?,
+  pub readonly skip: Skip?,
 }
 
 // Whether she could play this book now, hear something new, and have nothing spoiled but what she
@@ -87,7 +89,12 @@ pub fn suggest(thread: Thread, history: History, aside: Aside) -> Suggestion? {
   }
 
   leg = try choose(plan_route(thread, history, aside), history, aside)
-  Suggestion { book: leg.book, purpose: leg.purpose, warning: warning_for(leg.book, history) }
+  Suggestion {
+    book: leg.book,
+    purpose: leg.purpose,
+    warning: warning_for(leg.book, history),
+    skip: skip_for(leg, thread, history, aside),
+  }
 }
 
 // She's never told that she has caught up while a story that she wants can be heard in any edition.
