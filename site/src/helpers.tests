@@ -35,6 +35,10 @@ pub fn usual_warning(titles: Str) -> Text {
   "Spoiler warning: this book gives away the ending of {titles}, which you haven't heard."
 }
 
+pub fn skip_to(number: Int, title: Str) -> Text {
+  "You can skip to story {number}, {title}, and play on from there."
+}
+
 pub const nothing_marked = "You haven't marked anything as heard."
 pub const unreadable = "Your saved history couldn't be read. Please mark your books again."
 

@@ -10,7 +10,7 @@ import ../state/commands
 import ../state/dialogs
 import ../state/listening
 import ../state/navigation
-import ../words/advice { explain, outlook_at_end, reason_for }
+import ../words/advice { explain, outlook_at_end, reason_for, skip_advice }
 import ../words/progress { unreadable_notice }
 import ./book_summary { BookSummary }
 import ./links { BookRow, Listing }
@@ -77,6 +77,7 @@ view Suggested(next: Suggestion) {
     lead_in="Hear next"
   >
     <p>{reason_for(next, listening.following, listening.heard)}</p>
+    if next.skip is some(skip) { <p>{skip_advice(skip)}</p> }
     <div class="row">
       <button class="primary" on.click={commands.mark_shown_book()}>
         <Icon name={icons.check}/>"Mark as heard"

@@ -5,6 +5,7 @@ import ../catalog/stories { Story }
 import ../rules/aside { Aside }
 import ../rules/gaps { Gap }
 import ../rules/history { History }
+import ../rules/skip { Skip }
 import ../rules/spoilers { awaited_by, spoils, warning_for }
 import ../rules/suggestion { Suggestion, suggest }
 import ../rules/thread { Thread }
@@ -48,6 +49,10 @@ fn new_stories_in(collection: Book, history: History) -> Text {
   fresh = total - history.heard_count(collection)
   if fresh == total { return "All {total} of its stories are new to you." }
   "{fresh} of its {total} stories {if fresh == 1 { "is" } else { "are" }} new to you."
+}
+
+pub fn skip_advice(skip: Skip) -> Text {
+  "You can skip to story {skip.number}, {skip.story.title}, and play on from there."
 }
 
 // She can catch up by setting books aside, and mustn't then be told that she has heard them, or
