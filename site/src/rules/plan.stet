@@ -4,6 +4,7 @@ import ../catalog/stories { Story }
 import ../words/phrases { said_in_turn, spoken_list }
 import ./history { History }
 import ./listener { Listener }
+import ./skip { Skip }
 import ./spoilers { spoiled_by, spoils, warning_about }
 import ./suggestion { Suggestion }
 
@@ -13,6 +14,7 @@ const plan_size = 5
 pub type Row {
   pub readonly book: Book,
   pub readonly is_detour: Bool,
+  pub readonly skip: Skip?,
   pub readonly warnings: List<Text>,
 }
 
@@ -67,6 +69,7 @@ pub fn plan_for(listener: Listener) -> List<Row> {
   rows = List.filled_by(coming.size, at => Row {
     book: books[at],
     is_detour: coming[at].purpose is :clears_the_way_for(_),
+    skip: coming[at].skip,
     warnings: warnings_after(books[..at], books[at], listener.history),
   })
 

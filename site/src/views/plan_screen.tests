@@ -1,5 +1,5 @@
 import test_tabs { BrowserTab, css, open_tab }
-import ../helpers { FakeSpeech, open_following, usual_warning }
+import ../helpers { FakeSpeech, open_following, skip_to, usual_warning }
 import ../rules/thread { all_threads }
 import ../state/copying { Copier }
 import ../state/voice { Speech }
@@ -189,6 +189,42 @@ test "the copy is of the plan as it now stands, and has both of a row's warnings
     "1. The Wolf Note. Read by June Sato, in 7 hours. This is a detour.",
     "2. The Midnight Connection. Read by Peter Varga, in 8 hours 50 minutes. Spoiler warning: hear this only after The Wolf Note. {usual_warning("Snow on the Line")}",
   ]
+}
+
+fn rows_with_a_skip(tab: BrowserTab) -> List<Bool> {
+  tab.texts(css("#plan li")).map(row => row.contains("skip to"))
+}
+
+test "a row's story to skip to comes after its detour, and is read with the row and copied" {
+  tab = open_following(:detective(:lark), [])
+  tab.press("p")
+  expect summary(tab) == "5 books, 37 hours 45 minutes."
+  expect rows_with_a_skip(tab) == [false, false, false, true, false]
+  note =
+    "Read by Peter Varga, in 4 hours 45 minutes. This is a detour. {skip_to(2, "Snow on the Line")}"
+  expect copied_lines(tab)[3] == "4. Left Luggage. {note}"
+  tab.press("r")
+  expect Speech.queued.contains("4. | Left Luggage | {note} | Not for me")
+  for _ in 0..7 { tab.press("tab") }
+  expect Speech.queued == "4. | Left Luggage | {note} | Link | "
+  tab.press("tab")
+  expect tab.is_focused("Not for me: Left Luggage")
+}
+
+test "a row skips the stories of the rows before it, and its warning comes last" {
+  tab = open_tab("/")
+  for key in ["m", "p"] { tab.press(key) }
+  expect titles(tab)[3] == "Small Catches"
+  expect rows_with_a_skip(tab) == [false, false, false, false, true]
+  expect copied_lines(tab)[4]
+    == "5. A Table for Three. Read by June Sato and Peter Varga, in 3 hours 55 minutes. You can skip to story 4, The Fourth Chair, and play on from there. Spoiler warning: hear this only after Small Catches."
+}
+
+test "neither a row nor its copy has her skip to a story that leads on to an unwarned spoiler" {
+  tab = open_following(:detective(:baptiste), [:salt_ledger, :low_tide])
+  tab.press("p")
+  expect not rows_with_a_skip(tab)[0]
+  expect copied_lines(tab)[0] == "1. Small Catches. Read by Colm Brandt, in 2 hours 50 minutes."
 }
 
 data RefusingCopier {}

@@ -1,5 +1,6 @@
 // The sentences of a plan.
 import ../rules/plan { Row }
+import ./advice { skip_advice }
 import ./facts { audio_details }
 import ./phrases { spoken_length }
 
@@ -9,7 +10,10 @@ pub fn plan_summary(rows: [Row]) -> Text {
 }
 
 pub fn row_note(row: Row) -> Text {
-  "{audio_details(row.book)}{if row.is_detour { " This is a detour." } else { "" }}"
+  var note = audio_details(row.book)
+  if row.is_detour { note.add(" This is a detour.") }
+  if row.skip is some(skip) { note.add(" {skip_advice(skip)}") }
+  note
 }
 
 // One line to a book, for her to paste into an order.
