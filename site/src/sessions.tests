@@ -3,7 +3,7 @@
 import test_tabs { BrowserTab, css, open_blank_tab, open_tab }
 import ./catalog/books { Book, books_holding }
 import ./catalog/stories { Story, endings_told_in }
-import ./helpers { FakeSpeech, nothing_marked, unreadable }
+import ./helpers { FakeSpeech, nothing_marked, skip_to, unreadable }
 import ./rules/endings { endings_in }
 import ./rules/place { Place }
 import ./rules/thread { Thread, all_threads }
@@ -116,6 +116,7 @@ test "whichever book she marks first, every suggestion after it has the warning 
   tab.press("n")
   while suggested_book(tab) is some(book) {
     check_warning(tab, book, patron)
+    check_skip(tab, book, patron)
     take_step(tab, :take_suggestion, edit patron)
   }
 
@@ -229,7 +230,20 @@ fn check_history_and_suggestion(tab: BrowserTab, patron: Patron) {
   if suggested_book(tab) is some(book) {
     expect not patron.unwanted.has(book)
     check_warning(tab, book, patron)
+    check_skip(tab, book, patron)
   }
+}
+
+// She's sent to an unheard story by its true number, and isn't told more endings for playing on.
+fn check_skip(tab: BrowserTab, book: Book, patron: Patron) {
+  sentence = tab.texts(css("main p")).first_where(line => line.contains("skip to")) else return
+  tracks = book.stories()
+  at = tracks.find_where(track => sentence.contains(track.title))
+    else panic("{book.title()} has no such story: {sentence}")
+  expect at > 0 and sentence == skip_to(at + 1, tracks[at].title)
+  expect not patron.has_heard(tracks[at])
+  told = tracks[at..].flat_map(track => endings_told_in(track))
+  expect tracks[..at].all(skipped => patron.has_heard(skipped) or not told.has(skipped))
 }
 
 // This begins at Hear next.

@@ -1,6 +1,10 @@
 import ../catalog/books { Book }
+import ../catalog/stories { endings_told_in }
 import ./history { Entry }
-import ./suggestion { suggest }
+import ./listener { Listener }
+import ./plan { plan_for }
+import ./suggestion { Suggestion, suggest }
+import ./thread { all_threads }
 
 // The suggested book, and the number of the story that she's sent to.
 fn sent_to(thread: Thread, marked: [Entry], unwanted: [Book] = []) -> (Book, Int?) {
@@ -51,4 +55,86 @@ test "she isn't told to skip a story whose ending she'd then be told with no war
     == (:small_catches, none)
   expect sent_to(:detective(:baptiste), [:story(:herring_alibi)], unwanted: others)
     == (:small_catches, 2)
+}
+
+// The unheard stories whose endings she's told if she plays a book from this story on.
+fn spoiled_from(number: Int, book: Book, history: History) -> List<Story> {
+  var played = List<Story>(), spoiled = List<Story>()
+  for track in book.stories()[number - 1..] {
+    spoiled += endings_told_in(track).filter(it => not history.has_heard(it) and not played.has(it))
+    played.push(track)
+  }
+
+  spoiled
+}
+
+// This has the one exception by name, so it also shows that the sentence is never left out
+// elsewhere.
+fn plain_skip(next: Suggestion, listener: Listener) -> Skip? {
+  for at, story in next.book.stories() {
+    is_given_up = story == :snow_on_the_line and listener.aside.has(:snow_on_the_line)
+    if listener.history.has_heard(story) or is_given_up { continue }
+    is_hers = match (next.purpose, listener.following) {
+      (:stands_in_for(missing), _) => missing.title() == story.title
+      (:clears_the_way_for(later), _) => spoiled_from(1, later, listener.history).has(story)
+      (_, :detective(detective)) => story.detectives.has(detective)
+      else => true
+    }
+
+    if not is_hers { continue }
+    is_exception = listener.following == :detective(:baptiste)
+      and next.book == :small_catches
+      and not listener.history.has_heard(:herring_alibi)
+    return if at == 0 or is_exception { none } else { Skip { number: at + 1, story } }
+  }
+
+  panic("she's there for nothing in {next.book.title()}")
+}
+
+// Books may arrive in any order, so what a row's skip would spoil goes by what she has really
+// heard.
+fn check_each_row(listener: Listener) {
+  var ahead = copy listener
+  for row in plan_for(listener) {
+    next = ahead.next() else panic("the plan goes on after she has caught up")
+    expect next.skip == plain_skip(next, ahead) and row.skip == next.skip
+    if row.skip is some(skip) {
+      warned_of = spoiled_from(1, row.book, listener.history)
+      expect spoiled_from(skip.number, row.book, listener.history).all(it => warned_of.has(it))
+    }
+
+    ahead.finish(row.book)
+  }
+}
+
+test "whatever she has marked or set aside, each skip is the plain one, and spoils nothing more" (
+  marked: List<Entry>,
+  unwanted: List<Book>,
+) {
+  var listener = Listener { history: History(), following: each(all_threads) }
+  for entry in marked { listener.history.add(entry) }
+  for book in unwanted { listener.set_aside(book) }
+  check_each_row(listener)
+}
+
+test "the same holds whichever of the collections' stories she has heard, once the novels are done" {
+  set_time_limit(120s)
+  thread = each(all_threads)
+  unwanted = each<List<Book>>([], [:snow_on_the_line], [:small_catches])
+  inside = Set.of(
+    Book.all.filter(it => it.is_collection() and it.is_recorded()).flat_map(it => it.stories())
+  )
+
+  // The Midnight Connection is left, since it's what makes Left Luggage a detour.
+  novels = Book.all.filter(
+    it => it.is_recorded() and not it.is_collection() and it != :midnight_connection
+  )
+  var selections: List<List<Story>> = [[]]
+  for story in inside { selections += selections.map(heard => heard + [story]) }
+  for heard in selections {
+    var listener = Listener { history: History.of(novels), following: thread }
+    for story in heard { listener.mark_story(story, true) }
+    for book in unwanted { listener.set_aside(book) }
+    check_each_row(listener)
+  }
 }

@@ -220,6 +220,25 @@ test "a row skips the stories of the rows before it, and its warning comes last"
     == "5. A Table for Three. Read by June Sato and Peter Varga, in 3 hours 55 minutes. You can skip to story 4, The Fourth Chair, and play on from there. Spoiler warning: hear this only after Small Catches."
 }
 
+fn skip_in(words: Str) -> Text? {
+  rest = try words.cut_text("You can skip to story ").1
+  Text(rest.cut_text(" from there.").0)
+}
+
+test "each row and each copied line has the story that Hear next gives when its turn comes" {
+  set_time_limit(120s)
+  tab = open_following(each(all_threads), [
+    :salt_ledger, :low_tide, :empty_berth, :signal_at_danger, :wolf_note, :eighty_seven_keys,
+  ])
+  tab.press("p")
+  (rows, lines) = (tab.texts(css("#plan li")), copied_lines(tab))
+  tab.press("n")
+  for at, row in rows {
+    expect skip_in(row) == skip_in(tab.screen()) and skip_in(lines[at]) == skip_in(row)
+    tab.press("m")
+  }
+}
+
 test "neither a row nor its copy has her skip to a story that leads on to an unwarned spoiler" {
   tab = open_following(:detective(:baptiste), [:salt_ledger, :low_tide])
   tab.press("p")
