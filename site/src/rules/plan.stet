@@ -45,6 +45,7 @@ pub fn plan_for(listener: Listener) -> List<Row> {
     after_taking(listener, at).next() is some(next)
       and row.book == next.book
       and row.is_detour == (next.purpose is :clears_the_way_for(_))
+      and row.skip == next.skip
   }
 
   claim result.size == 5 or (result.size < 5 and after_taking(listener, result.size).next() is none)

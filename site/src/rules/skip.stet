@@ -1,15 +1,57 @@
 // Where to begin a collection, for someone who has no need of its first stories.
+import ../catalog/books { Book }
 import ../catalog/stories { Story }
 import ./aside { Aside }
 import ./history { History }
 import ./route { Leg }
-import ./spoilers { awaited_by, prerequisites }
+import ./spoilers { awaited_by, is_told_too_soon, prerequisites, spoils }
 import ./thread { Thread }
 
 // Stories are numbered from 1, as the recording plays them.
 pub data Skip { number: Int, story: Story }
 
+// Whether a listener who plays `book` from this story on is told how `story` ends too soon.
+pub spec fn spoils_from(number: Int, book: Book, story: Story, history: History) -> Bool {
+  not history.has_heard(story) and is_told_too_soon(story, book.stories()[number - 1..])
+}
+
 pub fn skip_for(leg: Leg, thread: Thread, history: History, aside: Aside) -> Skip? {
+  // The story has that number, isn't the first, and is one that she hasn't heard and is there for.
+  claim if result is some(skip) {
+    2 <= skip.number <= leg.book.stories().size
+      and leg.book.stories()[skip.number - 1] == skip.story
+      and not history.has_heard(skip.story)
+      and is_there_for(skip.story, leg, thread, history, aside)
+  }
+
+  // She never skips past a story that she's there for.
+  claim if result is some(skip) {
+    every passed in leg.book.stories()[..skip.number - 1] {
+      not is_there_for(passed, leg, thread, history, aside)
+    }
+  }
+
+  // Skipping spoils nothing that the whole book wouldn't.
+  claim if result is some(skip) {
+    every story: Story {
+      if spoils_from(skip.number, leg.book, story, history) { spoils(leg.book, story, history) }
+    }
+  }
+
+  // That's the only reason not to send her to a later story, if it's the first that she's there
+  // for.
+  claim every place, track in leg.book.stories() {
+    if place > 0
+        and is_there_for(track, leg, thread, history, aside)
+        and every passed in leg.book.stories()[..place] {
+          not is_there_for(passed, leg, thread, history, aside)
+        } {
+      result == Skip { number: place + 1, story: track } or any story: Story {
+        spoils_from(place + 1, leg.book, story, history) and not spoils(leg.book, story, history)
+      }
+    }
+  }
+
   tracks = leg.book.stories()
   at = try tracks.find_where(story => is_there_for(story, leg, thread, history, aside))
   if at == 0 or spoils_more_from(at, tracks, history) { return none }
@@ -17,6 +59,13 @@ pub fn skip_for(leg: Leg, thread: Thread, history: History, aside: Aside) -> Ski
 }
 
 fn is_there_for(story: Story, leg: Leg, thread: Thread, history: History, aside: Aside) -> Bool {
+  claim result
+    == (not history.has_heard(story) and not aside.gives_up(story) and match leg.purpose {
+      :on_thread => if thread is :detective(detective) { story.detectives.has(detective) }
+      :stands_in_for(missing) => missing.stories().has(story)
+      :clears_the_way_for(later) => spoils(later, story, history)
+    })
+
   match leg.purpose {
     :on_thread => thread.wants(story, history, aside)
     :stands_in_for(missing) =>

@@ -1,4 +1,3 @@
-import ../catalog/books { Book }
 import ../catalog/stories { endings_told_in }
 import ./history { Entry }
 import ./listener { Listener }

@@ -5,7 +5,7 @@ import ../catalog/stories { Story }
 import ./aside { Aside }
 import ./history { History }
 import ./route { Leg, Purpose, is_due_before, plan_route, serves_its_purpose }
-import ./skip { Skip, skip_for }
+import ./skip { Skip, skip_for, spoils_from }
 import ./spoilers { awaited_by, spoils, waits_for, warning_for }
 import ./thread { Thread }
 
@@ -49,6 +49,19 @@ pub fn suggest(thread: Thread, history: History, aside: Aside) -> Suggestion? {
   // She is never told an ending without having been warned.
   claim if result is some(next) and next.warning is none {
     every story: Story { not spoils(next.book, story, history) }
+  }
+
+  claim if result is some(next) {
+    next.skip == skip_for(Leg { book: next.book, purpose: next.purpose }, thread, history, aside)
+  }
+
+  // Nor is she if she skips ahead as she's told to.
+  claim if result is some(next) and next.skip is some(skip) {
+    every story: Story {
+      if spoils_from(skip.number, next.book, story, history) {
+        next.warning is some(warning) and warning.contains(story.title)
+      }
+    }
   }
 
   // While the thread has a recording left there's a suggestion, and a safe one if there can be.

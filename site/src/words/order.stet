@@ -10,6 +10,8 @@ pub fn plan_summary(rows: [Row]) -> Text {
 }
 
 pub fn row_note(row: Row) -> Text {
+  claim if row.skip is some(skip) { result.ends_with(skip_advice(skip)) }
+
   var note = audio_details(row.book)
   if row.is_detour { note.add(" This is a detour.") }
   if row.skip is some(skip) { note.add(" {skip_advice(skip)}") }
@@ -23,11 +25,15 @@ pub fn plain_text(rows: [Row]) -> Text {
     every warning in row.warnings { result.contains(warning) }
   }
 
+  // Each book is followed by the note that the page has for it, with its story to skip to.
+  claim every row in rows { result.contains("{row.book.title()}. {row_note(row)}") }
+
   List.filled_by(rows.size, at => line_for(at + 1, rows[at])).join("\n")
 }
 
 fn line_for(number: Int, row: Row) -> Text {
   claim every warning in row.warnings { result.contains(warning) }
+  claim result.contains("{row.book.title()}. {row_note(row)}")
 
   var line = "{number}. {row.book.title()}. {row_note(row)}"
   for warning in row.warnings { line.add(" {warning}") }
