@@ -73,6 +73,10 @@ The proofs are about the functions that decide, and hold for every listening his
 
 **A book that you set aside is never suggested or planned, and never counts as heard.** It's proved that no suggestion or row is a set-aside book, and that a suggestion always has an unheard story that you haven't given up. It's proved that setting aside or bringing back changes that one book and nothing else, that a finished book can't be set aside, and that a mark brings back just the books that are then finished. That "You can hear it in…" names none is only tested, and so are the lists headed "Set aside", what's said once you've caught up, and that clearing the history brings nothing back.
 
+**The story that you're sent to has that number, and you haven't heard it. You never skip past one that you're there for.** Both are proved, and so is that you're always sent to the first such story, unless it begins the collection or skipping would spoil something that the whole book wouldn't. It's proved that the suggestion's warning names every unheard story whose ending you'd be told by playing on from there. The wording of the sentence is only tested, and so is that Tom Baptiste's is the only case where a spoiler keeps it out.
+
+**The plan and its copy send you to the same story as Hear next would.** It's proved that each row has the story that you'd be sent to after marking the rows before it, or none if there'd be none, and that the copy has the row's sentence after its book's title. That a row with no such story has no sentence is only tested. So is that skipping spoils nothing more if the books arrive out of order.
+
 **The warning reveals no plot.** It's proved to be one fixed sentence around the spoiled stories' titles, each said once, with only commas and "and" between them. So are the note on a book that's held back, and the plan's "hear this only after", around its books' titles. The endings are private to one file, whose only public function is proved to give just those that a book takes for granted and that you've heard, for "Remind me how it ended".
 
 That no ending is drawn or spoken otherwise is only tested. The tests look for any three words in a row from any ending, in the generated sessions, on every screen with nothing heard and with everything heard, and when a story is unmarked while its reminder is open. That the titles and blurbs give nothing away is the writer's judgment, with a rough test for shared words.
