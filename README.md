@@ -61,23 +61,25 @@ A row of the plan has the sentence that Hear next would have once you'd marked t
 
 The proofs are about the functions that decide, and hold for every listening history and whatever is set aside, whenever the call returns. They take the catalog's tables on trust, including which stories give away which endings. That the page draws, speaks and saves their answers is only tested. What's checked at run time is that a saved history or trail names only things in the catalog, that the trail's position is one of its stops, and that indexes and sums are in range.
 
+**The proofs take a collection to be heard whole, even if you were told to skip part of it.** Once you mark it, the stories that you skipped count as heard, so they get no more warnings, and you may be offered their endings. To avoid that, check just the stories that you played, on the collection's screen. The plan has the same gap: it can say "hear this only after *Left Luggage*" while telling you to skip the story in it that would be spoiled. REVIEWS.md has both cases.
+
 **A story counts as heard only if you marked it, or a book that contains it.** It's proved that this is just what "heard" means, that a new listener has heard nothing, and that marking or taking back an entry adds or removes that one alone. That a first visit starts from that listener is only tested, and so are the notice of an unreadable history, Undo, clearing, reloading and two tabs that act at once. Those tests include whole generated sessions, which compare the history, warnings, tags and endings with a plain list of what was marked. A saved history is taken as it stands. The first version of the page began with *The Salt Ledger* marked, so a history from then may list it though you never heard it, and *Low Tide at Noon* then comes with no warning. You can remove it under **Your history**.
 
 **Hearing a collection counts as hearing exactly the stories inside it.** It's proved that marking a book adds its stories and no others, that marking one story adds only that one, and that taking a book back keeps just the stories that were also heard elsewhere.
 
 **A book that spoils an unheard one is never suggested without a warning.** It's proved that a suggestion has a warning exactly when playing it would tell an ending before that story has been heard, and that the warning names every such story. That covers a collection that reads its own stories in the wrong order. It's proved that an unfinished book in the catalog's lists has a spoiler tag in just those cases, and that the sentence "You can hear it in…" warns you of a spoiler too. The trail, your history's entries and "You last heard" aren't suggestions, so their links have no tags. The book's own screen still warns you.
 
-**Nor is one planned or copied without a warning.** It's proved that a row of the plan has a warning exactly when it would spoil a story that you haven't really heard, and that its warnings name each such story or an earlier row that holds it. The copied text is proved to contain every one of those warnings. That each is on its own book's line is only tested, and so is the choice of the first such row, once, in the plan's order.
+**Nor is one planned or copied without a warning.** It's proved that a row of the plan has a warning exactly when it would spoil a story that you haven't really heard, and that its warnings name each such story or an earlier row that holds it. The copied text is proved to contain every one of those warnings. It's only tested that each is on its own book's line, and that "hear this only after" names the first row with each story, once, in the plan's order.
 
-**The plan is exactly what Hear next would give you, in order.** It's proved that each row is the suggestion that you'd get after marking the rows before it, that it's a detour just when that would be, and that there are five unless you'd catch up sooner. Its count and total length are only tested.
+**The plan is exactly what Hear next would give you, in order.** It's proved that each row is the suggestion that you'd get after marking the rows before it, that it's a detour just when that would be, and that there are five unless you'd catch up sooner. That the plan marks each row just as **Mark as heard** would is only tested, and so are its count and total length.
 
 **A book that you set aside is never suggested or planned, and never counts as heard.** It's proved that no suggestion or row is a set-aside book, and that a suggestion always has an unheard story that you haven't given up. It's proved that setting aside or bringing back changes that one book and nothing else, that a finished book can't be set aside, and that a mark brings back just the books that are then finished. That "You can hear it in…" names none is only tested, and so are the lists headed "Set aside", what's said once you've caught up, and that clearing the history brings nothing back.
 
-**The story that you're sent to has that number, and you haven't heard it. You never skip past one that you're there for.** Both are proved, and so is that you're always sent to the first such story, unless it begins the collection or skipping would spoil something that the whole book wouldn't. It's proved that the suggestion's warning names every unheard story whose ending you'd be told by playing on from there. The wording of the sentence is only tested, and so is that Tom Baptiste's is the only case where a spoiler keeps it out.
+**The story that you're sent to has that number, and you haven't heard it. You never skip past one that you're there for.** Both are proved for the story and number that the page chooses. That the sentence says that number and title is only tested. It's proved that you're always sent to the first story that you're there for, unless it begins the collection or skipping would spoil something that the whole book wouldn't. That a spoiler keeps the sentence out for Tom Baptiste alone is only tested. It's proved that the suggestion's warning names every unheard story whose ending you'd be told in the rest of that collection.
 
-**The plan and its copy send you to the same story as Hear next would.** It's proved that each row has the story that you'd be sent to after marking the rows before it, or none if there'd be none, and that the copy has the row's sentence after its book's title. That a row with no such story has no sentence is only tested. So is that skipping spoils nothing more if the books arrive out of order.
+**The plan and its copy send you to the same story as Hear next would.** It's proved that each row has the story that you'd be sent to after marking the rows before it, or none if there'd be none, and that the copy has the row's sentence after its book's title. It's only tested that other rows have no such sentence, and that a row's skip spoils no more than its whole book would if it arrives before the earlier rows.
 
-**The warning reveals no plot.** It's proved to be one fixed sentence around the spoiled stories' titles, each said once, with only commas and "and" between them. So are the note on a book that's held back, and the plan's "hear this only after", around its books' titles. The endings are private to one file, whose only public function is proved to give just those that a book takes for granted and that you've heard, for "Remind me how it ended".
+**The warning reveals no plot.** It's proved to be one fixed sentence around the spoiled stories' titles, each said once, with only commas and "and" between them. The note on a held-back book and the plan's "hear this only after" are proved to be fixed sentences around titles too. That the plan's warnings add nothing to those sentences is only tested. The endings are private to one file, which gives them out for "Remind me how it ended". It's proved to give just those that a book takes for granted and that you've heard.
 
 That no ending is drawn or spoken otherwise is only tested. The tests look for any three words in a row from any ending, in the generated sessions, on every screen with nothing heard and with everything heard, and when a story is unmarked while its reminder is open. That the titles and blurbs give nothing away is the writer's judgment, with a rough test for shared words.
 
@@ -86,12 +88,12 @@ That no ending is drawn or spoken otherwise is only tested. The tests look for a
 Below, a recording is safe if it spoils nothing but stories that you've given up. It's also proved that:
 - A detective's books are exactly those with a story of theirs, a narrator's are all that they read, alone or with someone else, and a series' are its volumes. The twelve lists are also tested against ones written by hand.
 - A suggestion is a recorded book that you haven't finished. While any edition has a recording of an unheard story from what you follow, there's a suggestion, unless you've given up that story, or set aside that edition or the followed book that has it.
-- If what you follow has a safe recording that isn't set aside, with something new in it that you haven't given up, the suggestion is safe. That recording isn't put off for a later one of those books, or for a detour. That a stand-in waits its turn is only tested. A stand-in really has a story from an unrecorded book, and a detour has one that the other book would spoil. That story isn't given up, and the other book isn't set aside.
+- If what you follow has a safe recording that isn't set aside, with something new in it that you haven't given up, the suggestion is safe. That recording isn't put off for a detour, or for a book that's due after it. The series that you heard last is due first, and then the rest as they were published. That a stand-in waits its turn is only tested. A stand-in really has a story from an unrecorded book, and a detour has one that the other book would spoil. That story isn't given up, and the other book isn't set aside.
 - You're never sent on a detour to a later volume while an earlier one of that series is a safe detour on your route too. That the route has every detour you need is only tested.
 - Every unfinished earlier volume of the suggestion's series is among its gaps. Any other gap is an unfinished book from what you follow, and isn't set aside. Unless the suggestion is a stand-in or a detour, those others are exactly the books that were due before it.
 - Each gap's reason is true: the book is unrecorded for the cause given, or is held back, or is set aside, or isn't part of what you follow. A held-back book would spoil a story that you haven't given up, and is on the route that the page has planned for you. Once you've caught up, the gaps are exactly the books that have something left for you and aren't set aside, and all are unrecorded.
 - A book's sequels are exactly the later volumes of its series. "Books that would spoil this one" is exact too, and so are the tags "heard" and, on an unfinished book, "not recorded" and "set aside".
-- Following a link never loses the stops behind you, and retracing the trail, or a link to where you are, loses none at all.
+- Following a link never loses the stops behind you. Retracing the trail loses none at all, and nor does a link to where you are. But the browser's own Back counts as following a link, if it returns to a stop that has since been replaced.
 - Marking the suggestion, or checking or clearing one story, never changes what you follow.
 - No mark or unmark changes a detective, a narrator or a series that you chose, or makes the page's guess count as your choice. That the list and the Follow buttons record a choice, and that it outlasts reloading and clearing, is only tested.
 
