@@ -1,5 +1,46 @@
 # Reviews
 
+## 2027-01-08, second review, at 32479f1
+
+I drove the built page in Chromium, and looked where the review below didn't. I tried windows of the sizes that 200% and 400% zoom leave, forced colors, the accessibility tree, a held Enter, Caps Lock and other keyboard layouts, and changing the screen behind an open dialog. I also tried a frozen tab, a page restored by Back after another tab's change, hosting in a folder, a browser with no speech, a trail of 601 stops and 150 Undos. I didn't use a screen reader.
+
+I pressed 7,000 random keys with Read aloud on, and after each compared the warnings, tags, checkboxes and reminders with a separate model. All of them matched. The run also turned up bug 3.
+
+The program hasn't changed since the review below, so its bugs and questions still stand.
+
+### Bugs, worst first
+
+**1. At 200% zoom, the keyboard jumps over the spoiler warning.**
+
+- **Input.** Open the page in a new browser with a viewport of 683 by 330, which is about what a 1366 by 768 laptop has at 200%. Press X, so that Low Tide at Noon is suggested, and then Tab.
+- **Right answer.** The heading that has the focus is in view, with its warning. SPEC.md has no spoiler suggested without one, and style.css means the page for "someone who has a little sight".
+- **What it did.** After X, the page is scrolled to its top. She sees a cover that says "Low Tide at Noon", but the focused heading begins 403 pixels down and the warning 485, both below the window. Tab then scrolls to Mark as heard, which leaves the warning wholly above the window. So she sees the title, the reason and the button, and never the warning, unless she scrolls for it. N and "Skip to the content" also go to the top, and don't show the heading. The warning is jumped at 640 by 310 and 480 by 235 too, and is in view at 853 by 420.
+
+**2. A held Enter on Find picks The Salt Ledger.**
+
+- **Input.** In a new browser, Tab to "Find a book you've finished", and hold Enter until it repeats once. The Find button at the top does the same.
+- **Right answer.** Find opens and waits for a name. Many patrons press slowly, and a held Enter acts just once on Mark as heard, Keys and Clear the history. This button is a newcomer's way in.
+- **What it did.** Find opens and closes at once, and she's on the screen of The Salt Ledger, which she never chose. Read aloud breaks off its prompt and reads that book, with "Mark as heard". It can cost her stops too: after A, H and B, it replaces Your history on the trail. This isn't the held G below, which types into the field.
+
+**3. If the screen changes behind a dialog, closing it loses the focus, and nothing is read.**
+
+- **Input.** In a new browser, press R, X and M, so that The Lamplighter's Round is suggested. Press G or K while the notice is still up, then F8 and Enter for its Undo, and then Escape.
+- **Right answer.** The focus goes to the heading, and the voice reads "Hear next: Low Tide at Noon" with its warning, as it does after U. README.md says that Read aloud "reads a changed suggestion with its warning".
+- **What it did.** The voice says "Your last change is undone." and reads the dialog again. After Escape, nothing has the focus and nothing is said. Neither the new suggestion nor its warning has been read, and M marks Low Tide at Noon. The browser's Back does it too: press E, A, R and G, go Back, and press Escape. She's at The Salt Ledger, in silence.
+
+**4. At 400% zoom, Find's names can't be read.**
+
+- **Input.** With a viewport of 480 by 235, which is about what a 1920 by 1080 screen has at 400%, press G and type "wolf".
+- **Right answer.** She can see The Wolf Note before she picks it.
+- **What it did.** The list is 12 pixels high, and shows the edge of the highlight with no words. At 320 by 256 it's 8 pixels high. Even at 1280 by 800, long rows don't wrap, so A Bell Under Water's "spoiler warning" is cut short, and at a phone's width it's out of sight.
+
+### For the owner to decide
+
+1. **Should the Following list read the story to skip to?** In the ticket's case 5, with Read aloud on, she's told to skip to story 3. Choose Colm Brandt in the list, and the voice says only "Now following Colm Brandt. Hear next: Small Catches." The page now says story 2, but the last number that she heard skips a story that she's there for. N reads the new one, and nothing tells her to press it.
+2. **Should Read aloud say which list a link is in?** On Eighty-Seven Keys, Tab reads "The Wolf Note, Link", and never "What to hear first". It reads A Duet for Strangers twice in the same words, once as a sequel and once under "Books that would spoil this one". S, C and V read their lists' headings, but those two lists have no key.
+3. **Should hearing a volume in a collection make its series the last one heard?** Follow Ida Lark, and mark The Wolf Note and then Left Luggage. Eighty-Seven Keys is suggested. Check the three stories of Left Luggage instead, and it's The Midnight Connection. She has heard the same stories, and both suggestions are safe.
+4. **Should clearing the history forget a guessed detective?** Choose nothing, mark The Wolf Note, and clear the history. She still follows Ida Lark, though removing that one book returns her to Marian Teague.
+
 ## 2027-01-08, at 144fc25
 
 I drove the built page in Chromium, with real key and mouse events. I tried held keys, double clicks, keys under a dialog, Find, Read aloud (its words, not its sound), clearing and Undo, two tabs, storage that's full, blocked or damaged, odd addresses, the browser's Back and a phone's width. I didn't use a screen reader.
