@@ -30,13 +30,20 @@ test "the story is given just after the reason, and read aloud, but isn't on the
   expect tab.texts(css("h1")) == ["Left Luggage"] and not tab.screen().contains("skip to story")
 }
 
-test "the story moves on as she hears one and gives up another" {
+test "she isn't told to skip a story that she has given up, since another book gives it away" {
   tab = open_following(:detective(:obi), [:empty_berth, :signal_at_danger])
   expect advice(tab) == ["Hear next: Left Luggage"]
   check_story(tab, "The Wrong Hat")
   expect advice(tab) == ["Hear next: Left Luggage", skip_to(2, "Snow on the Line")]
   tab.visit("/#book-snow_on_the_line")
   for key in ["x", "n"] { tab.press(key) }
+  expect advice(tab) == ["Hear next: Left Luggage"]
+  tab.press("p")
+  tab.click("Copy this list")
+  expect (tab.copied() else "").lines()[0]
+    == "1. Left Luggage. Read by Peter Varga, in 4 hours 45 minutes."
+  tab.visit("/#book-snow_on_the_line")
+  for key in ["m", "n"] { tab.press(key) }
   expect advice(tab) == ["Hear next: Left Luggage", skip_to(3, "A Ticket for the Dog")]
 }
 
@@ -65,12 +72,24 @@ test "she's only told to skip The Herring Alibi once the story that gives it awa
   expect advice(tab) == ["Hear next: Small Catches", skip_to(2, "The Borrowed Oar")]
 }
 
-test "a collection keeps its warning, even if she can skip the story that it's about" {
+test "she can skip a spoiler, whose warning stays, but not the unheard story that it gives away" {
   tab = open_following(
     :detective(:obi),
-    [:empty_berth, :signal_at_danger, :left_luggage, :wolf_note, :midnight_connection],
+    [
+      :empty_berth, :signal_at_danger, :midnight_connection, :left_luggage, :wolf_note,
+      :eighty_seven_keys, :duet_for_strangers,
+    ],
     unwanted: [:small_catches],
   )
-  expect advice(tab) == ["Hear next: A Table for Three", skip_to(4, "The Fourth Chair")]
+  expect advice(tab) == ["Hear next: A Table for Three"]
   expect tab.texts(css("#warning")) == [usual_warning("The Herring Alibi")]
+  tab.type("Following", "Ida Lark")
+  expect advice(tab) == ["Hear next: A Table for Three", skip_to(2, "The Slow Metronome")]
+  expect tab.texts(css("#warning")) == [usual_warning("The Herring Alibi")]
+  tab.click("Explore this book")
+  tab.click("Heard The Herring Alibi")
+  tab.press("n")
+  tab.type("Following", "Felix Obi")
+  expect advice(tab) == ["Hear next: A Table for Three", skip_to(4, "The Fourth Chair")]
+  expect tab.count(css("#warning")) == 0
 }
