@@ -104,7 +104,7 @@ fn suggestions_in_turn(listener: Listener) -> List<Suggestion> {
 }
 
 // This makes the same change as Mark as heard does.
-fn having_finished(take listener: Listener, book: Book) -> Listener {
+pub fn having_finished(take listener: Listener, book: Book) -> Listener {
   listener.finish(book)
   listener
 }
