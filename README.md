@@ -55,13 +55,15 @@ If the suggestion is a collection, and the first story that you're there for isn
 
 A row of the plan has the sentence that Hear next would have once you'd marked the rows before it, and so does its line in the copy. The book's own screen doesn't have it. Lengths, warnings and **Mark as heard** are still for the whole collection.
 
-**The sentence is left out if following it would spoil a story without a warning.** That happens in one case. If you follow Tom Baptiste, you're sent to *Small Catches* for its second story, but its third gives away its first, *The Herring Alibi*. So you're only told to skip that once you've heard it.
+**The sentence is left out if it would pass over an unheard story whose ending any story in the catalog gives away,** even one that you've given up. In a collection, those are *The Herring Alibi* and *Snow on the Line*. So if you follow Tom Baptiste, you're only told to skip to the second story of *Small Catches* once you've heard its first.
+
+**Mark as heard marks the whole collection, since the page can't know whether you skipped.** The stories that you were told to skip then count as heard, and aren't suggested again. If you skip others by yourself, you lose their warnings too. To avoid either, check just the stories that you played, on the collection's screen.
 
 ## The rules that it keeps
 
 The proofs are about the functions that decide, and hold for every listening history and whatever is set aside, whenever the call returns. They take the catalog's tables on trust, including which stories give away which endings. That the page draws, speaks and saves their answers is only tested. What's checked at run time is that a saved history or trail names only things in the catalog, that the trail's position is one of its stops, and that indexes and sums are in range.
 
-**The proofs take a collection to be heard whole, even if you were told to skip part of it.** Once you mark it, the stories that you skipped count as heard, so they get no more warnings, and you may be offered their endings. To avoid that, check just the stories that you played, on the collection's screen. The plan has the same gap: it can say "hear this only after *Left Luggage*" while telling you to skip the story in it that would be spoiled. REVIEWS.md has both cases.
+**If you play what you're told to and then mark it, no story that you haven't really heard is spoiled without a warning.** It's proved that if you've really heard every marked story that could be spoiled, that's still so once you've played a suggestion from the story that it gives and marked it. It's also proved that every book's warning then covers all that you haven't really heard. That's for hearing the plan's books in its order too. It's only tested that a row which skips such a story, because an earlier row has it, says "hear this only after" that row.
 
 **A story counts as heard only if you marked it, or a book that contains it.** It's proved that this is just what "heard" means, that a new listener has heard nothing, and that marking or taking back an entry adds or removes that one alone. That a first visit starts from that listener is only tested, and so are the notice of an unreadable history, Undo, clearing, reloading and two tabs that act at once. Those tests include whole generated sessions, which compare the history, warnings, tags and endings with a plain list of what was marked. A saved history is taken as it stands. The first version of the page began with *The Salt Ledger* marked, so a history from then may list it though you never heard it, and *Low Tide at Noon* then comes with no warning. You can remove it under **Your history**.
 
@@ -75,7 +77,7 @@ The proofs are about the functions that decide, and hold for every listening his
 
 **A book that you set aside is never suggested or planned, and never counts as heard.** It's proved that no suggestion or row is a set-aside book, and that a suggestion always has an unheard story that you haven't given up. It's proved that setting aside or bringing back changes that one book and nothing else, that a finished book can't be set aside, and that a mark brings back just the books that are then finished. That "You can hear it in…" names none is only tested, and so are the lists headed "Set aside", what's said once you've caught up, and that clearing the history brings nothing back.
 
-**The story that you're sent to has that number, and you haven't heard it. You never skip past one that you're there for.** Both are proved for the story and number that the page chooses. That the sentence says that number and title is only tested. It's proved that you're always sent to the first story that you're there for, unless it begins the collection or skipping would spoil something that the whole book wouldn't. That a spoiler keeps the sentence out for Tom Baptiste alone is only tested. It's proved that the suggestion's warning names every unheard story whose ending you'd be told in the rest of that collection.
+**The story that you're sent to has that number, and you haven't heard it. You never skip past one that you're there for.** Both are proved for the story and number that the page chooses. That the sentence says that number and title is only tested. It's proved that you're always sent to the first story that you're there for, unless it begins the collection or comes after an unheard story that any story gives away, and that you never skip one of those. That only two stories ever keep the sentence out is only tested. It's proved that the suggestion's warning names every unheard story whose ending you'd be told in the rest of that collection.
 
 **The plan and its copy send you to the same story as Hear next would.** It's proved that each row has the story that you'd be sent to after marking the rows before it, or none if there'd be none, and that the copy has the row's sentence after its book's title. It's only tested that other rows have no such sentence, and that a row's skip spoils no more than its whole book would if it arrives before the earlier rows.
 

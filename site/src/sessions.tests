@@ -234,7 +234,7 @@ fn check_history_and_suggestion(tab: BrowserTab, patron: Patron) {
   }
 }
 
-// She's sent to an unheard story by its true number, and isn't told more endings for playing on.
+// She's sent to an unheard story by its true number, and skips none that could still be spoiled.
 fn check_skip(tab: BrowserTab, book: Book, patron: Patron) {
   sentence = tab.texts(css("main p")).first_where(line => line.contains("skip to")) else return
   tracks = book.stories()
@@ -242,7 +242,7 @@ fn check_skip(tab: BrowserTab, book: Book, patron: Patron) {
     else panic("{book.title()} has no such story: {sentence}")
   expect at > 0 and sentence == skip_to(at + 1, tracks[at].title)
   expect not patron.has_heard(tracks[at])
-  told = tracks[at..].flat_map(track => endings_told_in(track))
+  told = Story.all.flat_map(story => endings_told_in(story))
   expect tracks[..at].all(skipped => patron.has_heard(skipped) or not told.has(skipped))
 }
 

@@ -31,6 +31,15 @@ pub proof fn doing_as_told_costs_no_warning(listener: Listener, really_heard: [S
       really_heard + told_to_play(next),
     )
   }
+
+  next = listener.next() else return
+  prove every teller: Story {
+    every story in endings_told_in(teller) {
+      if next.book.stories().has(story) and not listener.history.has_heard(story) {
+        told_to_play(next).has(story)
+      }
+    }
+  }
 }
 
 // With such a history, the warnings of every book go by what she has really heard.

@@ -1,10 +1,10 @@
 // Where to begin a collection, for someone who has no need of its first stories.
 import ../catalog/books { Book }
-import ../catalog/stories { Story }
+import ../catalog/stories { Story, endings_told_in }
 import ./aside { Aside }
 import ./history { History }
 import ./route { Leg }
-import ./spoilers { awaited_by, is_told_too_soon, prerequisites, spoils }
+import ./spoilers { awaited_by, is_told_too_soon, spoils }
 import ./thread { Thread }
 
 // Stories are numbered from 1, as the recording plays them.
@@ -24,10 +24,11 @@ pub fn skip_for(leg: Leg, thread: Thread, history: History, aside: Aside) -> Ski
       and is_there_for(skip.story, leg, thread, history, aside)
   }
 
-  // She never skips past a story that she's there for.
+  // She never skips past a story that she's there for, or one that could still be spoiled.
   claim if result is some(skip) {
     every passed in leg.book.stories()[..skip.number - 1] {
       not is_there_for(passed, leg, thread, history, aside)
+        and not could_be_spoiled(passed, history)
     }
   }
 
@@ -38,7 +39,7 @@ pub fn skip_for(leg: Leg, thread: Thread, history: History, aside: Aside) -> Ski
     }
   }
 
-  // That's the only reason not to send her to a later story, if it's the first that she's there
+  // Nothing else keeps her from being sent to a later story, if it's the first that she's there
   // for.
   claim every place, track in leg.book.stories() {
     if place > 0
@@ -46,15 +47,14 @@ pub fn skip_for(leg: Leg, thread: Thread, history: History, aside: Aside) -> Ski
         and every passed in leg.book.stories()[..place] {
           not is_there_for(passed, leg, thread, history, aside)
         } {
-      result == Skip { number: place + 1, story: track } or any story: Story {
-        spoils_from(place + 1, leg.book, story, history) and not spoils(leg.book, story, history)
-      }
+      result == Skip { number: place + 1, story: track }
+        or any passed in leg.book.stories()[..place] { could_be_spoiled(passed, history) }
     }
   }
 
   tracks = leg.book.stories()
   at = try tracks.find_where(story => is_there_for(story, leg, thread, history, aside))
-  if at == 0 or spoils_more_from(at, tracks, history) { return none }
+  if at == 0 or tracks[..at].any(passed => could_be_spoiled(passed, history)) { return none }
   Skip { number: at + 1, story: tracks[at] }
 }
 
@@ -74,10 +74,11 @@ fn is_there_for(story: Story, leg: Leg, thread: Thread, history: History, aside:
   }
 }
 
-// A book's warning supposes that she plays it from its start. If she skips a story and a later one
-// tells its ending, she has had no warning of that.
-fn spoils_more_from(at: Int, tracks: [Story], history: History) -> Bool {
-  warned_of = prerequisites(tracks)
-  prerequisites(tracks[at..])
-    .any(story => not history.has_heard(story) and not warned_of.has(story))
+// A skipped story counts as heard once she marks the collection, and would get no more warnings.
+// One that she has given up is still owed them.
+fn could_be_spoiled(story: Story, history: History) -> Bool {
+  claim result
+    == (not history.has_heard(story) and any teller: Story { endings_told_in(teller).has(story) })
+
+  not history.has_heard(story) and Story.all.any(teller => endings_told_in(teller).has(story))
 }

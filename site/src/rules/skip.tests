@@ -23,17 +23,26 @@ test "she skips to her detective's first story that she hasn't heard" {
   others = Book.all.filter(book => book != :table_for_three)
   expect sent_to(:detective(:teague), [], unwanted: others) == (:table_for_three, none)
   expect sent_to(:detective(:lark), [], unwanted: others) == (:table_for_three, 2)
-  expect sent_to(:detective(:obi), [], unwanted: others) == (:table_for_three, 4)
+  expect sent_to(:detective(:obi), [:story(:herring_alibi)], unwanted: others)
+    == (:table_for_three, 4)
   expect sent_to(:detective(:teague), [:story(:customs_house)], unwanted: others)
     == (:table_for_three, 3)
 }
 
-test "a narrator's stories all count, unless she has heard them or given them up" {
+test "a narrator's stories all count, unless she has heard them" {
   heard = books([:empty_berth, :signal_at_danger])
   expect sent_to(:narrator(:varga), heard) == (:left_luggage, none)
   expect sent_to(:narrator(:varga), heard + [:story(:wrong_hat)]) == (:left_luggage, 2)
-  expect sent_to(:narrator(:varga), heard + [:story(:wrong_hat)], unwanted: [:snow_on_the_line])
+  expect sent_to(:narrator(:varga), heard + [:story(:wrong_hat), :book(:snow_on_the_line)])
     == (:left_luggage, 3)
+}
+
+test "she isn't told to skip a story that another book gives away, even if she has given it up" {
+  heard = books([:empty_berth, :signal_at_danger])
+  expect sent_to(:narrator(:varga), heard + [:story(:wrong_hat)], unwanted: [:snow_on_the_line])
+    == (:left_luggage, none)
+  others = Book.all.filter(book => book != :table_for_three)
+  expect sent_to(:detective(:obi), [], unwanted: others) == (:table_for_three, none)
 }
 
 test "a stand-in is there for the missing volume, whatever else is new in it" {
@@ -67,8 +76,12 @@ fn spoiled_from(number: Int, book: Book, history: History) -> List<Story> {
   spoiled
 }
 
-// This has the one exception by name, so it also shows that the sentence is never left out
-// elsewhere.
+// This names the two stories that she mustn't skip unheard, so it also shows that the sentence is
+// never left out for another.
+fn has_one_to_protect(passed: [Story], history: History) -> Bool {
+  passed.any(story => story is :herring_alibi | :snow_on_the_line and not history.has_heard(story))
+}
+
 fn plain_skip(next: Suggestion, listener: Listener) -> Skip? {
   for at, story in next.book.stories() {
     is_given_up = story == :snow_on_the_line and listener.aside.has(:snow_on_the_line)
@@ -81,9 +94,7 @@ fn plain_skip(next: Suggestion, listener: Listener) -> Skip? {
     }
 
     if not is_hers { continue }
-    is_exception = listener.following == :detective(:baptiste)
-      and next.book == :small_catches
-      and not listener.history.has_heard(:herring_alibi)
+    is_exception = has_one_to_protect(next.book.stories()[..at], listener.history)
     return if at == 0 or is_exception { none } else { Skip { number: at + 1, story } }
   }
 
@@ -100,6 +111,11 @@ fn check_each_row(listener: Listener) {
     if row.skip is some(skip) {
       warned_of = spoiled_from(1, row.book, listener.history)
       expect spoiled_from(skip.number, row.book, listener.history).all(it => warned_of.has(it))
+
+      // A row only skips one of those if an earlier row has it, and tells her to wait for that.
+      if has_one_to_protect(row.book.stories()[..skip.number - 1], listener.history) {
+        expect row.warnings.any(warning => warning.contains("hear this only after Small Catches"))
+      }
     }
 
     ahead.finish(row.book)
