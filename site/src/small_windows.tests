@@ -1,5 +1,8 @@
 // What she can see in the windows that zooming in, or a phone, leaves her.
 import test_tabs { BoundingBox, BrowserTab, css, open_tab }
+import ./catalog/books { Book }
+import ./helpers { open_following }
+import ./rules/place { all_places }
 
 with test_tabs
 
@@ -29,5 +32,79 @@ test "a spoiler's heading and warning are in view, and clear of the notice, howe
     for part in [tab.bounding_box(css("h1")), tab.bounding_box(css("#warning"))] {
       expect is_inside(part, window) and not part.overlaps(notices(tab)[0])
     }
+  }
+}
+
+const sizes: List<(Int, Int)> = [(480, 235), (683, 330), (320, 700), (853, 420), (1366, 300)]
+
+// Only the smallest window may be too short for a heading, its warning and a notice.
+fn check_focused_heading(tab: BrowserTab, window: BoundingBox) {
+  var parts: List<BoundingBox> = [tab.bounding_box(css(":is(h1, h2):focus"))]
+  if tab.is_visible(css("h1:focus + #warning")) { parts.push(tab.bounding_box(css("#warning"))) }
+  last = parts[parts.size - 1]
+  needed = last.y + last.height - parts[0].y + notices(tab).sum(it => it.height)
+  has_room = window.height > 235.0 or needed + 16.0 <= window.height
+  for part in parts {
+    expect is_inside(part, window)
+    if has_room { expect not notices(tab).any(notice => notice.overlaps(part)) }
+  }
+}
+
+test "every screen's heading and warning are in view when she comes to it, and when she comes back" {
+  set_time_limit(120s)
+  tab = open_tab("/#history")
+  window = resized(tab, each(sizes))
+  for place in all_places {
+    tab.visit("/{place.address()}")
+    check_focused_heading(tab, window)
+    tab.press("t")
+    check_focused_heading(tab, window)
+  }
+
+  for _ in 0..5 {
+    tab.back()
+    check_focused_heading(tab, window)
+  }
+}
+
+test "so is the longest warning that Hear next can have, after the longest notice" {
+  set_time_limit(120s)
+  others = Book.all.filter(book => book != :midnight_connection)
+  tab = open_following(:detective(:teague), [], unwanted: others)
+  window = resized(tab, each(sizes))
+  tab.visit("/#series-night_train")
+  tab.press_in("Follow The Night Train", "enter")
+  expect tab.has_text(css(".toast"), "The Wolf Note and Snow on the Line")
+  check_focused_heading(tab, window)
+  tab.press("t")
+  check_focused_heading(tab, window)
+}
+
+test "so is any heading that a key or a button takes her to, wherever she had scrolled" {
+  set_time_limit(120s)
+  tab = open_following(:detective(:teague), [:wolf_note, :empty_berth], unwanted: [:last_ferry])
+  window = resized(tab, each(sizes))
+  scroll = each(-9000.0, 9000.0)
+
+  // Undo leaves notices that pile up.
+  for way in [
+    "x", "u", "x", "m", "u", "u", "u", "Not for me", "r", "e", "s", "c", "v", "s", "t", "b", "f",
+    "p", "Not for me: Low Tide at Noon", "a", "h", "Remove The Wolf Note",
+    "Bring it back: The Last Ferry Out", "Undo the last change", "n", "Mark as heard",
+    "Skip to the content", "k",
+  ] {
+    tab.scroll_by(css("main"), 0.0, scroll)
+    if way.size == 1 { tab.press(way) } else { tab.press_in(way, "enter") }
+    check_focused_heading(tab, window)
+  }
+}
+
+test "the page stays at its top if the heading and its warning are in view there" {
+  tab = open_tab("/")
+  window = resized(tab, (1366, 660))
+  for key in ["x", "t", "e", "n"] {
+    tab.press(key)
+    check_focused_heading(tab, window)
+    expect tab.bounding_box(css("header")).y == 0.0
   }
 }
