@@ -35,6 +35,28 @@ button.link { text-align: start; white-space: normal }
 :focus-visible { outline: 3px solid var(--foreground); outline-offset: 3px }
 h1:focus-visible { outline-color: transparent; box-shadow: -0.6rem 0 var(--paper), -0.85rem 0 var(--primary-text) }
 
+/* A heading is scrolled to with room below it, and below its warning, for the longest notice. An h2
+   can be reached from further down, where a margin taller than the window would push it out. */
+h1, #warning { scroll-margin-block: 0.4rem 16rem }
+h1:has(+ #warning) { scroll-margin-bottom: 0 }
+h2 { scroll-margin-block: 0.4rem min(16rem, 100dvh - 5rem) }
+
+/* A small window has room for one low notice, so the newest hides the others unless they're errors. */
+@media (width < 66rem), (height < 30rem) {
+  .toasts { --toasts-inset: auto 0.25rem 0.25rem; width: auto; max-width: none }
+  .toast[data-kind="info"] ~ .toast[data-kind="info"] { display: none }
+}
+
+@media (height < 30rem) {
+  .toast { padding-block: 0.15rem }
+  .toast button { min-height: 2rem }
+}
+
+@media (width < 28rem) {
+  .toast { flex-wrap: wrap; justify-content: end; row-gap: 0 }
+  .toast:has(button + kbd) > span { flex-basis: 100% }
+}
+
 .frame {
   display: grid;
   grid-template-columns: minmax(0, 1fr);
@@ -42,6 +64,9 @@ h1:focus-visible { outline-color: transparent; box-shadow: -0.6rem 0 var(--paper
   align-items: start;
   padding: 1.5rem var(--gutter) 5rem;
 }
+
+/* state/navigation.stet says why, at is_stretched. */
+.frame.stretched { min-height: 1000rem }
 
 .margin {
   display: grid;

@@ -5,6 +5,7 @@ import ./rules/place { Place }
 import ./state/commands
 import ./state/copying { BrowserCopier, Copier }
 import ./state/dialogs
+import ./state/focus
 import ./state/navigation
 import ./state/voice { BrowserSpeech, Speech }
 import ./views/book_screen { BookScreen }
@@ -25,14 +26,14 @@ view Page() {
   <div id="top" on.mount={voice.follow_the_focus()} on.keydown={commands.press(event)}>
     <title>"{navigation.here?.title() else "Not found"} – The Next Book to Hear"</title>
     <Masthead/>
-    <div class="frame">
+    <div class="frame" class.stretched={navigation.is_stretched}>
       <main><Screen key={navigation.here?.slug() else ""} shown={navigation.here}/></main>
       <div class="margin"><TrailPanel/><KeyReminders/></div>
     </div>
     if dialogs.current == :finder { <Finder on.close={dialogs.close()}/> }
     if dialogs.current == :keys { <KeysDialog on.close={dialogs.close()}/> }
     <dialog.ConfirmDialog/>
-    <toasts.ToastList/>
+    <toasts.ToastList on.focusout={focus.return_from_notice()}/>
   </div>
 }
 

@@ -154,6 +154,12 @@ test "on every screen, Tab reaches every link and control, and each link has som
   expect links == tab.texts(css("a"))
 }
 
+// The browser would scroll to such an element, and take the focus off the heading.
+test "no element has its screen's address for an id" {
+  place = each(all_places)
+  expect open_tab("/{place.address()}").count(css("[id='{place.slug()}']")) == 0
+}
+
 test "the skip link goes to the heading, and leaves the trail alone" {
   tab = open_having_heard([:salt_ledger], "/#books")
   tab.press("tab")

@@ -250,7 +250,7 @@ fn check_skip(tab: BrowserTab, book: Book, patron: Patron) {
 fn check_plan(tab: BrowserTab, patron: Patron) {
   suggested = suggested_book(tab)
   tab.press("p")
-  planned = tab.texts(css("#plan .book-title"))
+  planned = tab.texts(css("#planned .book-title"))
     .flat_map(title => Book.all.filter(it => it.title() == title))
   expect planned.first() == suggested and not planned.any(book => patron.unwanted.has(book))
   check_links(tab, patron)
@@ -259,7 +259,7 @@ fn check_plan(tab: BrowserTab, patron: Patron) {
   check_endings(tab, asked_for: [])
   copied = (tab.copied() else "").lines()
   for at, book in planned {
-    warnings = tab.texts(css("#plan li:nth-child({at + 1}) .spoiler-warning")).join(" ")
+    warnings = tab.texts(css("#planned li:nth-child({at + 1}) .spoiler-warning")).join(" ")
     spoiled = given_away_by(book).filter(story => not patron.has_heard(story))
     expect warnings.is_empty() == spoiled.is_empty() and copied[at].ends_with(warnings)
     for story in spoiled {

@@ -88,7 +88,7 @@ test "so is any heading that a key or a button takes her to, wherever she had sc
 
   // Undo leaves notices that pile up.
   for way in [
-    "x", "u", "x", "m", "u", "u", "u", "Not for me", "r", "e", "s", "c", "v", "s", "t", "b", "f",
+    "x", "u", "x", "m", "u", "u", "Not for me", "r", "e", "s", "c", "v", "s", "t", "b", "f",
     "p", "Not for me: Low Tide at Noon", "a", "h", "Remove The Wolf Note",
     "Bring it back: The Last Ferry Out", "Undo the last change", "n", "Mark as heard",
     "Skip to the content", "k",
@@ -97,6 +97,17 @@ test "so is any heading that a key or a button takes her to, wherever she had sc
     if way.size == 1 { tab.press(way) } else { tab.press_in(way, "enter") }
     check_focused_heading(tab, window)
   }
+}
+
+test "so is a heading that gets the focus back from a notice" {
+  tab = open_tab("/")
+  window = resized(tab, (683, 330))
+  tab.press("x")
+  tab.scroll_by(css("main"), 0.0, 9000.0)
+  tab.press("f8")
+  expect tab.is_focused("Undo")
+  tab.press("tab")
+  check_focused_heading(tab, window)
 }
 
 test "the page stays at its top if the heading and its warning are in view there" {

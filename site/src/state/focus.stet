@@ -8,6 +8,30 @@ pub fn move_to(id: Str) {
   }
 
   Window.focus(id)
+  bring_into_view(id)
+}
+
+// A screen is shown from as near its top as leaves its heading and any warning in view. The
+// headings' scroll margins, in style.css, leave room for a notice.
+fn bring_into_view(id: Str) {
+  if id == "heading" {
+    Window.scroll_to("top")
+    Window.scroll_into_view("warning")
+  }
+
+  Window.scroll_into_view(id)
+}
+
+pub fn show_focused_heading() {
+  if document.query_selector(":is(h1, h2):focus") is some(heading) { bring_into_view(heading.id) }
+}
+
+// A notice hands the focus back without scrolling. That's left alone if she used a mouse.
+pub action return_from_notice() {
+  overlap if running
+
+  await next_draw()
+  if document.query_selector(":focus-visible") is not none { show_focused_heading() }
 }
 
 // If the next drawing removes or disables what has the focus, this hands it on to the heading.

@@ -16,7 +16,7 @@ pub view PlanScreen() {
     <h1 id="heading" tabindex="-1">"Your plan"</h1>
     <p class="blurb">{plan_summary(rows)}</p>
     if not rows.is_empty() {
-      <ol id="plan" role="list" aria-labelledby="heading">
+      <ol id="planned" role="list" aria-labelledby="heading">
         for at, row in rows key row.book { <PlanRow number={at + 1} row={row}/> }
       </ol>
       <div class="row">

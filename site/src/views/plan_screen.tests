@@ -6,12 +6,12 @@ import ../state/voice { Speech }
 
 with test_tabs, Speech = FakeSpeech {}
 
-fn titles(tab: BrowserTab) -> List<Text> { tab.texts(css("#plan .book-title")) }
+fn titles(tab: BrowserTab) -> List<Text> { tab.texts(css("#planned .book-title")) }
 
 fn summary(tab: BrowserTab) -> Text { tab.texts(css("h1 + p"))[0] }
 
 fn warnings_in_row(tab: BrowserTab, number: Int) -> List<Text> {
-  tab.texts(css("#plan li:nth-child({number}) .spoiler-warning"))
+  tab.texts(css("#planned li:nth-child({number}) .spoiler-warning"))
 }
 
 test "P shows five books and marks none, and B goes back" {
@@ -19,7 +19,7 @@ test "P shows five books and marks none, and B goes back" {
   tab.press(each("p", "alt+shift+p"))
   expect tab.is_focused(css("h1", text: "Your plan"))
   expect summary(tab) == "5 books, 33 hours 15 minutes."
-  expect tab.texts(css("#plan li")) == [
+  expect tab.texts(css("#planned li")) == [
     "1. The Salt Ledger, hear next Read by Ruth Adeyemi, in 8 hours 10 minutes. Not for me",
     "2. Low Tide at Noon, spoiler warning Read by Ruth Adeyemi, in 9 hours 20 minutes. Spoiler warning: hear this only after The Salt Ledger. Not for me",
     "3. The Lamplighter's Round Read by Colm Brandt, in 6 hours 15 minutes. Not for me",
@@ -60,7 +60,7 @@ test "detours are called so, and setting a row aside plans again from the headin
     "Eighty-Seven Keys",
     "A Duet for Strangers",
   ]
-  expect tab.texts(css("#plan li")).map(row => row.contains("This is a detour."))
+  expect tab.texts(css("#planned li")).map(row => row.contains("This is a detour."))
     == [true, false, true, true, false]
   tab.press_in("Not for me: The Empty Berth", "enter")
   expect tab.is_focused(css("h1")) and tab.is_visible("The Empty Berth is set aside.")
@@ -192,7 +192,7 @@ test "the copy is of the plan as it now stands, and has both of a row's warnings
 }
 
 fn rows_with_a_skip(tab: BrowserTab) -> List<Bool> {
-  tab.texts(css("#plan li")).map(row => row.contains("skip to"))
+  tab.texts(css("#planned li")).map(row => row.contains("skip to"))
 }
 
 test "a row's story to skip to comes after its detour, and is read with the row and copied" {
@@ -231,7 +231,7 @@ test "each row and each copied line has the story that Hear next gives when its 
     :salt_ledger, :low_tide, :empty_berth, :signal_at_danger, :wolf_note, :eighty_seven_keys,
   ])
   tab.press("p")
-  (rows, lines) = (tab.texts(css("#plan li")), copied_lines(tab))
+  (rows, lines) = (tab.texts(css("#planned li")), copied_lines(tab))
   tab.press("n")
   for at, row in rows {
     expect skip_in(row) == skip_in(tab.screen()) and skip_in(lines[at]) == skip_in(row)
