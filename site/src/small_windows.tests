@@ -110,6 +110,20 @@ test "so is a heading that gets the focus back from a notice" {
   check_focused_heading(tab, window)
 }
 
+test "so is a heading that gets the focus when a dialog closes" {
+  tab = open_tab("/")
+  window = resized(tab, (683, 330))
+  has_changed = each(true, false)
+  tab.press("x")
+  if has_changed { tab.press("m") }
+  tab.scroll_by(css("main"), 0.0, 9000.0)
+  tab.press(each("g", "k"))
+  if has_changed { tab.press_in("Undo", "enter") }
+  tab.press("escape")
+  expect tab.is_visible(css("#warning"))
+  check_focused_heading(tab, window)
+}
+
 test "the page stays at its top if the heading and its warning are in view there" {
   tab = open_tab("/")
   window = resized(tab, (1366, 660))
