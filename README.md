@@ -30,6 +30,8 @@ Tab and Enter reach everything, and these letters are quicker. Each also works w
 | Go to all the books, your history, or a name | A, H, G |
 | Turn reading aloud on or off, or list the keys | R, K |
 
+Closing a dialog returns the focus to where it was. If the screen changed meanwhile, or anything that's read with its heading did, the focus goes to the heading instead, and Read aloud reads it with its warning. It also goes there if it has nowhere to return to.
+
 ### Zooming in
 
 Whenever the focus goes to a heading, it and the warning under it are in view, in windows down to 480 by 235. The page stays as near its top as that allows, even after the browser's Back. A notice doesn't cover them where there's room for all three, and a small window shows only the newest notice and any errors. The plan's warnings belong to its rows, so you may have to scroll to those.
@@ -110,6 +112,7 @@ These are only tested:
 - The rest of the wording of the reasons.
 - That Back from an address that names nothing returns to the present stop.
 - That Read aloud answers every shortcut, reads a changed suggestion with its warning, names each control truly and says when a change couldn't be saved. That a held key doesn't silence it. That marking a book, setting it aside or bringing it back never loses the focus.
+- That closing a dialog never loses the focus, and reads a screen that Undo, Back or another tab changed behind it.
 - That a focused heading and its warning are in view, and clear of a notice. That's measured in Chromium, on every screen, at five sizes of window.
 - That the page says whether the plan was copied. The refusal is tested with a stand-in for the clipboard.
 

@@ -124,6 +124,16 @@ test "so is a heading that gets the focus when a dialog closes" {
   check_focused_heading(tab, window)
 }
 
+test "so is the heading of a name that she picks in Find" {
+  tab = open_tab("/")
+  window = resized(tab, (683, 330))
+  if each(true, false) { tab.press("g") } else { tab.press_in("Find", "enter") }
+  tab.type(css("#finder"), "low tide")
+  tab.press("enter")
+  expect tab.is_visible(css("#warning"))
+  check_focused_heading(tab, window)
+}
+
 test "the page stays at its top if the heading and its warning are in view there" {
   tab = open_tab("/")
   window = resized(tab, (1366, 660))

@@ -1,5 +1,5 @@
 import test_tabs { BrowserTab, css, open_tab }
-import ../helpers { FakeSpeech, open_having_heard, usual_warning }
+import ../helpers { FakeSpeech, open_following, open_having_heard, usual_warning }
 import ./voice { Speech }
 
 with test_tabs, Speech = FakeSpeech {}
@@ -108,15 +108,14 @@ test "a change that leaves the suggestion as it was doesn't move the focus" {
 }
 
 test "if the focus has nowhere to return to, it goes to the heading" {
-  tab = open_having_heard([:salt_ledger], "/")
+  tab = open_following(:detective(:teague), [], unwanted: [:wolf_note])
   key = each("g", "k")
   if each(true, false) {
     tab.press(key)
   } else {
-    // Setting this book aside takes its link out of the gaps.
-    tab.focus(css("#gaps a", showing: "The Pilot's Widow"))
-    tab.press(key)
-    open_tab("/#book-pilots_widow").press("x")
+    tab.press("h")
+    tab.press_in("Bring it back: The Wolf Note", key)
+    open_tab("/#book-wolf_note").press("x")
   }
 
   tab.press("escape")

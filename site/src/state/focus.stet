@@ -23,8 +23,12 @@ fn bring_into_view(id: Str) {
 }
 
 pub fn show_focused_heading() {
-  if document.query_selector(":is(h1, h2):focus") is some(heading) { bring_into_view(heading.id) }
+  if document.active_element is some(focused) and focused.matches("h1, h2") {
+    bring_into_view(focused.id)
+  }
 }
+
+pub fn is_lost() -> Bool { document.active_element?.closest("#top") is none }
 
 // A notice hands the focus back without scrolling. That's left alone if she used a mouse.
 pub action return_from_notice() {

@@ -40,7 +40,7 @@ pub fn say(text: Str) {
 }
 
 pub fn follow_the_focus() {
-  document.on_focusin(_ => if @is_on { say_focused() })
+  document.on_focusin(event => if @is_on { say_if_still_focused(event.target) })
   document.on_keyup(_ => if @is_on { say_highlighted_option() }, capture: true)
   listen_for_interruptions()
 }
@@ -63,8 +63,11 @@ fn interrupt() {
   if @is_on { Speech.hush() }
 }
 
-fn say_focused() {
-  if document.active_element?.as<HTMLElement>() is some(focused) { say(words_for(focused)) }
+// A dialog that closes returns the focus to its button, even if that's only on the way to a
+// heading.
+fn say_if_still_focused(target: EventTarget?) {
+  focused = document.active_element?.as<HTMLElement>() else return
+  if target?.as<HTMLElement>() == focused { say(words_for(focused)) }
 }
 
 // In the finder, the focus stays in the field while the arrows move through the names.

@@ -1,9 +1,9 @@
 // Everything that she has marked, with ways to correct it.
-import widgets/dialog
 import ../catalog/books { Book }
 import ../catalog/stories { Story }
 import ../rules/history { Entry }
 import ../rules/place { Place }
+import ../state/dialogs
 import ../state/focus
 import ../state/listening
 import ../state/navigation
@@ -60,7 +60,7 @@ view SetAside() {
 }
 
 fn clear() {
-  if await dialog.confirm("Clear your whole history?", accept: "Clear it", is_destructive: true) {
+  if await dialogs.confirm("Clear your whole history?", "Clear it") {
     listening.clear_history()
     navigation.go_to_heading()
   }
