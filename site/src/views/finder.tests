@@ -1,4 +1,4 @@
-import test_tabs { css, role }
+import test_tabs { css, open_tab, role }
 import ../helpers { open_having_heard }
 
 with test_tabs
@@ -42,4 +42,16 @@ test "the arrows reach every name, and Enter goes to it" {
   } else {
     expect tab.texts(css("h1"))[0].ends_with(name)
   }
+}
+
+test "a held Enter on the newcomer's button opens Find, and picks nothing" {
+  tab = open_tab("/")
+  tab.focus("Find a book you've finished")
+  tab.key_down("enter")
+  for _ in 0..3 { tab.key_repeat("enter") }
+  expect tab.is_focused(css("#finder")) and tab.value(css("#finder")) == ""
+  expect tab.title().starts_with("Hear next")
+  tab.key_up("enter")
+  for key in ["w", "o", "l", "f", "enter"] { tab.press(key) }
+  expect tab.is_focused(css("h1", text: "The Wolf Note"))
 }
