@@ -1,4 +1,4 @@
-import test_tabs { css, open_tab, role }
+import test_tabs { BrowserTab, css, open_tab, role }
 import ../helpers { open_having_heard }
 
 with test_tabs
@@ -54,4 +54,61 @@ test "a held Enter on the newcomer's button opens Find, and picks nothing" {
   tab.key_up("enter")
   for key in ["w", "o", "l", "f", "enter"] { tab.press(key) }
   expect tab.is_focused(css("h1", text: "The Wolf Note"))
+}
+
+// What's in the field, and the highlighted name.
+fn finder_state(tab: BrowserTab) -> (Text, List<Text>) {
+  expect tab.is_focused(css("#finder")) and tab.title().starts_with("Hear next")
+  (tab.value(css("#finder")), tab.texts(css("[role=option][aria-selected=true]")))
+}
+
+test "whichever key opens Find does nothing more until she lets go, and then any key repeats" {
+  set_time_limit(120s)
+  (control, chord) = each(
+    ("Find", "enter"),
+    ("Find a book you've finished", "enter"),
+    ("Mark as heard", "g"),
+    ("Mark as heard", "alt shift g"),
+    ("Following", "alt shift g"),
+  )
+  tab = open_tab("/")
+  tab.focus(control)
+  keys = chord.split(' ').list()
+  opener = keys[keys.size - 1]
+  for key in keys { tab.key_down(key) }
+
+  // She may let go of Alt and Shift first, or brush another key meanwhile.
+  is_brushed = each(false, true)
+  for key in keys {
+    if is_brushed { tab.press("ctrl") }
+    for _ in 0..3 { tab.key_repeat(opener) }
+    expect finder_state(tab) == ("", ["The Salt Ledger"])
+    tab.key_up(key)
+  }
+
+  tab.key_down("down")
+  tab.key_repeat("down")
+  tab.key_up("down")
+  expect finder_state(tab) == ("", ["The Empty Berth"])
+  tab.key_down("g")
+  tab.key_repeat("g")
+  expect finder_state(tab).0 == "gg"
+}
+
+test "a held Space opens Find as she lets go, and types nothing" {
+  tab = open_tab("/")
+  tab.focus(each("Find", "Find a book you've finished"))
+  tab.key_down("space")
+  for _ in 0..3 { tab.key_repeat("space") }
+  tab.key_up("space")
+  expect finder_state(tab) == ("", ["The Salt Ledger"])
+}
+
+test "a held Enter that closes Find doesn't open it again" {
+  tab = open_tab("/")
+  tab.press_in("Find", "enter")
+  tab.focus("Close")
+  tab.key_down("enter")
+  for _ in 0..3 { tab.key_repeat("enter") }
+  expect tab.is_focused("Find") and tab.count(role(:dialog)) == 0
 }
