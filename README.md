@@ -30,6 +30,8 @@ Tab and Enter reach everything, and these letters are quicker. Each also works w
 | Go to all the books, your history, or a name | A, H, G |
 | Turn reading aloud on or off, or list the keys | R, K |
 
+The key that opens Find does nothing more until you let it go. Keys that you hold after that repeat as usual.
+
 Closing a dialog returns the focus to where it was. If the screen changed meanwhile, or anything that's read with its heading did, the focus goes to the heading instead, and Read aloud reads it with its warning. It also goes there if it has nowhere to return to.
 
 ### Zooming in
@@ -112,6 +114,7 @@ These are only tested:
 - The rest of the wording of the reasons.
 - That Back from an address that names nothing returns to the present stop.
 - That Read aloud answers every shortcut, reads a changed suggestion with its warning, names each control truly and says when a change couldn't be saved. That a held key doesn't silence it. That marking a book, setting it aside or bringing it back never loses the focus.
+- That the key which opens Find never acts in it, however long it's held.
 - That closing a dialog never loses the focus, and reads a screen that Undo, Back or another tab changed behind it.
 - That a focused heading and its warning are in view, and clear of a notice. That's measured in Chromium, on every screen, at five sizes of window.
 - That the page says whether the plan was copied. The refusal is tested with a stand-in for the clipboard.

@@ -115,14 +115,7 @@ test "whichever shortcut is held, its repeats leave the voice talking, and so do
   set_time_limit(120s)
   tab = open_late_in_the_harbor()
   command = each(Command.all)
-
-  // A plain G that repeats is typed into Find.
-  keys = if command == :find or each(false, true) {
-    "alt shift {command.letter}"
-  } else {
-    command.letter
-  }
-
+  keys = if each(false, true) { "alt shift {command.letter}" } else { command.letter }
   for key in keys.split(' ') { tab.key_down(key) }
   for key in keys.split(' ').list().reversed() {
     for _ in 0..2 { repeat_idly(tab, key) }
@@ -156,7 +149,6 @@ test "a repeat that moves the focus or changes a field cuts the voice short, as 
     ("Mark as heard", "tab"),
     (css("#map a", showing: "The Winter Casebook"), "tab"),
     ("Following", "down"),
-    ("Mark as heard", "g"),
   )
   var left_to_say = List<Text>()
   for is_held in [false, true] {

@@ -1,3 +1,4 @@
+import browser
 import widgets/combobox
 import widgets/dialog
 import ../rules/search { Match, no_match, places_matching }
@@ -8,8 +9,22 @@ import ../state/navigation
 pub view Finder(on.close) {
   var typed = ""
 
+  // These are physical keys, since a held G changes its name when she lets go of Shift.
+  var pressed_here = Set<Text>()
+
+  // Many patrons press slowly, so the key that opened Find may go on repeating inside it.
+  fn ignore_if_held_from_before(key: KeyboardEvent) {
+    if not key.repeat { _ = @pressed_here.add(key.code) }
+    if @pressed_here.has(key.code) { return }
+    key.prevent_default()
+    key.stop_propagation()
+  }
+
   <dialog.Dialog aria-labelledby="finder-heading" on.close={on.close()}>
-    <div class="intro">
+    <div
+      class="intro"
+      on.mount={document.on_keydown(key => ignore_if_held_from_before(key), capture: true)}
+    >
       <div class="row">
         <h2 id="finder-heading">"Find by name"</h2>
         <button class="end" on.click={on.close()}>"Close"</button>
