@@ -143,3 +143,28 @@ test "the page stays at its top if the heading and its warning are in view there
     expect tab.bounding_box(css("header")).y == 0.0
   }
 }
+
+// The whole of the highlighted name shows in the list, and no notice is over it or the field.
+fn check_highlighted_name(tab: BrowserTab, window: BoundingBox) {
+  (field, name) = (tab.bounding_box(css("#finder")), tab.bounding_box(css("[aria-selected=true]")))
+  expect is_inside(name, tab.bounding_box(css("[role=listbox]")))
+  expect not tab.overflows_horizontally(css("dialog, [role=listbox], [aria-selected=true]"))
+  for part in [field, name] {
+    expect is_inside(part, window) and is_inside(part, tab.bounding_box(css("dialog")))
+    expect not notices(tab).any(notice => notice.overlaps(part))
+  }
+}
+
+test "Find's field and its highlighted name can be read whole" {
+  (size, typed, name) = each(
+    ((480, 235), "wolf", "The Wolf Note"),
+    ((375, 667), "bell", "A Bell Under Water, not recorded, spoiler warning"),
+    ((1280, 800), "bell", "A Bell Under Water, not recorded, spoiler warning"),
+  )
+  tab = open_tab("/")
+  window = resized(tab, size)
+  tab.press("g")
+  tab.type(css("#finder"), typed)
+  expect tab.texts(css("[aria-selected=true]")) == [name]
+  check_highlighted_name(tab, window)
+}
