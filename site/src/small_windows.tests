@@ -168,3 +168,24 @@ test "Find's field and its highlighted name can be read whole" {
   expect tab.texts(css("[aria-selected=true]")) == [name]
   check_highlighted_name(tab, window)
 }
+
+test "so can every name that the arrows reach, with all of its tags, while a notice is up" {
+  set_time_limit(120s)
+
+  // Setting a book aside, or hearing part of it, gives its name another tag.
+  tab = open_following(:detective(:teague), [:small_catches], unwanted: Book.all)
+  if each(true, false) {
+    tab.visit("/#book-small_catches")
+    tab.press("m")
+  } else {
+    tab.type("Following", "The Harbor Mysteries")
+  }
+
+  window = resized(tab, each(sizes + [(320, 256), (375, 667), (1280, 800)]))
+  tab.press("alt+shift+g")
+  expect notices(tab).size == 1
+  for _ in 0..tab.count(css("[role=option]")) {
+    check_highlighted_name(tab, window)
+    tab.press("down")
+  }
+}
