@@ -38,6 +38,8 @@ Closing a dialog returns the focus to where it was. If the screen changed meanwh
 
 Whenever the focus goes to a heading, it and the warning under it are in view, in windows down to 480 by 235. The page stays as near its top as that allows, even after the browser's Back. A notice doesn't cover them where there's room for all three, and a small window shows only the newest notice and any errors. The plan's warnings belong to its rows, so you may have to scroll to those.
 
+Find's names wrap, so the highlighted one can be read whole, with its tags. While Find is open in a small window, a notice is cut to one line at the top, where it can't cover the names.
+
 ### Setting a book aside
 
 **Not for me** sets aside any book that you haven't finished. It's on Hear next, on the book's screen and in your plan. **Bring it back** is on its screen, and under **Set aside** on Your history. Finishing it by any marks brings it back too, and clearing the history doesn't. Like a mark, each change is announced, saved, shared by tabs and undone by U. It never changes what you follow or have heard.
@@ -116,7 +118,7 @@ These are only tested:
 - That Read aloud answers every shortcut, reads a changed suggestion with its warning, names each control truly and says when a change couldn't be saved. That a held key doesn't silence it. That marking a book, setting it aside or bringing it back never loses the focus.
 - That the key which opens Find never acts in it, however long it's held.
 - That closing a dialog never loses the focus, and reads a screen that Undo, Back or another tab changed behind it.
-- That a focused heading and its warning are in view, and clear of a notice. That's measured in Chromium, on every screen, at five sizes of window.
+- That a focused heading and its warning are in view, and clear of a notice. That's measured in Chromium, on every screen, at five sizes of window. That every name in Find can be read whole is measured at eight.
 - That the page says whether the plan was copied. The refusal is tested with a stand-in for the clipboard.
 
 Nobody has tried the page with a real screen reader, or in any browser but Chromium. The tests check the words that Read aloud is given, and not the sound.

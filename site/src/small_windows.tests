@@ -188,4 +188,8 @@ test "so can every name that the arrows reach, with all of its tags, while a not
     check_highlighted_name(tab, window)
     tab.press("down")
   }
+
+  // Typing takes the highlight from the end of the list back to its start.
+  for key in ["up", "up", "a"] { tab.press(key) }
+  check_highlighted_name(tab, window)
 }

@@ -20,7 +20,7 @@ pub view Finder(on.close) {
     key.stop_propagation()
   }
 
-  <dialog.Dialog aria-labelledby="finder-heading" on.close={on.close()}>
+  <dialog.Dialog class="finder" aria-labelledby="finder-heading" on.close={on.close()}>
     <div
       class="intro"
       on.mount={document.on_keydown(key => ignore_if_held_from_before(key), capture: true)}
