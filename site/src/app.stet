@@ -5,7 +5,6 @@ import ./rules/place { Place }
 import ./state/commands
 import ./state/copying { BrowserCopier, Copier }
 import ./state/dialogs
-import ./state/focus
 import ./state/navigation
 import ./state/voice { BrowserSpeech, Speech }
 import ./views/book_screen { BookScreen }
@@ -33,7 +32,7 @@ view Page() {
     if dialogs.current == :finder { <Finder on.close={dialogs.close()}/> }
     if dialogs.current == :keys { <KeysDialog on.close={dialogs.close()}/> }
     <dialog.ConfirmDialog/>
-    <toasts.ToastList on.focusout={focus.return_from_notice()}/>
+    <toasts.ToastList/>
   </div>
 }
 

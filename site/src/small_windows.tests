@@ -106,7 +106,7 @@ test "so is a heading that gets the focus back from a notice" {
   tab.scroll_by(css("main"), 0.0, 9000.0)
   tab.press("f8")
   expect tab.is_focused("Undo")
-  tab.press("tab")
+  tab.press(each("tab", "escape"))
   check_focused_heading(tab, window)
 }
 

@@ -30,12 +30,16 @@ pub fn show_focused_heading() {
 
 pub fn is_lost() -> Bool { document.active_element?.closest("#top") is none }
 
-// A notice hands the focus back without scrolling. That's left alone if she used a mouse.
-pub action return_from_notice() {
-  overlap if running
-
-  await next_draw()
-  if document.query_selector(":focus-visible") is not none { show_focused_heading() }
+// A notice hands the focus back without scrolling. That's left alone if she used a mouse. This
+// can't be the notice's own handler, which may no longer scroll once the notice has been dismissed.
+task follow_the_focus_from_notices {
+  loop {
+    was_in_notice = document.active_element?.closest(".toast") is not none
+    await Window.wait_for(["focusin"])
+    if was_in_notice and document.query_selector(":focus-visible") is not none {
+      show_focused_heading()
+    }
+  }
 }
 
 // If the next drawing removes or disables what has the focus, this hands it on to the heading.
