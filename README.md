@@ -73,7 +73,7 @@ A row of the plan has the sentence that Hear next would have once you'd marked t
 
 The proofs are about the functions that decide, and hold for every listening history and whatever is set aside, whenever the call returns. They take the catalog's tables on trust, including which stories give away which endings. That the page draws, speaks and saves their answers is only tested. What's checked at run time is that a saved history or trail names only things in the catalog, that the trail's position is one of its stops, and that indexes and sums are in range.
 
-**If you play what you're told to and then mark it, no story that you haven't really heard is spoiled without a warning.** It's proved that if you've really heard every marked story that could be spoiled, that's still so once you've played a suggestion from the story that it gives and marked it. It's also proved that every book's warning then covers all that you haven't really heard. That's for hearing the plan's books in its order too. It's only tested that a row which skips such a story, because an earlier row has it, says "hear this only after" that row.
+**If you play what you're told to and then mark it, no story that you haven't really heard is spoiled without a warning.** It's proved that if you've really heard every marked story that could be spoiled, that's still so once you've played a suggestion from the story that it gives and marked it. It's also proved that every book's warning then covers all that you haven't really heard. Both hold for the plan's rows if you take them in order. A row may skip such a story because an earlier row has it, and it's only tested that it then says "hear this only after" that row. An earlier version could tell you to skip *The Herring Alibi* or *Snow on the Line*, so a history from then may count them as heard.
 
 **A story counts as heard only if you marked it, or a book that contains it.** It's proved that this is just what "heard" means, that a new listener has heard nothing, and that marking or taking back an entry adds or removes that one alone. That a first visit starts from that listener is only tested, and so are the notice of an unreadable history, Undo, clearing, reloading and two tabs that act at once. Those tests include whole generated sessions, which compare the history, warnings, tags and endings with a plain list of what was marked. A saved history is taken as it stands. The first version of the page began with *The Salt Ledger* marked, so a history from then may list it though you never heard it, and *Low Tide at Noon* then comes with no warning. You can remove it under **Your history**.
 

@@ -1,5 +1,7 @@
 # Reviews
 
+The bugs in both of these reviews have since been fixed. The owner settled the two questions about skipping by the rule in README.md, and wants no change for the others.
+
 ## 2027-01-08, second review, at 32479f1
 
 I drove the built page in Chromium, and looked where the review below didn't. I tried windows of the sizes that 200% and 400% zoom leave, forced colors, the accessibility tree, a held Enter, Caps Lock and other keyboard layouts, and changing the screen behind an open dialog. I also tried a frozen tab, a page restored by Back after another tab's change, hosting in a folder, a browser with no speech, a trail of 601 stops and 150 Undos. I didn't use a screen reader.
