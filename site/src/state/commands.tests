@@ -1,7 +1,8 @@
-import test_tabs { css }
-import ../helpers { open_having_heard }
+import test_tabs { css, open_tab }
+import ../helpers { FakeSpeech, open_having_heard }
+import ./voice { Speech }
 
-with test_tabs
+with test_tabs, Speech = FakeSpeech {}
 
 test "each letter goes where the list of keys says" {
   tab = open_having_heard([:salt_ledger], "/")
@@ -63,4 +64,26 @@ test "single letters can be turned off for good" {
   expect tab.texts(css("h1")) == ["Hear next: Low Tide at Noon"]
   tab.press("alt+shift+m")
   expect tab.texts(css("h1")) == ["Hear next: The Lamplighter's Round"]
+}
+
+test "once she has caught up, E, M and X each say why they can do nothing, and change nothing" {
+  tab = open_tab("/#book-lamplighter")
+  tab.press("m")
+  tab.visit("/#book-wet_footprints")
+  for key in ["m", "n", "r"] { tab.press(key) }
+  tab.type("Following", "The Constable Years")
+  expect tab.is_visible("Now following The Constable Years. You've caught up.")
+  tab.focus(css("h1"))
+  for (key, reply) in [
+    ("e", "There's no suggestion just now."),
+    ("m", "Open a book first."),
+    ("x", "Open a book first."),
+  ] {
+    tab.press(key)
+    expect tab.is_visible(reply) and Speech.queued == "{reply} | "
+    expect tab.is_focused(css("h1", text: "You've caught up with The Constable Years"))
+  }
+
+  tab.press("h")
+  expect tab.has_text(css("main"), "You've heard 2 of 23") and tab.count(css("#aside")) == 0
 }

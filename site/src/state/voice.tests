@@ -1,4 +1,4 @@
-import test_tabs { BrowserTab, css }
+import test_tabs { BrowserTab, css, open_tab }
 import ../helpers { FakeSpeech, open_having_heard }
 import ./commands { Command }
 
@@ -317,4 +317,19 @@ test "a gap that points her to another edition says that it has a warning" {
   expect Speech.queued.contains(
     "You can hear The Borrowed Oar in Small Catches. You can hear The Slow Metronome in A Table for Three, which has a spoiler warning."
   )
+}
+
+test "a list, a checkbox and a text field are each read with their name and how they stand" {
+  tab = open_tab("/")
+  for key in ["r", "shift+tab"] { tab.press(key) }
+  expect Speech.queued == "Following Marian Teague | List | "
+  tab.visit("/#book-left_luggage")
+  tab.press("s")
+  expect tab.is_focused(css("h2", text: "Stories inside"))
+  tab.press("tab")
+  expect Speech.queued == "Heard The Wrong Hat | Not checked | "
+  for key in ["space", "tab", "shift+tab"] { tab.press(key) }
+  expect Speech.queued == "Heard The Wrong Hat | Checked | "
+  for key in ["s", "g"] { tab.press(key) }
+  expect Speech.queued == "Name to find | Text field | The Salt Ledger | "
 }

@@ -29,6 +29,11 @@ test "an empty list says why it's empty" {
     == ["None. This is the last of its series.", "None, since there's no recording."]
 }
 
+test "a book whose detectives are in no other series says that it has no crossovers" {
+  tab = open_tab("/#book-empty_berth")
+  expect tab.texts(css("#crossovers li")) == ["None. No other series shares its detectives."]
+}
+
 test "a link puts the focus on the new book's title, with its warning next" {
   tab = open_having_heard([], "/#book-wolf_note")
   tab.press_in(css("#sequels a", text: "Eighty-Seven Keys, spoiler warning"), "enter")
@@ -68,6 +73,13 @@ test "wherever she is on a book's screen, something that works still has the foc
     // This also goes back to the title.
     tab.press("u")
   }
+}
+
+test "going to an address that names nothing puts the focus on its heading, and retitles the tab" {
+  tab = open_tab("/#book-empty_berth")
+  tab.visit("/#book-moby_dick")
+  expect tab.is_focused(css("h1", text: "That isn't in the catalog"))
+  expect tab.title() == "Not found – The Next Book to Hear"
 }
 
 test "an address that names nothing says so, and offers a way on" {

@@ -1,7 +1,8 @@
-import test_tabs { css, open_blank_tab }
-import ../helpers { open_having_heard }
+import test_tabs { css, open_blank_tab, open_tab }
+import ../helpers { FakeSpeech, open_having_heard }
+import ../state/voice { Speech }
 
-with test_tabs
+with test_tabs, Speech = FakeSpeech {}
 
 test "the history says what each entry counts as, and counts a shared story once" {
   tab = open_having_heard([:wolf_note, :small_catches, :winter_casebook], "/#book-left_luggage")
@@ -43,4 +44,16 @@ test "saved data that can't be read doesn't stop the page" {
   tab.store(:session, "trail", `{"stops":[],"position":3}`)
   tab.visit("/")
   expect tab.texts(css("h1, #trail-position")) == ["Hear next: The Salt Ledger", "Stop 1 of 1."]
+}
+
+test "Read aloud asks before clearing and then reads the screen, and U puts the history back" {
+  tab = open_tab("/")
+  for key in ["m", "h", "r"] { tab.press(key) }
+  tab.press_in("Clear the history", "enter")
+  expect Speech.queued == "Clear your whole history? | Cancel | Button | "
+  tab.press_in("Clear it", "enter")
+  expect Speech.queued.starts_with("Your history is cleared. | Your history | You've heard 0 of 23")
+  expect tab.is_focused(css("h1", text: "Your history"))
+  tab.press("u")
+  expect tab.texts(css("#entries a")) == ["The Salt Ledger"]
 }

@@ -120,3 +120,24 @@ test "each tab has its own trail" {
   expect first.texts(css("#trail a")) == ["Hear next", "All books"]
   expect second.texts(css("#trail a")) == ["Hear next", "Your history"]
 }
+
+test "the trail says how a book and its detective, series or narrator lead to each other" {
+  tab = open_tab("/")
+  tab.press("e")
+  for name in [
+    "Tom Baptiste", "Eighty-Seven Keys", "The Tuner's Cases", "The Wolf Note", "June Sato",
+    "A Table for Three",
+  ] {
+    tab.press_in(css("main a", showing: name), "enter")
+  }
+
+  expect is_at(tab, "A Table for Three", "Stop 8 of 8.")
+  expect tab.texts(css("#trail li")) == [
+    "Tom Baptiste its detective",
+    "Eighty-Seven Keys a case for that detective",
+    "The Tuner's Cases its series",
+    "The Wolf Note in that series",
+    "June Sato its narrator",
+    "A Table for Three in that voice",
+  ]
+}
