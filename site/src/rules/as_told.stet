@@ -9,7 +9,7 @@ import ./spoilers { is_told_too_soon, spoils }
 import ./suggestion { Suggestion }
 
 spec fn told_to_play(next: Suggestion) -> [Story] {
-  next.book.stories()[(next.skip?.number else 1) - 1..]
+  next.leg.book.stories()[(next.skip?.number else 1) - 1..]
 }
 
 // Whether she has really heard every story that counts as heard and could be spoiled.
@@ -27,7 +27,7 @@ pub proof fn doing_as_told_costs_no_warning(listener: Listener, really_heard: [S
   require costs_no_warning(listener.history, really_heard)
   claim if listener.next() is some(next) {
     costs_no_warning(
-      having_finished(listener, next.book).history,
+      having_finished(listener, next.leg.book).history,
       really_heard + told_to_play(next),
     )
   }
@@ -35,7 +35,7 @@ pub proof fn doing_as_told_costs_no_warning(listener: Listener, really_heard: [S
   next = listener.next() else return
   prove every teller: Story {
     every story in endings_told_in(teller) {
-      if next.book.stories().has(story) and not listener.history.has_heard(story) {
+      if next.leg.book.stories().has(story) and not listener.history.has_heard(story) {
         told_to_play(next).has(story)
       }
     }

@@ -6,8 +6,8 @@ import ./thread { Thread, all_threads }
 fn catch_up(thread: Thread, edit listener: Listener, edit played: List<Story>) {
   listener.choose(thread)
   while listener.next() is some(next) {
-    played += next.book.stories()[(next.skip?.number else 1) - 1..]
-    listener.finish(next.book)
+    played += next.leg.book.stories()[(next.skip?.number else 1) - 1..]
+    listener.finish(next.leg.book)
     for book in Book.all {
       warning = warning_for(book, listener.history) else ""
       for at, track in book.stories() {

@@ -63,7 +63,7 @@ pub fn gaps_before(next: Book, thread: Thread, history: History, aside: Aside) -
     }
   }
 
-  claim if suggest(thread, history, aside)?.book == next {
+  claim if suggest(thread, history, aside)?.leg.book == next {
     every gap in result { has_true_reason(gap, thread, history, aside) }
   }
 
@@ -72,7 +72,7 @@ pub fn gaps_before(next: Book, thread: Thread, history: History, aside: Aside) -
   skipped =
     earlier_volumes(next).filter(book => not history.has_finished(book) and not passed.has(book))
   prove every book in skipped {
-    if suggest(thread, history, aside)?.book == next
+    if suggest(thread, history, aside)?.leg.book == next
         and thread.includes(book)
         and not aside.has(book) {
       is_on(route, book) and not is_ready(book, history, aside)
@@ -83,7 +83,7 @@ pub fn gaps_before(next: Book, thread: Thread, history: History, aside: Aside) -
 
   prove every book in passed + skipped {
     not history.has_finished(book)
-      and if suggest(thread, history, aside)?.book == next
+      and if suggest(thread, history, aside)?.leg.book == next
           and thread.includes(book)
           and not aside.has(book) {
             is_on(route, book) and not is_ready(book, history, aside)

@@ -17,7 +17,7 @@ test "an earlier volume with another narrator is a gap, unless it has been heard
 test "a book is only said to be off the thread if it is" (thread: Thread, finished: List<Book>) {
   history = History.of(finished)
   next = suggest(thread, history, Aside()) else return
-  for gap in gaps_before(next.book, thread, history, Aside()) {
+  for gap in gaps_before(next.leg.book, thread, history, Aside()) {
     expect not history.has_finished(gap.book)
     expect gap.reason != :off_thread or not thread.includes(gap.book)
   }
@@ -37,14 +37,14 @@ test "no gap is listed twice, and a suggestion from off the thread accounts for 
   var history = History()
   for entry in marked { history.add(entry) }
   while suggest(thread, history, aside) is some(next) {
-    books = gaps_before(next.book, thread, history, aside).map(gap => gap.book)
+    books = gaps_before(next.leg.book, thread, history, aside).map(gap => gap.book)
     expect Set.of(books).size == books.size
-    if next.purpose is :stands_in_for(missing) { expect books.last() == missing }
-    if next.purpose is :clears_the_way_for(_) {
+    if next.leg.purpose is :stands_in_for(missing) { expect books.last() == missing }
+    if next.leg.purpose is :clears_the_way_for(_) {
       expect thread.books_to_come(history, aside).all(book => books.has(book))
     }
 
-    history.add(:book(next.book))
+    history.add(:book(next.leg.book))
   }
 }
 
@@ -56,11 +56,11 @@ test "a book that's held back is one that the suggestions bring her to in the en
   var history = History(), held_back = List<Book>()
   for entry in marked { history.add(entry) }
   while suggest(thread, history, aside) is some(next) {
-    for gap in gaps_before(next.book, thread, history, aside) {
+    for gap in gaps_before(next.leg.book, thread, history, aside) {
       if gap.reason == :would_spoil { held_back.push(gap.book) }
     }
 
-    history.add(:book(next.book))
+    history.add(:book(next.leg.book))
   }
 
   expect held_back.filter(book => not history.has_finished(book)) == []
@@ -68,7 +68,7 @@ test "a book that's held back is one that the suggestions bring her to in the en
 
 test "a detour that has to wait is held back, though it's no part of what she follows" {
   history = History.of([:lamplighter, :wet_footprints, :small_catches, :salt_ledger])
-  expect suggest(:narrator(:brandt), history, Aside())?.book == :low_tide
+  expect suggest(:narrator(:brandt), history, Aside())?.leg.book == :low_tide
   expect gaps_before(:low_tide, :narrator(:brandt), history, Aside())
     .has(Gap { book: :pilots_widow, reason: :would_spoil })
 }

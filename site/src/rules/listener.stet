@@ -65,7 +65,7 @@ pub fn Listener.finish(edit self, book: Book) {
   }
 
   // Taking the page's advice never costs her what she follows.
-  claim if suggest(old @following, old @history, old @aside)?.book == book {
+  claim if suggest(old @following, old @history, old @aside)?.leg.book == book {
     @following == old @following
   }
 
@@ -73,7 +73,7 @@ pub fn Listener.finish(edit self, book: Book) {
   claim brings_back_the_finished(old self, self)
 
   entry = Entry.book(book)
-  is_own_idea = @next()?.book != book
+  is_own_idea = @next()?.leg.book != book
   @history.add(entry)
   @aside.remove_finished(@history)
   if not @has_chosen() and is_own_idea and not @follows_detective_of(entry) {

@@ -22,7 +22,7 @@ pub type Row {
 spec fn after_taking(listener: Listener, count: Int) -> Listener {
   if count <= 0 { return listener }
   before = after_taking(listener, count - 1)
-  if before.next() is some(next) { having_finished(before, next.book) } else { before }
+  if before.next() is some(next) { having_finished(before, next.leg.book) } else { before }
 }
 
 // She never orders a book that she can't play, has turned down or has heard.
@@ -43,8 +43,8 @@ pub fn plan_for(listener: Listener) -> List<Row> {
   // The plan is what Hear next would give her, in order, and only ends early if she'd catch up.
   claim every at, row in result {
     after_taking(listener, at).next() is some(next)
-      and row.book == next.book
-      and row.is_detour == (next.purpose is :clears_the_way_for(_))
+      and row.book == next.leg.book
+      and row.is_detour == (next.leg.purpose is :clears_the_way_for(_))
       and row.skip == next.skip
   }
 
@@ -66,10 +66,10 @@ pub fn plan_for(listener: Listener) -> List<Row> {
   }
 
   coming = suggestions_in_turn(listener)
-  books = coming.map(next => next.book)
+  books = coming.map(next => next.leg.book)
   rows = List.filled_by(coming.size, at => Row {
     book: books[at],
-    is_detour: coming[at].purpose is :clears_the_way_for(_),
+    is_detour: coming[at].leg.purpose is :clears_the_way_for(_),
     skip: coming[at].skip,
     warnings: warnings_after(books[..at], books[at], listener.history),
   })
@@ -82,7 +82,7 @@ pub fn plan_for(listener: Listener) -> List<Row> {
 fn suggestions_in_turn(listener: Listener) -> List<Suggestion> {
   claim every at, next in result { after_taking(listener, at).next() == next }
   claim result.size == 5 or (result.size < 5 and after_taking(listener, result.size).next() is none)
-  claim every next in result { may_order(next.book, listener) }
+  claim every next in result { may_order(next.leg.book, listener) }
 
   var ahead = listener, coming = List<Suggestion>()
   while coming.size < plan_size {
@@ -96,7 +96,7 @@ fn suggestions_in_turn(listener: Listener) -> List<Suggestion> {
     }
 
     next = ahead.next() else break
-    ahead = having_finished(ahead, next.book)
+    ahead = having_finished(ahead, next.leg.book)
     coming.push(next)
   }
 

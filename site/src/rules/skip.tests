@@ -10,7 +10,7 @@ fn sent_to(thread: Thread, marked: [Entry], unwanted: [Book] = []) -> (Book, Int
   var history = History()
   for entry in marked { history.add(entry) }
   next = suggest(thread, history, Aside.of(unwanted)) else panic("she has caught up")
-  (next.book, next.skip?.number)
+  (next.leg.book, next.skip?.number)
 }
 
 fn books(finished: [Book]) -> List<Entry> { finished.map(book => Entry.book(book)) }
@@ -83,10 +83,10 @@ fn has_one_to_protect(passed: [Story], history: History) -> Bool {
 }
 
 fn plain_skip(next: Suggestion, listener: Listener) -> Skip? {
-  for at, story in next.book.stories() {
+  for at, story in next.leg.book.stories() {
     is_given_up = story == :snow_on_the_line and listener.aside.has(:snow_on_the_line)
     if listener.history.has_heard(story) or is_given_up { continue }
-    is_hers = match (next.purpose, listener.following) {
+    is_hers = match (next.leg.purpose, listener.following) {
       (:stands_in_for(missing), _) => missing.title() == story.title
       (:clears_the_way_for(later), _) => spoiled_from(1, later, listener.history).has(story)
       (_, :detective(detective)) => story.detectives.has(detective)
@@ -94,11 +94,11 @@ fn plain_skip(next: Suggestion, listener: Listener) -> Skip? {
     }
 
     if not is_hers { continue }
-    is_exception = has_one_to_protect(next.book.stories()[..at], listener.history)
+    is_exception = has_one_to_protect(next.leg.book.stories()[..at], listener.history)
     return if at == 0 or is_exception { none } else { Skip { number: at + 1, story } }
   }
 
-  panic("she's there for nothing in {next.book.title()}")
+  panic("she's there for nothing in {next.leg.book.title()}")
 }
 
 // Books may arrive in any order, so what a row's skip would spoil goes by what she has really

@@ -4,18 +4,13 @@ import ../catalog/series { comes_before }
 import ../catalog/stories { Story }
 import ./aside { Aside }
 import ./history { History }
-import ./route { Leg, Purpose, is_due_before, plan_route, serves_its_purpose }
+import ./route { Leg, is_due_before, plan_route, serves_its_purpose }
 import ./skip { Skip, skip_for, spoils_from }
 import ./spoilers { awaited_by, spoils, waits_for, warning_for }
 import ./thread { Thread }
 
 // Only this file can make one, so a suggestion can't be parted from its warning.
-pub type Suggestion {
-  pub readonly book: Book,
-  pub readonly purpose: Purpose,
-  pub readonly warning: Text?,
-  pub readonly skip: Skip?,
-}
+pub type Suggestion { pub readonly leg: Leg, pub readonly warning: Text?, pub readonly skip: Skip? }
 
 // Whether she could play this book now, hear something new, and have nothing spoiled but what she
 // has given up.
@@ -34,31 +29,29 @@ pub spec fn passes_nothing_ready(route: [Leg], next: Book, history: History, asi
 
 pub fn suggest(thread: Thread, history: History, aside: Aside) -> Suggestion? {
   claim if result is some(next) {
-    next.book.is_recorded() and not history.has_finished(next.book)
+    next.leg.book.is_recorded() and not history.has_finished(next.leg.book)
   }
 
   // It's never a book that she has turned down, or one whose only news she has given up.
   claim if result is some(next) {
-    not aside.has(next.book) and any story in next.book.stories() {
+    not aside.has(next.leg.book) and any story in next.leg.book.stories() {
       not history.has_heard(story) and not aside.gives_up(story)
     }
   }
 
-  claim if result is some(next) { next.warning == warning_for(next.book, history) }
+  claim if result is some(next) { next.warning == warning_for(next.leg.book, history) }
 
   // She is never told an ending without having been warned.
   claim if result is some(next) and next.warning is none {
-    every story: Story { not spoils(next.book, story, history) }
+    every story: Story { not spoils(next.leg.book, story, history) }
   }
 
-  claim if result is some(next) {
-    next.skip == skip_for(Leg { book: next.book, purpose: next.purpose }, thread, history, aside)
-  }
+  claim if result is some(next) { next.skip == skip_for(next.leg, thread, history, aside) }
 
   // Nor is she if she skips ahead as she's told to.
   claim if result is some(next) and next.skip is some(skip) {
     every story: Story {
-      if spoils_from(skip.number, next.book, story, history) {
+      if spoils_from(skip.number, next.leg.book, story, history) {
         next.warning is some(warning) and warning.contains(story.title)
       }
     }
@@ -68,43 +61,40 @@ pub fn suggest(thread: Thread, history: History, aside: Aside) -> Suggestion? {
   claim every book: Book {
     if thread.has_more_in(book, history, aside) and book.is_recorded() {
       result is some(next)
-        and (is_ready(next.book, history, aside) or not is_ready(book, history, aside))
+        and (is_ready(next.leg.book, history, aside) or not is_ready(book, history, aside))
     }
   }
 
   // What she's told about why it was chosen is true.
-  claim if result is some(next) {
-    serves_its_purpose(Leg { book: next.book, purpose: next.purpose }, thread, history, aside)
-  }
+  claim if result is some(next) { serves_its_purpose(next.leg, thread, history, aside) }
 
   // A safe book of the thread is never put off for a later one, or for a detour.
   claim every book: Book {
     if thread.has_more_in(book, history, aside)
         and is_ready(book, history, aside)
         and result is some(next) {
-      next.purpose is :stands_in_for(_)
-        or (next.purpose == :on_thread and not is_due_before(book, next.book, history))
+      next.leg.purpose is :stands_in_for(_)
+        or (next.leg.purpose == :on_thread and not is_due_before(book, next.leg.book, history))
     }
   }
 
   // No detour goes to a later volume while an earlier one of its series is a safe detour too.
-  claim if result is some(next) and next.purpose is :clears_the_way_for(_) {
+  claim if result is some(next) and next.leg.purpose is :clears_the_way_for(_) {
     every leg in plan_route(thread, history, aside) {
       if leg.purpose is :clears_the_way_for(_) and is_ready(leg.book, history, aside) {
-        not comes_before(leg.book, next.book)
+        not comes_before(leg.book, next.leg.book)
       }
     }
   }
 
   // The reasons that gaps.stet gives rely on this.
   claim if result is some(next) {
-    passes_nothing_ready(plan_route(thread, history, aside), next.book, history, aside)
+    passes_nothing_ready(plan_route(thread, history, aside), next.leg.book, history, aside)
   }
 
   leg = try choose(plan_route(thread, history, aside), history, aside)
   Suggestion {
-    book: leg.book,
-    purpose: leg.purpose,
+    leg,
     warning: warning_for(leg.book, history),
     skip: skip_for(leg, thread, history, aside),
   }

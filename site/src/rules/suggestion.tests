@@ -8,8 +8,8 @@ import ./thread { all_threads }
 fn journey(thread: Thread, finished: [Book], unwanted: [Book] = []) -> List<Book> {
   var history = History.of(finished), books = List<Book>()
   while suggest(thread, history, Aside.of(unwanted)) is some(next) {
-    books.push(next.book)
-    history.add(:book(next.book))
+    books.push(next.leg.book)
+    history.add(:book(next.leg.book))
   }
 
   books
@@ -37,7 +37,7 @@ test "a narrator is followed through the books that she shares with another, too
 
 test "when only spoilers are left, the suggestion has a warning" {
   next = suggest(:series(:harbor), History.of([:salt_ledger, :low_tide]), Aside())
-  expect next?.book == :pilots_widow
+  expect next?.leg.book == :pilots_widow
   expect next?.warning is some(warning) and warning.contains("A Bell Under Water")
 }
 
@@ -81,8 +81,8 @@ test "whichever volumes of a series she has heard, no detour passes an earlier o
   for finished in selections {
     history = History.of(finished)
     next = suggest(thread, history, Aside()) else continue
-    if next.purpose is not :clears_the_way_for(_) { continue }
-    for earlier in earlier_volumes(next.book) {
+    if next.leg.purpose is not :clears_the_way_for(_) { continue }
+    for earlier in earlier_volumes(next.leg.book) {
       is_safe = earlier.is_recorded() and warning_for(earlier, history) is none
       expect not (is_safe and is_in_the_way(earlier, thread, history))
     }
@@ -94,12 +94,12 @@ test "detours in different series come as the books that they clear are due, and
     :salt_ledger, :low_tide, :lamplighter, :wet_footprints, :small_catches, :table_for_three,
     :wolf_note,
   ])
-  expect suggest(:detective(:teague), history, Aside())?.book == :eighty_seven_keys
+  expect suggest(:detective(:teague), history, Aside())?.leg.book == :eighty_seven_keys
 }
 
 test "a book that spoils only a given-up story comes in its turn, with its warning" {
   next = suggest(:detective(:teague), History.of([:salt_ledger]), Aside.of([:bell_under_water]))
-  expect next?.book == :pilots_widow
+  expect next?.leg.book == :pilots_widow
   expect next?.warning is some(warning) and warning.contains("A Bell Under Water")
 }
 
@@ -115,9 +115,9 @@ test "a collection isn't suggested when all that's new in it has been given up" 
   var history = History.of([:empty_berth, :signal_at_danger, :wolf_note])
   history.add(:story(:wrong_hat))
   aside = Aside.of([:snow_on_the_line])
-  expect suggest(thread, history, aside)?.book == :left_luggage
+  expect suggest(thread, history, aside)?.leg.book == :left_luggage
   history.add(:story(:ticket_for_the_dog))
-  expect suggest(thread, history, aside)?.book == :midnight_connection
+  expect suggest(thread, history, aside)?.leg.book == :midnight_connection
 }
 
 test "a story whose only recording is set aside is protected as an unrecorded one is" {

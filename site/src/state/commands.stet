@@ -83,7 +83,7 @@ pub fn toggle_voice() {
 }
 
 fn explore_suggestion() {
-  book = listening.next?.book else return listening.announce("There's no suggestion just now.")
+  book = listening.next?.leg.book else return listening.announce("There's no suggestion just now.")
   navigation.go_to(:book(book))
 }
 
@@ -94,7 +94,7 @@ pub fn mark_shown_book() {
       focus.keep()
     }
     (some(:next), some(next)) => {
-      listening.finish(next.book)
+      listening.finish(next.leg.book)
       navigation.go_to_heading()
     }
     else => listening.announce("Open a book first.")
@@ -105,7 +105,7 @@ pub fn set_shown_book_aside() {
   match (navigation.here, listening.next) {
     (some(:book(book)), _) => listening.toggle_aside(book)
     (some(:next), some(next)) => {
-      listening.set_aside(next.book)
+      listening.set_aside(next.leg.book)
       navigation.go_to_heading()
     }
     else => listening.announce("Open a book first.")

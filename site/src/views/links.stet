@@ -23,7 +23,7 @@ pub view BookLink(book: Book) {
       for tag in tags {
         <Pause/><span class="tag tag-{tag.name}">{tag.label}</span>
       }
-      if listening.next?.book == book { <Pause/><span class="tag tag-next">"hear next"</span> }
+      if listening.next?.leg.book == book { <Pause/><span class="tag tag-next">"hear next"</span> }
     </span>
   </a>
 }

@@ -26,9 +26,9 @@ pub view NextScreen() {
   if listening.next is some(next) {
     <Suggested next={next}/>
     <Gaps
-      key={next.book}
+      key={next.leg.book}
       heading="What this skips, and why"
-      passed={gaps_before(next.book, following, heard, aside)}
+      passed={gaps_before(next.leg.book, following, heard, aside)}
     />
   } else {
     <CaughtUp/>
@@ -71,8 +71,8 @@ view Suggested(next: Suggestion) {
   // The key makes a new heading for each book and each warning, so that a screen reader says it
   // when it's focused.
   <BookSummary
-    key={(next.book, next.warning)}
-    book={next.book}
+    key={(next.leg.book, next.warning)}
+    book={next.leg.book}
     warning={next.warning}
     lead_in="Hear next"
   >
@@ -82,7 +82,7 @@ view Suggested(next: Suggestion) {
       <button class="primary" on.click={commands.mark_shown_book()}>
         <Icon name={icons.check}/>"Mark as heard"
       </button>
-      <a class="button" href={Place.book(next.book).address()}>"Explore this book"</a>
+      <a class="button" href={Place.book(next.leg.book).address()}>"Explore this book"</a>
       <button on.click={commands.set_shown_book_aside()}>"Not for me"</button>
     </div>
     if listening.heard.entries.is_empty() { <WayIn/> }

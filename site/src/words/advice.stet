@@ -15,13 +15,13 @@ import ./phrases { said_in_turn }
 pub fn headline(next: Suggestion) -> Text {
   claim if next.warning is some(warning) { result.ends_with(warning) }
 
-  opening = "Hear next: {next.book.title()}."
+  opening = "Hear next: {next.leg.book.title()}."
   if next.warning is some(warning) { "{opening} {warning}" } else { opening }
 }
 
 pub fn reason_for(next: Suggestion, thread: Thread, history: History) -> Text {
-  match next.purpose {
-    :on_thread => "{promise_of(thread)} {step_in_series(next.book, history)}"
+  match next.leg.purpose {
+    :on_thread => "{promise_of(thread)} {step_in_series(next.leg.book, history)}"
     :stands_in_for(missing) =>
       "{missing.title()} has no recording of its own, but it's in this collection."
     :clears_the_way_for(later) =>
