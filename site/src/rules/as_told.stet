@@ -6,7 +6,7 @@ import ./history { History }
 import ./listener { Listener }
 import ./plan { having_finished }
 import ./spoilers { is_told_too_soon, spoils }
-import ./suggestion { Suggestion }
+import ./suggestion { Suggestion, suggest }
 
 spec fn told_to_play(next: Suggestion) -> [Story] {
   next.leg.book.stories()[(next.skip?.number else 1) - 1..]
@@ -25,14 +25,14 @@ spec fn costs_no_warning(history: History, really_heard: [Story]) -> Bool {
 // told to and marked it. So that holds however many she takes.
 pub proof fn doing_as_told_costs_no_warning(listener: Listener, really_heard: [Story]) {
   require costs_no_warning(listener.history, really_heard)
-  claim if listener.next() is some(next) {
+  claim if suggest(listener) is some(next) {
     costs_no_warning(
       having_finished(listener, next.leg.book).history,
       really_heard + told_to_play(next),
     )
   }
 
-  next = listener.next() else return
+  next = suggest(listener) else return
   prove every teller: Story {
     every story in endings_told_in(teller) {
       if next.leg.book.stories().has(story) and not listener.history.has_heard(story) {

@@ -5,7 +5,7 @@ import ./thread { Thread, all_threads }
 // book's warning has to name what it would spoil of the stories that she hasn't really heard.
 fn catch_up(thread: Thread, edit listener: Listener, edit played: List<Story>) {
   listener.choose(thread)
-  while listener.next() is some(next) {
+  while suggest(listener) is some(next) {
     played += next.leg.book.stories()[(next.skip?.number else 1) - 1..]
     listener.finish(next.leg.book)
     for book in Book.all {

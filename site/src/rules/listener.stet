@@ -1,10 +1,10 @@
-// All that the page saves about a listener.
+// All that the page saves about a listener, what she still wants, and every change to that.
 import json { Json }
-import ../catalog/books { Book }
+import ../catalog/books { Book, is_as_published }
 import ../catalog/stories { Story }
 import ./aside { Aside }
 import ./history { Entry, History }
-import ./suggestion { Suggestion, suggest }
+import ./suggestion { suggest }
 import ./thread { Thread }
 
 const first_thread = Thread.detective(:teague)
@@ -27,7 +27,30 @@ pub fn Listener.new() -> Listener {
   Listener { history: History(), following: first_thread }
 }
 
-pub fn Listener.next(self) -> Suggestion? { suggest(@following, @history, @aside) }
+// Someone who follows a detective has no need of the other detectives' stories in an anthology.
+pub fn Listener.wants(self, story: Story) -> Bool {
+  if @following is :detective(detective) and not story.detectives.has(detective) { return false }
+  not @history.has_heard(story) and not @aside.gives_up(story)
+}
+
+pub fn Listener.has_more_in(self, book: Book) -> Bool {
+  @following.includes(book) and not @aside.has(book) and book.stories().any(story => @wants(story))
+}
+
+pub fn Listener.books_to_come(self) -> List<Book> {
+  claim every book: Book { result.has(book) == @has_more_in(book) }
+  claim is_as_published(result)
+
+  proof filter_keeps_order(Book.all, book => @has_more_in(book))
+  Book.all.filter(book => @has_more_in(book))
+}
+
+proof fn filter_keeps_order(books: [Book], is_kept: fn(Book) -> Bool) {
+  require is_as_published(books)
+  claim is_as_published(books.filter(is_kept))
+
+  if books.size > 0 { filter_keeps_order(books[..books.size - 1], is_kept) }
+}
 
 // Whether she chose what she follows. The page only ever guesses at a detective.
 fn Listener.has_chosen(self) -> Bool { @is_detective_chosen or @following is not :detective(_) }
@@ -65,15 +88,13 @@ pub fn Listener.finish(edit self, book: Book) {
   }
 
   // Taking the page's advice never costs her what she follows.
-  claim if suggest(old @following, old @history, old @aside)?.leg.book == book {
-    @following == old @following
-  }
+  claim if suggest(old self)?.leg.book == book { @following == old @following }
 
   claim respects_her_choice(old self, self)
   claim brings_back_the_finished(old self, self)
 
   entry = Entry.book(book)
-  is_own_idea = @next()?.leg.book != book
+  is_own_idea = suggest(self)?.leg.book != book
   @history.add(entry)
   @aside.remove_finished(@history)
   if not @has_chosen() and is_own_idea and not @follows_detective_of(entry) {

@@ -14,7 +14,7 @@ test "finishing another detective's book follows them, until it's taken back" {
 
 test "taking the suggestions never changes whom she follows, even on a detour" (thread: Thread) {
   var listener = Listener { history: History(), following: thread }
-  while suggest(thread, listener.history, Aside()) is some(next) {
+  while suggest(listener) is some(next) {
     listener.finish(next.leg.book)
     expect listener.following == thread
   }

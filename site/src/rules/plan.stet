@@ -6,7 +6,7 @@ import ./history { History }
 import ./listener { Listener }
 import ./skip { Skip }
 import ./spoilers { spoiled_by, spoils, warning_about }
-import ./suggestion { Suggestion }
+import ./suggestion { Suggestion, suggest }
 
 const plan_size = 5
 
@@ -22,7 +22,7 @@ pub type Row {
 spec fn after_taking(listener: Listener, count: Int) -> Listener {
   if count <= 0 { return listener }
   before = after_taking(listener, count - 1)
-  if before.next() is some(next) { having_finished(before, next.leg.book) } else { before }
+  if suggest(before) is some(next) { having_finished(before, next.leg.book) } else { before }
 }
 
 // She never orders a book that she can't play, has turned down or has heard.
@@ -42,13 +42,14 @@ pub spec fn warns_of(story: Story, warnings: [Text], earlier: [Book]) -> Bool {
 pub fn plan_for(listener: Listener) -> List<Row> {
   // The plan is what Hear next would give her, in order, and only ends early if she'd catch up.
   claim every at, row in result {
-    after_taking(listener, at).next() is some(next)
+    suggest(after_taking(listener, at)) is some(next)
       and row.book == next.leg.book
       and row.is_detour == (next.leg.purpose is :clears_the_way_for(_))
       and row.skip == next.skip
   }
 
-  claim result.size == 5 or (result.size < 5 and after_taking(listener, result.size).next() is none)
+  claim result.size == 5
+    or (result.size < 5 and suggest(after_taking(listener, result.size)) is none)
 
   claim every row in result { may_order(row.book, listener) }
 
@@ -80,8 +81,9 @@ pub fn plan_for(listener: Listener) -> List<Row> {
 }
 
 fn suggestions_in_turn(listener: Listener) -> List<Suggestion> {
-  claim every at, next in result { after_taking(listener, at).next() == next }
-  claim result.size == 5 or (result.size < 5 and after_taking(listener, result.size).next() is none)
+  claim every at, next in result { suggest(after_taking(listener, at)) == next }
+  claim result.size == 5
+    or (result.size < 5 and suggest(after_taking(listener, result.size)) is none)
   claim every next in result { may_order(next.leg.book, listener) }
 
   var ahead = listener, coming = List<Suggestion>()
@@ -95,7 +97,7 @@ fn suggestions_in_turn(listener: Listener) -> List<Suggestion> {
       if listener.aside.has(book) { ahead.aside.has(book) or ahead.history.has_finished(book) }
     }
 
-    next = ahead.next() else break
+    next = suggest(ahead) else break
     ahead = having_finished(ahead, next.leg.book)
     coming.push(next)
   }

@@ -1,5 +1,8 @@
+import ./helpers { follower_of }
+import ./thread { Thread }
+
 fn books_on_route(thread: Thread, finished: [Book]) -> List<Book> {
-  plan_route(thread, History.of(finished), Aside()).map(leg => leg.book)
+  plan_route(follower_of(thread, finished)).map(leg => leg.book)
 }
 
 test "the series that was heard last comes first" {
@@ -10,17 +13,16 @@ test "the series that was heard last comes first" {
 }
 
 test "a collection stands in for an unrecorded volume, and a detour comes last" {
-  expect plan_route(:series(:night_train), History.of([:empty_berth, :signal_at_danger]), Aside())
-    == [
-      Leg { book: :snow_on_the_line, purpose: :on_thread },
-      Leg { book: :left_luggage, purpose: :stands_in_for(:snow_on_the_line) },
-      Leg { book: :midnight_connection, purpose: :on_thread },
-      Leg { book: :wolf_note, purpose: :clears_the_way_for(:midnight_connection) },
-    ]
+  expect plan_route(follower_of(:series(:night_train), [:empty_berth, :signal_at_danger])) == [
+    Leg { book: :snow_on_the_line, purpose: :on_thread },
+    Leg { book: :left_luggage, purpose: :stands_in_for(:snow_on_the_line) },
+    Leg { book: :midnight_connection, purpose: :on_thread },
+    Leg { book: :wolf_note, purpose: :clears_the_way_for(:midnight_connection) },
+  ]
 }
 
 test "a detour gets a detour of its own" {
-  expect detours([Leg { book: :duet_for_strangers, purpose: :on_thread }], History(), Aside()) == [
+  expect detours([Leg { book: :duet_for_strangers, purpose: :on_thread }], Listener()) == [
     Leg { book: :eighty_seven_keys, purpose: :clears_the_way_for(:duet_for_strangers) },
     Leg { book: :wolf_note, purpose: :clears_the_way_for(:eighty_seven_keys) },
   ]

@@ -1,15 +1,16 @@
 import ../catalog/stories { endings_told_in }
+import ./aside { Aside }
 import ./history { Entry }
-import ./listener { Listener }
 import ./plan { plan_for }
 import ./suggestion { Suggestion, suggest }
-import ./thread { all_threads }
+import ./thread { Thread, all_threads }
 
 // The suggested book, and the number of the story that she's sent to.
 fn sent_to(thread: Thread, marked: [Entry], unwanted: [Book] = []) -> (Book, Int?) {
   var history = History()
   for entry in marked { history.add(entry) }
-  next = suggest(thread, history, Aside.of(unwanted)) else panic("she has caught up")
+  next = suggest(Listener { history, following: thread, aside: Aside.of(unwanted) })
+    else panic("she has caught up")
   (next.leg.book, next.skip?.number)
 }
 
@@ -106,7 +107,7 @@ fn plain_skip(next: Suggestion, listener: Listener) -> Skip? {
 fn check_each_row(listener: Listener) {
   var ahead = copy listener
   for row in plan_for(listener) {
-    next = ahead.next() else panic("the plan goes on after she has caught up")
+    next = suggest(ahead) else panic("the plan goes on after she has caught up")
     expect next.skip == plain_skip(next, ahead) and row.skip == next.skip
     if row.skip is some(skip) {
       warned_of = spoiled_from(1, row.book, listener.history)

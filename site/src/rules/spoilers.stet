@@ -1,8 +1,8 @@
-// Which endings a book would give away, and the warning that says so.
+// Which endings a book would give away, and the warning that says so. These functions take her
+// history and never the whole listener, so that no warning can depend on what she has set aside.
 import ../catalog/books { Book }
 import ../catalog/stories { Story, endings_told_in }
 import ../words/phrases { said_in_turn, spoken_list }
-import ./aside { Aside }
 import ./history { History }
 
 // Whether a listener who plays `book` from its start is told how `story` ends before she has heard
@@ -41,18 +41,6 @@ pub fn spoiled_by(book: Book, history: History) -> List<Story> {
 
   tracks = book.stories()
   Story.all.filter(story => ending_comes_first(story, tracks) and not history.has_heard(story))
-}
-
-// Whether `story` is a reason to hold `book` back. One that she has given up still gets its
-// warning.
-pub spec fn waits_for(book: Book, story: Story, history: History, aside: Aside) -> Bool {
-  spoils(book, story, history) and not aside.gives_up(story)
-}
-
-pub fn awaited_by(book: Book, history: History, aside: Aside) -> List<Story> {
-  claim every story: Story { result.has(story) == waits_for(book, story, history, aside) }
-
-  spoiled_by(book, history).filter(story => not aside.gives_up(story))
 }
 
 // The other books that would give away a story in this one.

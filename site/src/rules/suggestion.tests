@@ -1,15 +1,17 @@
 import ../catalog/books { recordings_of }
 import ../catalog/series { Series, earlier_volumes, volumes }
 import ../catalog/stories { endings_told_in }
+import ./helpers { follower_of }
+import ./history { History }
 import ./spoilers { spoiled_by }
-import ./thread { all_threads }
+import ./thread { Thread, all_threads }
 
 // Every book that she'd hear if she took each suggestion until there were none.
 fn journey(thread: Thread, finished: [Book], unwanted: [Book] = []) -> List<Book> {
-  var history = History.of(finished), books = List<Book>()
-  while suggest(thread, history, Aside.of(unwanted)) is some(next) {
+  var listener = follower_of(thread, finished, unwanted: unwanted), books = List<Book>()
+  while suggest(listener) is some(next) {
     books.push(next.leg.book)
-    history.add(:book(next.leg.book))
+    listener.history.add(:book(next.leg.book))
   }
 
   books
@@ -36,7 +38,7 @@ test "a narrator is followed through the books that she shares with another, too
 }
 
 test "when only spoilers are left, the suggestion has a warning" {
-  next = suggest(:series(:harbor), History.of([:salt_ledger, :low_tide]), Aside())
+  next = suggest(follower_of(:series(:harbor), [:salt_ledger, :low_tide]))
   expect next?.leg.book == :pilots_widow
   expect next?.warning is some(warning) and warning.contains("A Bell Under Water")
 }
@@ -62,11 +64,11 @@ test "a suggestion leaves the thread only to come back to it, or to stand in for
 }
 
 // Whether a recording that she's on her way to would spoil this novel. It doesn't ask the route.
-fn is_in_the_way(novel: Book, thread: Thread, history: History) -> Bool {
+fn is_in_the_way(novel: Book, listener: Listener) -> Bool {
   Book.all.any(later => {
     later.is_recorded()
-      and spoiled_by(later, history).has(novel.stories()[0])
-      and (thread.has_more_in(later, history, Aside()) or is_in_the_way(later, thread, history))
+      and spoiled_by(later, listener.history).has(novel.stories()[0])
+      and (listener.has_more_in(later) or is_in_the_way(later, listener))
   })
 }
 
@@ -79,26 +81,26 @@ test "whichever volumes of a series she has heard, no detour passes an earlier o
   }
 
   for finished in selections {
-    history = History.of(finished)
-    next = suggest(thread, history, Aside()) else continue
+    listener = follower_of(thread, finished)
+    next = suggest(listener) else continue
     if next.leg.purpose is not :clears_the_way_for(_) { continue }
     for earlier in earlier_volumes(next.leg.book) {
-      is_safe = earlier.is_recorded() and warning_for(earlier, history) is none
-      expect not (is_safe and is_in_the_way(earlier, thread, history))
+      is_safe = earlier.is_recorded() and warning_for(earlier, listener.history) is none
+      expect not (is_safe and is_in_the_way(earlier, listener))
     }
   }
 }
 
 test "detours in different series come as the books that they clear are due, and not by year" {
-  history = History.of([
+  listener = follower_of(:detective(:teague), [
     :salt_ledger, :low_tide, :lamplighter, :wet_footprints, :small_catches, :table_for_three,
     :wolf_note,
   ])
-  expect suggest(:detective(:teague), history, Aside())?.leg.book == :eighty_seven_keys
+  expect suggest(listener)?.leg.book == :eighty_seven_keys
 }
 
 test "a book that spoils only a given-up story comes in its turn, with its warning" {
-  next = suggest(:detective(:teague), History.of([:salt_ledger]), Aside.of([:bell_under_water]))
+  next = suggest(follower_of(:detective(:teague), [:salt_ledger], unwanted: [:bell_under_water]))
   expect next?.leg.book == :pilots_widow
   expect next?.warning is some(warning) and warning.contains("A Bell Under Water")
 }
@@ -112,12 +114,12 @@ test "a given-up story gets no stand-in and no detour, and nor do the books that
 
 test "a collection isn't suggested when all that's new in it has been given up" {
   thread = each(Thread.detective(:obi), Thread.narrator(:varga))
-  var history = History.of([:empty_berth, :signal_at_danger, :wolf_note])
-  history.add(:story(:wrong_hat))
-  aside = Aside.of([:snow_on_the_line])
-  expect suggest(thread, history, aside)?.leg.book == :left_luggage
-  history.add(:story(:ticket_for_the_dog))
-  expect suggest(thread, history, aside)?.leg.book == :midnight_connection
+  heard: List<Book> = [:empty_berth, :signal_at_danger, :wolf_note]
+  var listener = follower_of(thread, heard, unwanted: [:snow_on_the_line])
+  listener.history.add(:story(:wrong_hat))
+  expect suggest(listener)?.leg.book == :left_luggage
+  listener.history.add(:story(:ticket_for_the_dog))
+  expect suggest(listener)?.leg.book == :midnight_connection
 }
 
 test "a story whose only recording is set aside is protected as an unrecorded one is" {

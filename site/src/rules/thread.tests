@@ -1,4 +1,5 @@
 import test_tabs { css, open_tab }
+import ./helpers { follower_of }
 import ./place { Place }
 
 // Written out by hand from the catalog, in the order of publication.
@@ -41,7 +42,7 @@ fn books_of(thread: Thread) -> List<Book> {
 test "each detective, narrator and series has just its own books, and all are to come at first" {
   thread = each(all_threads)
   expect thread.books() == books_of(thread)
-  expect thread.books_to_come(History(), Aside()) == books_of(thread)
+  expect follower_of(thread, []).books_to_come() == books_of(thread)
 }
 
 test "its screen lists just those, and so does Hear next once she follows it" with test_tabs {

@@ -7,6 +7,7 @@ import ../catalog/stories { Story }
 import ../rules/history { Entry, History }
 import ../rules/listener { Listener }
 import ../rules/plan { plan_for }
+import ../rules/suggestion { suggest }
 import ../rules/thread { Thread }
 import ../words/advice { headline }
 import ./focus
@@ -16,10 +17,11 @@ import ./voice
 live saved = storage.slot("listener", Listener(), on.outside_change: forget_steps())
 var steps = undo.History<Listener>.new()
 
+pub live listener = @saved.value
 pub live heard = @saved.value.history
 pub live following = @saved.value.following
 pub live aside = @saved.value.aside
-pub live next = @saved.value.next()
+pub live next = suggest(@saved.value)
 pub live plan = plan_for(@saved.value)
 pub live can_undo = @steps.can_undo()
 

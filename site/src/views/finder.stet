@@ -51,6 +51,5 @@ pub view Finder(on.close) {
 
 fn tagged_label(found: Match) -> Text {
   :book(book) = found.place else return found.label
-  found.label
-    + tags_for(book, listening.heard, listening.aside).map(tag => ", {tag.label}").join("")
+  found.label + tags_for(book, listening.listener).map(tag => ", {tag.label}").join("")
 }

@@ -10,7 +10,7 @@ import ./cover { emblem_of, ink_of }
 
 // The tags are inside the link, so that someone who hears only the links still hears a warning.
 pub view BookLink(book: Book) {
-  tags = tags_for(book, listening.heard, listening.aside)
+  tags = tags_for(book, listening.listener)
 
   <a
     class="book-link {ink_of(series_of(book))}"

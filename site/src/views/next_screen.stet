@@ -3,6 +3,7 @@ import icons { Icon }
 import ../catalog/books { Book }
 import ../catalog/people { Detective }
 import ../rules/gaps { Gap, gaps_at_end, gaps_before }
+import ../rules/listener { Listener }
 import ../rules/place { Place }
 import ../rules/suggestion { Suggestion, suggest }
 import ../rules/thread { all_threads }
@@ -20,7 +21,7 @@ import ./series_map { SeriesMap }
 const short_list_size = 3
 
 pub view NextScreen() {
-  (heard, following, aside) = (listening.heard, listening.following, listening.aside)
+  (listener, following) = (listening.listener, listening.following)
 
   <StartingPoint/>
   if listening.next is some(next) {
@@ -28,12 +29,12 @@ pub view NextScreen() {
     <Gaps
       key={next.leg.book}
       heading="What this skips, and why"
-      passed={gaps_before(next.leg.book, following, heard, aside)}
+      passed={gaps_before(next.leg.book, listener)}
     />
   } else {
     <CaughtUp/>
-    <SetAside unwanted={aside.among(following.books())}/>
-    <Gaps heading="What's still unrecorded" passed={gaps_at_end(following, heard, aside)}/>
+    <SetAside unwanted={listener.aside.among(following.books())}/>
+    <Gaps heading="What's still unrecorded" passed={gaps_at_end(listener)}/>
   }
   <SeriesMap heading="All of {following.title()}" shown={following.books()}/>
 }
@@ -76,7 +77,7 @@ view Suggested(next: Suggestion) {
     warning={next.warning}
     lead_in="Hear next"
   >
-    <p>{reason_for(next, listening.following, listening.heard)}</p>
+    <p>{reason_for(next, listening.listener)}</p>
     if next.skip is some(skip) { <p>{skip_advice(skip)}</p> }
     <div class="row">
       <button class="primary" on.click={commands.mark_shown_book()}>
@@ -107,7 +108,7 @@ view WayIn() {
 
 view CaughtUp() {
   others = Detective.all.filter(
-    it => suggest(:detective(it), listening.heard, listening.aside) is not none
+    it => suggest(Listener { ..listening.listener, following: :detective(it) }) is not none
   )
 
   fn follow(detective: Detective) {
@@ -117,9 +118,7 @@ view CaughtUp() {
 
   <div class="intro">
     <h1 id="heading" tabindex="-1">"You've caught up with {listening.following.title()}"</h1>
-    <p class="blurb">
-      {outlook_at_end(listening.following, listening.heard, not others.is_empty())}
-    </p>
+    <p class="blurb">{outlook_at_end(listening.listener, not others.is_empty())}</p>
     <div class="row">
       for detective in others {
         <button class="primary" on.click={follow(detective)}>"Follow {detective.full_name}"</button>
@@ -148,10 +147,7 @@ view Gaps(heading: Str, passed: [Gap]) {
   if passed.is_empty() { return }
   <Listing id="gaps" heading={heading}>
     for at, gap in passed if at < @limit {
-      <BookRow
-        book={gap.book}
-        note={explain(gap, listening.following, listening.heard, listening.aside)}
-      />
+      <BookRow book={gap.book} note={explain(gap, listening.listener)}/>
     }
     if passed.size > @limit {
       <li><button on.click={await show_the_rest()}>"Show {passed.size - @limit} more"</button></li>

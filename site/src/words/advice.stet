@@ -5,10 +5,12 @@ import ../catalog/stories { Story }
 import ../rules/aside { Aside }
 import ../rules/gaps { Gap }
 import ../rules/history { History }
+import ../rules/listener { Listener }
 import ../rules/skip { Skip }
-import ../rules/spoilers { awaited_by, spoils, warning_for }
+import ../rules/spoilers { spoils, warning_for }
 import ../rules/suggestion { Suggestion, suggest }
 import ../rules/thread { Thread }
+import ../rules/waiting { awaited_by }
 import ./facts { titles_of }
 import ./phrases { said_in_turn }
 
@@ -19,9 +21,10 @@ pub fn headline(next: Suggestion) -> Text {
   if next.warning is some(warning) { "{opening} {warning}" } else { opening }
 }
 
-pub fn reason_for(next: Suggestion, thread: Thread, history: History) -> Text {
+pub fn reason_for(next: Suggestion, listener: Listener) -> Text {
   match next.leg.purpose {
-    :on_thread => "{promise_of(thread)} {step_in_series(next.leg.book, history)}"
+    :on_thread =>
+      "{promise_of(listener.following)} {step_in_series(next.leg.book, listener.history)}"
     :stands_in_for(missing) =>
       "{missing.title()} has no recording of its own, but it's in this collection."
     :clears_the_way_for(later) =>
@@ -57,38 +60,38 @@ pub fn skip_advice(skip: Skip) -> Text {
 
 // She can catch up by setting books aside, and mustn't then be told that she has heard them, or
 // that they have no recording.
-pub fn outlook_at_end(thread: Thread, history: History, has_other_cases: Bool) -> Text {
+pub fn outlook_at_end(listener: Listener, has_other_cases: Bool) -> Text {
   if has_other_cases {
-    if suggest(thread, history, Aside()) is none {
+    if suggest(Listener { ..listener, aside: Aside() }) is none {
       return "There's nothing more on record, but there are other cases to hear."
     }
 
     return "There's nothing more on record that you haven't set aside, but there are other cases to hear."
   }
 
-  if Book.all.all(book => history.has_finished(book) or not book.is_recorded()) {
+  if Book.all.all(book => listener.history.has_finished(book) or not book.is_recorded()) {
     return "In fact, you've heard every story that has been recorded."
   }
 
   "In fact, there's nothing more on record that you haven't set aside."
 }
 
-pub fn explain(gap: Gap, thread: Thread, history: History, aside: Aside) -> Text {
+pub fn explain(gap: Gap, listener: Listener) -> Text {
   // Like a warning, this has no room for plot.
   claim if gap.reason == :would_spoil {
     result
       == "It's held back, because it gives away "
-        + said_in_turn(awaited_by(gap.book, history, aside).map(story => Text(story.title)))
+        + said_in_turn(awaited_by(gap.book, listener).map(story => Text(story.title)))
         + "."
   }
 
   claim if gap.reason is :unrecorded(absence) { result.starts_with(absence.explanation) }
 
   match gap.reason {
-    :unrecorded(absence) => "{absence.explanation}{other_editions(gap.book, history, aside)}"
+    :unrecorded(absence) => "{absence.explanation}{other_editions(gap.book, listener)}"
     :would_spoil =>
-      "It's held back, because it gives away {titles_of(awaited_by(gap.book, history, aside))}."
-    :off_thread => "It comes earlier in the series, but {why_off(thread)}."
+      "It's held back, because it gives away {titles_of(awaited_by(gap.book, listener))}."
+    :off_thread => "It comes earlier in the series, but {why_off(listener.following)}."
     :set_aside => "You set it aside."
   }
 }
@@ -101,13 +104,13 @@ fn why_off(thread: Thread) -> Text {
   }
 }
 
-fn other_editions(missing: Book, history: History, aside: Aside) -> Text {
+fn other_editions(missing: Book, listener: Listener) -> Text {
   var sentences = ""
   for story in missing.stories() {
-    if history.has_heard(story) { continue }
-    edition = aside.recordings_left(story).first() else continue
+    if listener.history.has_heard(story) { continue }
+    edition = listener.aside.recordings_left(story).first() else continue
     what = if missing.is_collection() { story.title } else { "it" }
-    sentences.add(pointer_to(edition, what, history))
+    sentences.add(pointer_to(edition, what, listener.history))
   }
 
   sentences

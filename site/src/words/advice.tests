@@ -1,6 +1,8 @@
+import ../rules/helpers { follower_of }
+
 fn reason(thread: Thread, finished: [Book]) -> Text? {
-  history = History.of(finished)
-  reason_for(try suggest(thread, history, Aside()), thread, history)
+  listener = follower_of(thread, finished)
+  reason_for(try suggest(listener), listener)
 }
 
 expect reason(:detective(:lark), []) == "Ida Lark is on the case. It begins The Tuner's Cases."
@@ -19,24 +21,24 @@ expect reason(:series(:night_train), [:empty_berth, :signal_at_danger, :left_lug
 
 test "an unrecorded collection points to the recordings of its unheard stories" {
   gap = Gap { book: :winter_casebook, reason: :unrecorded(:no_rights) }
-  expect explain(gap, :detective(:teague), History.of([:small_catches]), Aside())
+  expect explain(gap, follower_of(:detective(:teague), [:small_catches]))
     == "The publisher hasn't released the audio rights. You can hear The Slow Metronome in A Table for Three."
 }
 
 test "a volume that's skipped for its narrator says so" {
   gap = Gap { book: :pilots_widow, reason: :off_thread }
-  expect explain(gap, :narrator(:brandt), History(), Aside())
+  expect explain(gap, follower_of(:narrator(:brandt), []))
     == "It comes earlier in the series, but Colm Brandt doesn't read it."
 }
 
 test "she isn't pointed to an edition that she set aside" {
   gap = Gap { book: :winter_casebook, reason: :unrecorded(:no_rights) }
-  expect explain(gap, :detective(:teague), History(), Aside.of([:table_for_three]))
+  expect explain(gap, follower_of(:detective(:teague), [], unwanted: [:table_for_three]))
     == "The publisher hasn't released the audio rights. You can hear The Borrowed Oar in Small Catches."
 }
 
 test "a book isn't said to be held back for a story that she has given up" {
   gap = Gap { book: :last_ferry, reason: :would_spoil }
-  expect explain(gap, :detective(:teague), History(), Aside.of([:low_tide]))
+  expect explain(gap, follower_of(:detective(:teague), [], unwanted: [:low_tide]))
     == "It's held back, because it gives away The Pilot's Widow."
 }
