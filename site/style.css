@@ -65,7 +65,7 @@ h2 { scroll-margin-block: 0.4rem min(16rem, 100dvh - 5rem) }
   padding: 1.5rem var(--gutter) 5rem;
 }
 
-/* state/navigation.stet says why, at is_stretched. */
+/* state/focus.stet says why, at is_page_stretched. */
 .frame.stretched { min-height: 1000rem }
 
 .margin {

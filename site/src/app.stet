@@ -5,10 +5,12 @@ import ./rules/place { Place }
 import ./state/commands
 import ./state/copying { BrowserCopier, Copier }
 import ./state/dialogs
+import ./state/focus
 import ./state/navigation
 import ./state/voice { BrowserSpeech, Speech }
 import ./views/book_screen { BookScreen }
 import ./views/finder { Finder }
+import ./views/heading { Heading }
 import ./views/history_screen { HistoryScreen }
 import ./views/keys { KeyReminders, KeysDialog }
 import ./views/masthead { Masthead }
@@ -25,7 +27,7 @@ view Page() {
   <div id="top" on.mount={voice.follow_the_focus()} on.keydown={commands.press(event)}>
     <title>"{navigation.here?.title() else "Not found"} – The Next Book to Hear"</title>
     <Masthead/>
-    <div class="frame" class.stretched={navigation.is_stretched}>
+    <div class="frame" class.stretched={focus.is_page_stretched}>
       <main><Screen key={navigation.here?.slug() else ""} shown={navigation.here}/></main>
       <div class="margin"><TrailPanel/><KeyReminders/></div>
     </div>
@@ -49,6 +51,6 @@ view Screen(shown: Place?) {
 }
 
 view NotFound() {
-  <h1 id="heading" tabindex="-1">"That isn't in the catalog"</h1>
+  <Heading title="That isn't in the catalog"/>
   <p><a href={Place.next.address()}>"Go to your next book"</a></p>
 }

@@ -68,7 +68,7 @@ fn run(command: Command) {
     :narrators => go_to_list(_ => "narrators")
     :back => navigation.go_back()
     :forward => navigation.go_forward()
-    :trail => focus.move_to("trail-heading")
+    :trail => focus.go_to_section("trail")
     :shelves => navigation.go_to(:shelves)
     :history => navigation.go_to(:history)
     :find => dialogs.open(:finder)
@@ -79,7 +79,7 @@ fn run(command: Command) {
 
 pub fn toggle_voice() {
   voice.toggle()
-  if voice.is_on { navigation.go_to_heading() }
+  if voice.is_on { focus.go_to_heading() }
 }
 
 fn explore_suggestion() {
@@ -95,7 +95,7 @@ pub fn mark_shown_book() {
     }
     (some(:next), some(next)) => {
       listening.finish(next.leg.book)
-      navigation.go_to_heading()
+      focus.go_to_heading()
     }
     else => listening.announce("Open a book first.")
   }
@@ -106,7 +106,7 @@ pub fn set_shown_book_aside() {
     (some(:book(book)), _) => listening.toggle_aside(book)
     (some(:next), some(next)) => {
       listening.set_aside(next.leg.book)
-      navigation.go_to_heading()
+      focus.go_to_heading()
     }
     else => listening.announce("Open a book first.")
   }
@@ -114,5 +114,5 @@ pub fn set_shown_book_aside() {
 
 fn go_to_list(id_for: fn(Book) -> Text) {
   some(:book(book)) = navigation.here else return listening.announce("Open a book first.")
-  focus.move_to("{id_for(book)}-heading")
+  focus.go_to_section(id_for(book))
 }

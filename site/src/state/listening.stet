@@ -83,7 +83,7 @@ pub fn undo_last_change() {
   announce("Your last change is undone.")
 
   // Whatever had the focus may have gone with the change, and a warning may have come.
-  focus.move_to("heading")
+  focus.go_to_heading()
 }
 
 // Saves a change as one step for Undo. Returns how things were, or none if they're no different.

@@ -21,7 +21,7 @@ pub live stop_behind = if @here is none { @walked.position } else { @walked.posi
 task follow_address {
   restart on router.fragment()
 
-  if router.arrival == :back_forward { undo_the_routers_scroll() }
+  if router.arrival == :back_forward { focus.undo_the_routers_scroll() }
   if read_address(router.fragment()) is some(address) {
     @saved.change(it => it.arrive(address.place, address.stop))
 
@@ -32,26 +32,12 @@ task follow_address {
   }
 
   // A screen reader starts at the top of a page that has just loaded, and needs no help.
-  if not @is_first_screen { go_to_heading() }
+  if not @is_first_screen { focus.go_to_heading() }
   @is_first_screen = false
 }
 
-// After the browser's Back or Forward, the router scrolls to wherever she had been, and tries again
-// at each drawing if the page is now too short. So the page is made long enough until the next
-// frame, and then goes back to the heading, before any of that is painted.
-pub var is_stretched = false
-
-action undo_the_routers_scroll() {
-  restart if running
-
-  @is_stretched = true
-  _ = await Window.next_frame()
-  @is_stretched = false
-  focus.show_focused_heading()
-}
-
 pub fn go_to(destination: Place) {
-  if @here == destination { go_to_heading() } else { router.push(destination.address()) }
+  if @here == destination { focus.go_to_heading() } else { router.push(destination.address()) }
 }
 
 pub fn go_back() { retrace_to(@stop_behind) }
@@ -65,5 +51,3 @@ fn retrace_to(stop: Int) {
       listening.announce("This is the {if stop < 0 { "start" } else { "end" }} of your trail.")
   }
 }
-
-pub fn go_to_heading() { focus.move_to("heading") }

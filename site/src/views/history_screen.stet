@@ -6,8 +6,8 @@ import ../rules/place { Place }
 import ../state/dialogs
 import ../state/focus
 import ../state/listening
-import ../state/navigation
 import ../words/progress { entry_note, unreadable_notice }
+import ./heading { Heading }
 import ./links { BookLink, Listing }
 
 pub view HistoryScreen() {
@@ -15,7 +15,7 @@ pub view HistoryScreen() {
   count = Story.all.count(story => listening.heard.has_heard(story))
 
   <div class="intro">
-    <h1 id="heading" tabindex="-1">"Your history"</h1>
+    <Heading title="Your history"/>
     if listening.is_unreadable { <p>{unreadable_notice}</p> }
     <p>
       "You've heard {count} of {Story.all.size} novels and stories. This is kept only in your browser."
@@ -43,7 +43,7 @@ view SetAside() {
 
   fn bring_back(book: Book) {
     listening.bring_back(book)
-    focus.move_to(if @unwanted.is_empty() { "heading" } else { "aside-heading" })
+    if @unwanted.is_empty() { focus.go_to_heading() } else { focus.go_to_section("aside") }
   }
 
   if @unwanted.is_empty() { return }
@@ -62,14 +62,14 @@ view SetAside() {
 fn clear() {
   if await dialogs.confirm("Clear your whole history?", "Clear it") {
     listening.clear_history()
-    navigation.go_to_heading()
+    focus.go_to_heading()
   }
 }
 
 view EntryRow(entry: Entry) {
   fn remove() {
     listening.take_back(entry)
-    focus.move_to("entries-heading")
+    focus.go_to_section("entries")
   }
 
   <li class="entry">

@@ -2,13 +2,14 @@ import icons { Icon }
 import ../rules/place { Place }
 import ../state/commands
 import ../state/dialogs
+import ../state/focus
 import ../state/navigation
 import ../state/voice
 
 pub view Masthead() {
   <header>
     // The address has no room for a second fragment, so this link moves the focus itself.
-    <a class="skip" href="#heading" on.click.prevent={navigation.go_to_heading()}>
+    <a class="skip" href="#{focus.heading_id}" on.click.prevent={focus.go_to_heading()}>
       "Skip to the content"
     </a>
     <span class="name"><Icon name={icons.headphones}/>"The Next Book to Hear"</span>

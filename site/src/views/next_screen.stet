@@ -9,11 +9,12 @@ import ../rules/suggestion { Suggestion, suggest }
 import ../rules/thread { all_threads }
 import ../state/commands
 import ../state/dialogs
+import ../state/focus
 import ../state/listening
-import ../state/navigation
 import ../words/advice { explain, outlook_at_end, reason_for, skip_advice }
 import ../words/progress { unreadable_notice }
 import ./book_summary { BookSummary }
+import ./heading { Heading }
 import ./links { BookRow, Listing }
 import ./series_map { SeriesMap }
 
@@ -113,11 +114,11 @@ view CaughtUp() {
 
   fn follow(detective: Detective) {
     listening.follow(:detective(detective))
-    navigation.go_to_heading()
+    focus.go_to_heading()
   }
 
   <div class="intro">
-    <h1 id="heading" tabindex="-1">"You've caught up with {listening.following.title()}"</h1>
+    <Heading title="You've caught up with {listening.following.title()}"/>
     <p class="blurb">{outlook_at_end(listening.listener, not others.is_empty())}</p>
     <div class="row">
       for detective in others {
@@ -141,7 +142,7 @@ view Gaps(heading: Str, passed: [Gap]) {
   fn show_the_rest() {
     @limit = Int.max_value()
     await next_draw()
-    Window.focus_match("#gaps a", short_list_size)
+    focus.go_to_link("gaps", short_list_size)
   }
 
   if passed.is_empty() { return }

@@ -2,10 +2,11 @@
 import icons { Icon }
 import ../rules/plan { Row }
 import ../state/copying
+import ../state/focus
 import ../state/listening
-import ../state/navigation
 import ../words/order { plan_summary, row_note }
 import ./book_summary { SpoilerWarning }
+import ./heading { Heading }
 import ./links { BookLink }
 
 // The list is part of the intro, so that Read aloud reads all of it with the heading.
@@ -13,10 +14,10 @@ pub view PlanScreen() {
   rows = listening.plan
 
   <div class="intro">
-    <h1 id="heading" tabindex="-1">"Your plan"</h1>
+    <Heading title="Your plan"/>
     <p class="blurb">{plan_summary(rows)}</p>
     if not rows.is_empty() {
-      <ol id="planned" role="list" aria-labelledby="heading">
+      <ol id="planned" role="list" aria-labelledby={focus.heading_id}>
         for at, row in rows key row.book { <PlanRow number={at + 1} row={row}/> }
       </ol>
       <div class="row">
@@ -31,7 +32,7 @@ pub view PlanScreen() {
 view PlanRow(number: Int, row: Row) {
   fn set_aside() {
     listening.set_aside(row.book)
-    navigation.go_to_heading()
+    focus.go_to_heading()
   }
 
   <li class="entry">

@@ -5,6 +5,7 @@ import ../rules/thread { Thread }
 import ../state/listening
 import ../state/navigation
 import ../words/progress { shelf_progress }
+import ./heading { Heading }
 import ./series_map { SeriesMap }
 
 pub view ThreadScreen(subject: Thread) {
@@ -14,9 +15,7 @@ pub view ThreadScreen(subject: Thread) {
   }
 
   <div class="intro">
-    <h1 id="heading" tabindex="-1">
-      <span class="lead-in">"{subject.kind()}: "</span>{subject.title()}
-    </h1>
+    <Heading title={subject.title()} lead_in={subject.kind()}/>
     <p class="blurb">{subject.about()}</p>
     <p>{shelf_progress(subject.books(), listening.heard)}</p>
     <div class="row">
@@ -28,7 +27,7 @@ pub view ThreadScreen(subject: Thread) {
 
 pub view ShelvesScreen() {
   <div class="intro">
-    <h1 id="heading" tabindex="-1">"All books"</h1>
+    <Heading title="All books"/>
     <p>"{shelf_progress(Book.all, listening.heard)} Open a book to mark it as heard."</p>
   </div>
   <SeriesMap heading="By series" shown={Book.all}/>

@@ -1,5 +1,6 @@
 // The way that she came, in which each stop is a link back to it.
 import icons { Icon }
+import ../state/focus
 import ../state/navigation
 import ../words/connections { connection }
 
@@ -28,7 +29,7 @@ pub view TrailPanel() {
           <a
             href={stops[at].address_at(at)}
             aria-current={if at == position { "step" }}
-            on.click={if at == position { navigation.go_to_heading() }}
+            on.click={if at == position { focus.go_to_heading() }}
           >
             {stops[at].title()}
           </a>
