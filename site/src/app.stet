@@ -6,6 +6,7 @@ import ./state/commands
 import ./state/copying { BrowserCopier, Copier }
 import ./state/dialogs
 import ./state/focus
+import ./state/interruptions
 import ./state/navigation
 import ./state/voice { BrowserSpeech, Speech }
 import ./views/book_screen { BookScreen }
@@ -24,7 +25,14 @@ const config = site.Config { base: "./" }
 with Speech = BrowserSpeech {}, Copier = BrowserCopier {}
 
 view Page() {
-  <div id="top" on.mount={voice.follow_the_focus()} on.keydown={commands.press(event)}>
+  <div
+    id="top"
+    on.mount={
+      voice.follow_the_focus()
+      interruptions.listen()
+    }
+    on.keydown={commands.press(event)}
+  >
     <title>"{navigation.here?.title() else "Not found"} – The Next Book to Hear"</title>
     <Masthead/>
     <div class="frame" class.stretched={focus.is_page_stretched}>

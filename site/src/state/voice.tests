@@ -221,6 +221,12 @@ test "the finder's highlighted name is read" {
   expect Speech.queued == "A Bell Under Water, not recorded | "
 }
 
+test "Find says its highlighted name once, however often it has been opened" {
+  tab = open_tab("/")
+  for key in ["r", "g", "escape", "g", "escape", "g", "down"] { tab.press(key) }
+  expect Speech.queued == "A Bell Under Water, not recorded, spoiler warning | "
+}
+
 test "the finder says aloud that nothing matches" {
   tab = open_having_heard([], "/")
   tab.press("r")

@@ -3,8 +3,10 @@ import widgets/combobox
 import widgets/dialog
 import ../rules/search { Match, no_match, places_matching }
 import ../rules/standing { tags_for }
+import ../state/control_words { text_of }
 import ../state/listening
 import ../state/navigation
+import ../state/voice
 
 pub view Finder(on.close) {
   var typed = ""
@@ -20,11 +22,13 @@ pub view Finder(on.close) {
     key.stop_propagation()
   }
 
+  fn listen_to_keys() {
+    document.on_keydown(key => ignore_if_held_from_before(key), capture: true)
+    document.on_keyup(_ => if voice.is_on { say_highlighted_name() }, capture: true)
+  }
+
   <dialog.Dialog class="finder" aria-labelledby="finder-heading" on.close={on.close()}>
-    <div
-      class="intro"
-      on.mount={document.on_keydown(key => ignore_if_held_from_before(key), capture: true)}
-    >
+    <div class="intro" on.mount={listen_to_keys()}>
       <div class="row">
         <h2 id="finder-heading">"Find by name"</h2>
         <button class="end" on.click={on.close()}>"Close"</button>
@@ -32,6 +36,7 @@ pub view Finder(on.close) {
       <label for="finder">"A book, story, series, detective or narrator"</label>
       <combobox.Combobox
         id="finder"
+        data-spoken-name="Name to find"
         autofocus
         mode={:always_open}
         text={@typed}
@@ -47,6 +52,15 @@ pub view Finder(on.close) {
       </combobox.Combobox>
     </div>
   </dialog.Dialog>
+}
+
+// The focus stays in the field while the arrows move through the names, so nothing else says them.
+fn say_highlighted_name() {
+  if document.active_element?.id != "finder" { return }
+  if document.query_selector("[role=option]") is none { return voice.say(no_match) }
+  if text_of(document.query_selector("[role=option][aria-selected=true]")) is some(name) {
+    voice.say(name)
+  }
 }
 
 fn tagged_label(found: Match) -> Text {
