@@ -1,6 +1,6 @@
 // What someone meets in a browser that has no history of hers.
-import test_tabs { BrowserTab, css, open_blank_tab, open_tab }
-import ./helpers { FakeSpeech, nothing_marked, open_having_heard, unreadable }
+import test_tabs { BrowserTab, css, open_tab }
+import ./helpers { FakeSpeech, nothing_marked, open_having_heard, open_with_saved, unreadable }
 import ./rules/place { Place, all_places }
 import ./rules/thread { all_threads }
 import ./state/voice { Speech }
@@ -10,10 +10,8 @@ with test_tabs, Speech = FakeSpeech {}
 const find_button = "Find a book you've finished"
 
 test "with no history, or one that can't be read, nothing counts as heard" {
-  tab = open_blank_tab()
   is_torn = each(false, true)
-  if is_torn { tab.store(:local, "listener", "torn") }
-  tab.visit("/")
+  tab = open_with_saved(if is_torn { "torn" } else { none }, "/")
   expect tab.texts(css("h1, #warning, #gaps")) == ["Hear next: The Salt Ledger"]
   expect tab.value("Following") == "Marian Teague"
   expect tab.texts(css(".intro"))[0].ends_with(
@@ -27,13 +25,6 @@ test "with no history, or one that can't be read, nothing counts as heard" {
 const with_unknown_book =
   `{"history":{"entries":[{"book":"moby_dick"}]},"following":{"detective":"obi"}}`
 
-fn open_with_saved(text: Str) -> BrowserTab {
-  tab = open_blank_tab()
-  tab.store(:local, "listener", text)
-  tab.visit("/")
-  tab
-}
-
 // Whether Your history and then Hear next say that her history couldn't be read.
 fn notices_in(tab: BrowserTab) -> List<Bool> {
   ["h", "n"].map(key => {
@@ -43,7 +34,7 @@ fn notices_in(tab: BrowserTab) -> List<Bool> {
 }
 
 test "a history that can't be read is said to be so, until she marks a book" {
-  tab = open_with_saved(with_unknown_book)
+  tab = open_with_saved(with_unknown_book, "/")
   expect tab.texts(css("h1")) == ["Hear next: The Salt Ledger"]
   expect notices_in(tab) == [true, true] and not tab.is_visible(nothing_marked)
   tab.reload()
@@ -64,7 +55,7 @@ test "there's a notice whatever is wrong with the saved history, and not if it's
     (`{"history":{"entries":[]},"following":{"detective":"holmes"}}`, true),
     (`{"history":{"entries":[]},"following":{"detective":"teague"}}`, false),
   )
-  tab = open_with_saved(text)
+  tab = open_with_saved(text, "/")
   expect notices_in(tab) == [is_damaged, is_damaged]
   expect tab.is_visible(nothing_marked) == not is_damaged
 }
@@ -73,7 +64,7 @@ type FirstChange = mark | check_story | set_aside | pick_from_list | press_follo
 
 test "only a mark or a choice ends the notice, in every tab, or in this one if it can't be saved" {
   (change, is_full) = (each(FirstChange.all), each(false, true))
-  (other_tab, tab) = (open_with_saved(with_unknown_book), open_tab("/"))
+  (other_tab, tab) = (open_with_saved(with_unknown_book, "/"), open_tab("/"))
   for key in ["u", "e", "b", "r", "a"] { tab.press(key) }
   expect notices_in(tab) == [true, true]
   tab.set_storage_full(is_full)
@@ -141,7 +132,7 @@ test "a newcomer who skips to the content comes to the way in, and hears it with
 }
 
 test "turning Read aloud on at Hear next reads that her history couldn't be read" {
-  open_with_saved(with_unknown_book).press("r")
+  open_with_saved(with_unknown_book, "/").press("r")
   expect Speech.queued.ends_with("Explore this book | Not for me | {unreadable} | {find_button} | ")
 }
 
@@ -160,7 +151,7 @@ test "on every screen, skipping to the content passes only what she last heard a
   patron = each("new", "unreadable", "returning")
   tab = match patron {
     "new" => open_tab("/")
-    "unreadable" => open_with_saved(with_unknown_book)
+    "unreadable" => open_with_saved(with_unknown_book, "/")
     else => open_having_heard([:salt_ledger], "/")
   }
 
@@ -239,13 +230,10 @@ test "unmarking her first book also takes back the change of detective" {
 test "a detective who was saved by an earlier version isn't taken to be chosen, but a narrator is" {
   (saved, after) =
     each((`{"detective":"obi"}`, "Ida Lark"), (`{"narrator":"varga"}`, "Peter Varga"))
-  tab = open_blank_tab()
-  tab.store(
-    :local,
-    "listener",
+  tab = open_with_saved(
     `{"history":{"entries":[{"book":"empty_berth"}]},"following":` + saved + "}",
+    "/#book-wolf_note",
   )
-  tab.visit("/#book-wolf_note")
   tab.press("m")
   tab.press("n")
   expect tab.value("Following") == after
@@ -254,13 +242,10 @@ test "a detective who was saved by an earlier version isn't taken to be chosen, 
 }
 
 test "a saved history keeps The Salt Ledger, since she may have marked it herself" {
-  tab = open_blank_tab()
-  tab.store(
-    :local,
-    "listener",
+  tab = open_with_saved(
     `{"history":{"entries":[{"book":"salt_ledger"},{"book":"low_tide"}]},"following":{"detective":"teague"}}`,
+    "/",
   )
-  tab.visit("/")
   expect tab.texts(css("h1")) == ["Hear next: The Lamplighter's Round"]
   tab.click("Your history")
   expect tab.texts(css("#entries a")) == ["Low Tide at Noon", "The Salt Ledger"]

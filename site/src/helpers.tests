@@ -1,34 +1,73 @@
+// What the page's tests share. rules/samples.tests builds their listeners.
 import json
-import test_tabs { BrowserTab, open_blank_tab }
+import test_tabs { BrowserTab, css, open_blank_tab }
 import ./catalog/books { Book }
-import ./rules/aside { Aside }
-import ./rules/history { History }
-import ./rules/listener { Listener }
+import ./rules/samples { follower_of }
 import ./rules/thread { Thread }
 import ./state/voice { Speech }
 
+// Opens the page in a browser that has saved these texts, where none means that nothing was saved.
+pub fn open_with_saved(listener: Str?, address: Str, trail: Str? = none) -> BrowserTab {
+  tab = open_blank_tab()
+  tab.store(:local, "listener", listener)
+  tab.store(:session, "trail", trail)
+  tab.visit(address)
+  tab
+}
+
 // Opens the page for someone who follows Marian Teague, and has heard just these books.
 pub fn open_having_heard(finished: [Book], address: Str) -> BrowserTab {
-  open_as(Listener { history: History.of(finished), following: :detective(:teague) }, address)
+  open_with_saved(json.encode(follower_of(:detective(:teague), finished)), address)
 }
 
 // Opens Hear next for someone who has chosen what to follow.
 pub fn open_following(thread: Thread, finished: [Book], unwanted: [Book] = []) -> BrowserTab {
-  var saved = Listener {
-    history: History.of(finished),
-    following: thread,
-    aside: Aside.of(unwanted),
-  }
-
+  var saved = follower_of(thread, finished, unwanted: unwanted)
   saved.choose(thread)
-  open_as(saved, "/")
+  open_with_saved(json.encode(saved), "/")
 }
 
-fn open_as(saved: Listener, address: Str) -> BrowserTab {
-  tab = open_blank_tab()
-  tab.store(:local, "listener", json.encode(saved))
-  tab.visit(address)
-  tab
+// The ways to get somewhere: a shortcut, Enter on a link or a button, or an address.
+pub type Way = key(Text) | control(Text) | address(Text)
+
+pub fn go_by(tab: BrowserTab, way: Way) {
+  match way {
+    :key(key) => tab.press(key)
+    :control(label) => tab.press_in(label, "enter")
+    :address(address) => tab.visit(address)
+  }
+}
+
+pub fn go_to_name(tab: BrowserTab, name: Str) {
+  tab.press("g")
+  tab.paste(css("#finder"), name)
+  tab.press("enter")
+}
+
+pub fn go_to_book(tab: BrowserTab, book: Book) {
+  go_to_name(tab, book.title())
+  expect tab.texts(css("h1")) == [book.title()]
+}
+
+pub fn clear_the_history(tab: BrowserTab) {
+  tab.press("h")
+  tab.click("Clear the history")
+  tab.click("Clear it")
+}
+
+// A chord is written as it is for `press`, such as "n" or "alt+shift+n".
+pub fn keys_of(chord: Str) -> List<Text> { chord.split('+').list().map(key => Text(key)) }
+
+// Presses a chord and keeps it down, while its last key repeats.
+pub fn hold(tab: BrowserTab, chord: Str, repeats: Int = 3) {
+  keys = keys_of(chord)
+  for key in keys { tab.key_down(key) }
+  for _ in 0..repeats { tab.key_repeat(keys[keys.size - 1]) }
+}
+
+pub fn hold_and_let_go(tab: BrowserTab, chord: Str, repeats: Int = 3) {
+  hold(tab, chord, repeats: repeats)
+  for key in keys_of(chord) { tab.key_up(key) }
 }
 
 pub fn usual_warning(titles: Str) -> Text {

@@ -1,17 +1,14 @@
 // Opening what a browser has saved, whether it's today's, an earlier version's or damaged.
-import test_tabs { css, open_blank_tab }
-import ./helpers { usual_warning }
+import test_tabs { css }
+import ./helpers { open_with_saved, usual_warning }
 
 with test_tabs
 
 test "today's save opens with its history, its chosen detective and what's set aside" {
-  tab = open_blank_tab()
-  tab.store(
-    :local,
-    "listener",
+  tab = open_with_saved(
     `{"history":{"entries":[{"book":"wolf_note"},{"story":"wrong_hat"}]},"following":{"detective":"obi"},"is_detective_chosen":true,"aside":{"books":["empty_berth"]}}`,
+    "/",
   )
-  tab.visit("/")
   expect tab.is_visible("You last heard The Wrong Hat.")
   expect tab.texts(css("h1, #warning"))
     == ["Hear next: Signal at Danger", usual_warning("The Empty Berth")]

@@ -1,9 +1,12 @@
 // Plays whole sessions from a first visit on, and judges the page by what the listener really
 // did. The model uses the catalog's facts, and neither the rules nor what the page has saved.
-import test_tabs { BrowserTab, css, open_blank_tab, open_tab }
+import test_tabs { BrowserTab, css, open_tab }
 import ./catalog/books { Book, books_holding }
 import ./catalog/stories { Story, endings_told_in }
-import ./helpers { FakeSpeech, nothing_marked, skip_to, unreadable }
+import ./helpers {
+  FakeSpeech, clear_the_history, go_to_book, go_to_name, nothing_marked, open_with_saved, skip_to,
+  unreadable,
+}
 import ./rules/endings { endings_in }
 import ./rules/place { Place }
 import ./rules/thread { Thread, all_threads }
@@ -65,9 +68,7 @@ test "only what she marked counts as heard, and warnings and endings go by that"
   steps: Steps,
 ) {
   set_time_limit(120s)
-  tab = open_blank_tab()
-  if is_torn { tab.store(:local, "listener", "torn") }
-  tab.visit("/{start.address()}")
+  tab = open_with_saved(if is_torn { "torn" } else { none }, "/{start.address()}")
   if is_read_aloud { tab.press("r") }
   var patron = Patron { is_owed_notice: is_torn }
   check_endings(tab, asked_for: [])
@@ -98,7 +99,7 @@ test "whatever she has chosen to follow, she still does after marking and unmark
   thread = each(all_threads)
   take_step(tab, :follow(thread), edit patron)
   for book in Book.all {
-    open_by_name(tab, book.title())
+    go_to_book(tab, book)
     for _ in 0..2 {
       tab.press("m")
       expect not tab.has_text(css(".toast", showing: "{book.title()} is"), "Now following")
@@ -137,15 +138,15 @@ test "whichever book she marks first, the shelves and the finder tag every spoil
 // Each step begins at Hear next.
 fn take_step(tab: BrowserTab, step: Step, edit patron: Patron) {
   match step {
-    :explore(book) => open_book(tab, book, patron)
+    :explore(book) => explore(tab, book, patron)
     :toggle_book(book) => {
-      open_book(tab, book, patron)
+      explore(tab, book, patron)
       tab.press("m")
       patron.toggle(Mark { title: book.title(), stories: book.stories() })
     }
     :toggle_story(story) => {
       collection = books_holding(story).first_where(book => book.is_collection()) else return
-      open_book(tab, collection, patron)
+      explore(tab, collection, patron)
       if tab.is_disabled("Heard {story.title}") { return }
       tab.click("Heard {story.title}")
       patron.toggle(Mark { title: story.title, stories: [story] })
@@ -156,7 +157,7 @@ fn take_step(tab: BrowserTab, step: Step, edit patron: Patron) {
       patron.toggle(Mark { title: book.title(), stories: book.stories() })
     }
     :toggle_aside(book) => {
-      open_book(tab, book, patron)
+      explore(tab, book, patron)
       tab.press("x")
       patron.toggle_aside(book)
     }
@@ -167,7 +168,7 @@ fn take_step(tab: BrowserTab, step: Step, edit patron: Patron) {
     }
     :follow(thread) => {
       if patron.chosen == thread { return }
-      open_by_name(tab, "{thread.title()}, {thread.kind()}")
+      go_to_name(tab, "{thread.title()}, {thread.kind()}")
       check_links(tab, patron)
       tab.click("Follow {thread.title()}")
       patron.begin_change()
@@ -175,9 +176,7 @@ fn take_step(tab: BrowserTab, step: Step, edit patron: Patron) {
     }
     :clear => {
       if patron.marks.is_empty() { return }
-      tab.press("h")
-      tab.click("Clear the history")
-      tab.click("Clear it")
+      clear_the_history(tab)
       patron.begin_change()
       patron.marks.clear()
     }
@@ -194,14 +193,8 @@ fn take_step(tab: BrowserTab, step: Step, edit patron: Patron) {
   }
 }
 
-fn open_by_name(tab: BrowserTab, name: Str) {
-  tab.press("g")
-  tab.paste(css("#finder"), name)
-  tab.press("enter")
-}
-
-fn open_book(tab: BrowserTab, book: Book, patron: Patron) {
-  open_by_name(tab, book.title())
+fn explore(tab: BrowserTab, book: Book, patron: Patron) {
+  go_to_book(tab, book)
   check_book_screen(tab, book, patron)
 }
 

@@ -1,7 +1,10 @@
 // Turning a book down, and bringing it back.
 import test_tabs { css, open_tab }
 import ./catalog/books { Book }
-import ./helpers { FakeSpeech, nothing_marked, open_following, open_having_heard, usual_warning }
+import ./helpers {
+  FakeSpeech, clear_the_history, hold_and_let_go, nothing_marked, open_following, open_having_heard,
+  usual_warning,
+}
 import ./state/voice { Speech }
 
 with test_tabs, Speech = FakeSpeech {}
@@ -9,10 +12,7 @@ with test_tabs, Speech = FakeSpeech {}
 test "a held X sets one book aside, which isn't heard, and the next is read with its warning" {
   tab = open_tab("/")
   tab.press("r")
-  keys = each("x", "alt shift x")
-  for key in keys.split(' ') { tab.key_down(key) }
-  for _ in 0..3 { tab.key_repeat("x") }
-  for key in keys.split(' ') { tab.key_up(key) }
+  hold_and_let_go(tab, each("x", "alt+shift+x"))
   expect Speech.queued.starts_with(
     "The Salt Ledger is set aside. | Hear next: | Low Tide at Noon | {usual_warning("The Salt Ledger")}"
   )
@@ -149,9 +149,7 @@ test "once she's caught up, her thread's set-aside books are listed, and outlast
     "What's still unrecorded",
     "A Whistle in the Fog, not recorded",
   ]
-  tab.press("h")
-  tab.click("Clear the history")
-  tab.click("Clear it")
+  clear_the_history(tab)
   expect tab.texts(css("#aside .book-title")) == ["The Wolf Note", "Nine Wet Footprints"]
 }
 

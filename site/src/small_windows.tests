@@ -1,7 +1,7 @@
 // What she can see in the windows that zooming in, or a phone, leaves her.
 import test_tabs { BoundingBox, BrowserTab, css, open_tab }
 import ./catalog/books { Book }
-import ./helpers { open_following }
+import ./helpers { Way, go_by, open_following }
 import ./rules/place { all_places }
 
 with test_tabs
@@ -26,8 +26,9 @@ fn notices(tab: BrowserTab) -> List<BoundingBox> {
 test "a spoiler's heading and warning are in view, and clear of the notice, however she gets there" {
   tab = open_tab("/")
   window = resized(tab, each((683, 330), (320, 700), (480, 235)))
-  for way in ["x", "n", "Skip to the content", "e"] {
-    if way.size == 1 { tab.press(way) } else { tab.press_in(way, "enter") }
+  ways: List<Way> = [:key("x"), :key("n"), :control("Skip to the content"), :key("e")]
+  for way in ways {
+    go_by(tab, way)
     expect tab.is_focused(css("h1", showing: "Low Tide at Noon")) and notices(tab).size == 1
     for part in [tab.bounding_box(css("h1")), tab.bounding_box(css("#warning"))] {
       expect is_inside(part, window) and not part.overlaps(notices(tab)[0])
@@ -87,14 +88,38 @@ test "so is any heading that a key or a button takes her to, wherever she had sc
   scroll = each(-9000.0, 9000.0)
 
   // Undo leaves notices that pile up.
-  for way in [
-    "x", "u", "x", "m", "u", "u", "Not for me", "r", "e", "s", "c", "v", "s", "t", "b", "f",
-    "p", "Not for me: Low Tide at Noon", "a", "h", "Remove The Wolf Note",
-    "Bring it back: The Last Ferry Out", "Undo the last change", "n", "Mark as heard",
-    "Skip to the content", "k",
-  ] {
+  ways: List<Way> = [
+    :key("x"),
+    :key("u"),
+    :key("x"),
+    :key("m"),
+    :key("u"),
+    :key("u"),
+    :control("Not for me"),
+    :key("r"),
+    :key("e"),
+    :key("s"),
+    :key("c"),
+    :key("v"),
+    :key("s"),
+    :key("t"),
+    :key("b"),
+    :key("f"),
+    :key("p"),
+    :control("Not for me: Low Tide at Noon"),
+    :key("a"),
+    :key("h"),
+    :control("Remove The Wolf Note"),
+    :control("Bring it back: The Last Ferry Out"),
+    :control("Undo the last change"),
+    :key("n"),
+    :control("Mark as heard"),
+    :control("Skip to the content"),
+    :key("k"),
+  ]
+  for way in ways {
     tab.scroll_by(css("main"), 0.0, scroll)
-    if way.size == 1 { tab.press(way) } else { tab.press_in(way, "enter") }
+    go_by(tab, way)
     check_focused_heading(tab, window)
   }
 }
@@ -127,7 +152,7 @@ test "so is a heading that gets the focus when a dialog closes" {
 test "so is the heading of a name that she picks in Find" {
   tab = open_tab("/")
   window = resized(tab, (683, 330))
-  if each(true, false) { tab.press("g") } else { tab.press_in("Find", "enter") }
+  go_by(tab, each<Way>(:key("g"), :control("Find")))
   tab.type(css("#finder"), "low tide")
   tab.press("enter")
   expect tab.is_visible(css("#warning"))

@@ -1,5 +1,5 @@
-import ./helpers { follower_of }
 import ./history { Entry }
+import ./samples { follower_of, history_of }
 import ./thread { Thread, all_threads }
 
 test "a jump from the first volume to the fourth accounts for the two between" {
@@ -34,7 +34,7 @@ test "no gap is listed twice, and a suggestion from off the thread accounts for 
   unwanted: List<Book>,
 ) {
   var listener = follower_of(thread, [], unwanted: each([], unwanted))
-  for entry in marked { listener.history.add(entry) }
+  listener.history = history_of(marked)
   while suggest(listener) is some(next) {
     books = gaps_before(next.leg.book, listener).map(gap => gap.book)
     expect Set.of(books).size == books.size
@@ -53,7 +53,7 @@ test "a book that's held back is one that the suggestions bring her to in the en
 ) {
   var listener = follower_of(each(all_threads), [], unwanted: each([], unwanted))
   var held_back = List<Book>()
-  for entry in marked { listener.history.add(entry) }
+  listener.history = history_of(marked)
   while suggest(listener) is some(next) {
     for gap in gaps_before(next.leg.book, listener) {
       if gap.reason == :would_spoil { held_back.push(gap.book) }

@@ -1,8 +1,7 @@
 import json
+import ./samples { follower_of }
 
-fn after_the_salt_ledger() -> Listener {
-  Listener { history: History.of([:salt_ledger]), following: :detective(:teague) }
-}
+fn after_the_salt_ledger() -> Listener { follower_of(:detective(:teague), [:salt_ledger]) }
 
 test "finishing another detective's book follows them, until it's taken back" {
   var listener = after_the_salt_ledger()
@@ -13,7 +12,7 @@ test "finishing another detective's book follows them, until it's taken back" {
 }
 
 test "taking the suggestions never changes whom she follows, even on a detour" (thread: Thread) {
-  var listener = Listener { history: History(), following: thread }
+  var listener = follower_of(thread, [])
   while suggest(listener) is some(next) {
     listener.finish(next.leg.book)
     expect listener.following == thread
@@ -21,14 +20,13 @@ test "taking the suggestions never changes whom she follows, even on a detour" (
 }
 
 test "a narrator that she chose stays chosen" {
-  var listener = Listener { history: History(), following: :narrator(:brandt) }
+  var listener = follower_of(:narrator(:brandt), [])
   listener.finish(:wolf_note)
   expect listener.following == :narrator(:brandt)
 }
 
 test "taking back one of a detective's several books goes on following them" {
-  history = History.of([:salt_ledger, :low_tide, :wolf_note])
-  var listener = Listener { history, following: :detective(:teague) }
+  var listener = follower_of(:detective(:teague), [:salt_ledger, :low_tide, :wolf_note])
   listener.take_back(:book(:low_tide))
   expect listener.following == :detective(:teague)
 }

@@ -1,10 +1,10 @@
 import ../helpers { usual_warning }
-import ./aside { Aside }
 import ./history { Entry }
+import ./samples { follower_of, having_marked }
 import ./thread { Thread, all_threads }
 
 fn plan(thread: Thread, finished: [Book], unwanted: [Book] = []) -> List<Row> {
-  plan_for(Listener { history: History.of(finished), following: thread, aside: Aside.of(unwanted) })
+  plan_for(follower_of(thread, finished, unwanted: unwanted))
 }
 
 fn only_after(titles: Str) -> Text { "Spoiler warning: hear this only after {titles}." }
@@ -55,9 +55,7 @@ test "if she heeds the warnings, any order of arrival spoils only what they name
   marked: List<Entry>,
   unwanted: List<Book>,
 ) {
-  var listener = Listener { history: History(), following: each(all_threads) }
-  for entry in marked { listener.history.add(entry) }
-  for book in unwanted { listener.set_aside(book) }
+  listener = having_marked(each(all_threads), marked, unwanted)
   rows = plan_for(listener)
   expect Set.of(rows.map(row => row.book)).size == rows.size
   for at, row in rows {

@@ -1,4 +1,4 @@
-import ./helpers { follower_of }
+import ./samples { follower_of }
 import ./thread { Thread }
 
 fn books_on_route(thread: Thread, finished: [Book]) -> List<Book> {

@@ -2,15 +2,14 @@ import ../catalog/stories { endings_told_in }
 import ./aside { Aside }
 import ./history { Entry }
 import ./plan { plan_for }
+import ./samples { follower_of, having_marked, history_of }
 import ./suggestion { Suggestion, suggest }
 import ./thread { Thread, all_threads }
 
 // The suggested book, and the number of the story that she's sent to.
 fn sent_to(thread: Thread, marked: [Entry], unwanted: [Book] = []) -> (Book, Int?) {
-  var history = History()
-  for entry in marked { history.add(entry) }
-  next = suggest(Listener { history, following: thread, aside: Aside.of(unwanted) })
-    else panic("she has caught up")
+  listener = Listener { history: history_of(marked), following: thread, aside: Aside.of(unwanted) }
+  next = suggest(listener) else panic("she has caught up")
   (next.leg.book, next.skip?.number)
 }
 
@@ -127,10 +126,7 @@ test "whatever she has marked or set aside, each skip is the plain one, and spoi
   marked: List<Entry>,
   unwanted: List<Book>,
 ) {
-  var listener = Listener { history: History(), following: each(all_threads) }
-  for entry in marked { listener.history.add(entry) }
-  for book in unwanted { listener.set_aside(book) }
-  check_each_row(listener)
+  check_each_row(having_marked(each(all_threads), marked, unwanted))
 }
 
 test "the same holds whichever of the collections' stories she has heard, once the novels are done" {
@@ -148,7 +144,7 @@ test "the same holds whichever of the collections' stories she has heard, once t
   var selections: List<List<Story>> = [[]]
   for story in inside { selections += selections.map(heard => heard + [story]) }
   for heard in selections {
-    var listener = Listener { history: History.of(novels), following: thread }
+    var listener = follower_of(thread, novels)
     for story in heard { listener.mark_story(story, true) }
     for book in unwanted { listener.set_aside(book) }
     check_each_row(listener)

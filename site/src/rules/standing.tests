@@ -1,4 +1,4 @@
-import ./helpers { follower_of }
+import ./samples { follower_of }
 
 fn tags(book: Book, finished: [Book], unwanted: [Book] = []) -> List<Tag> {
   tags_for(book, follower_of(:detective(:teague), finished, unwanted: unwanted))

@@ -1,8 +1,8 @@
 import ../catalog/books { recordings_of }
 import ../catalog/series { Series, earlier_volumes, volumes }
 import ../catalog/stories { endings_told_in }
-import ./helpers { follower_of }
 import ./history { History }
+import ./samples { follower_of }
 import ./spoilers { spoiled_by }
 import ./thread { Thread, all_threads }
 

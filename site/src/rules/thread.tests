@@ -1,6 +1,6 @@
 import test_tabs { css, open_tab }
-import ./helpers { follower_of }
 import ./place { Place }
+import ./samples { follower_of }
 
 // Written out by hand from the catalog, in the order of publication.
 fn books_of(thread: Thread) -> List<Book> {

@@ -1,5 +1,5 @@
 import test_tabs { css, open_tab }
-import ../helpers { FakeSpeech, open_having_heard }
+import ../helpers { FakeSpeech, hold_and_let_go, open_having_heard }
 import ./voice { Speech }
 
 with test_tabs, Speech = FakeSpeech {}
@@ -35,9 +35,7 @@ test "after choosing what to follow, Alt and Shift with a letter still works" {
 
 test "a held M marks one book, and U takes it back" {
   tab = open_having_heard([:salt_ledger], "/")
-  tab.key_down("m")
-  tab.key_repeat("m")
-  tab.key_up("m")
+  hold_and_let_go(tab, "m", repeats: 1)
   expect tab.texts(css("h1")) == ["Hear next: The Lamplighter's Round"]
   tab.press("u")
   expect tab.is_focused(css("h1", text: "Hear next: Low Tide at Noon"))

@@ -1,5 +1,5 @@
 import test_tabs { BrowserTab, css, open_tab }
-import ../helpers { FakeSpeech, open_following, open_having_heard, usual_warning }
+import ../helpers { FakeSpeech, Way, go_by, open_following, open_having_heard, usual_warning }
 import ./voice { Speech }
 
 with test_tabs, Speech = FakeSpeech {}
@@ -61,13 +61,13 @@ fn check_screen_is_read(tab: BrowserTab) {
 test "however a dialog is opened and closed, a changed screen is read, or else the focus returns" {
   set_time_limit(120s)
   tab = open_after_a_mark(each("/#next", "/#book-low_tide", "/#plan", "/#history"))
-  opener = each("g", "k", "Find", "Keys")
-  if opener.size == 1 { tab.press(opener) } else { tab.press_in(opener, "enter") }
+  opener = each<Way>(:key("g"), :key("k"), :control("Find"), :control("Keys"))
+  go_by(tab, opener)
   change = each(Change.all)
   change_behind_the_dialog(tab, change)
   if each(true, false) { tab.press("escape") } else { tab.press_in("Close", "enter") }
-  if change == :nothing and opener.size > 1 {
-    expect tab.is_focused(opener) and Speech.queued == "{opener} | Button | "
+  if change == :nothing and opener is :control(label) {
+    expect tab.is_focused(label) and Speech.queued == "{label} | Button | "
   } else {
     check_screen_is_read(tab)
   }
@@ -90,7 +90,7 @@ test "so it is when she declines to clear her history" {
 
 test "a name that she picks is read once, even if it's the screen that changed behind Find" {
   tab = open_after_a_mark("/#book-low_tide")
-  if each(true, false) { tab.press("g") } else { tab.press_in("Find", "enter") }
+  go_by(tab, each<Way>(:key("g"), :control("Find")))
   change_behind_the_dialog(tab, each(Change.all))
   name = each("Low Tide at Noon", "The Last Ferry Out")
   tab.type(css("#finder"), name)

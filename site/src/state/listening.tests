@@ -1,12 +1,13 @@
 import json
 import test_tabs { BrowserTab, css, open_tab }
-import ../helpers { open_having_heard }
+import ../helpers { clear_the_history, go_to_book, open_having_heard }
+import ../rules/samples { follower_of }
 
 with test_tabs
 
 // Another tab saves, and this one acts before it has been told.
 fn save_unnoticed(tab: BrowserTab, finished: [Book]) {
-  other = Listener { history: History.of(finished), following: :detective(:teague) }
+  other = follower_of(:detective(:teague), finished)
   tab.store(:local, "listener", json.encode(other), is_heard: false)
 }
 
@@ -51,9 +52,8 @@ fn followed_in(tab: BrowserTab) -> Text {
   tab.value("Following")
 }
 
-fn toggle_at(tab: BrowserTab, book: Book) {
-  tab.press("a")
-  tab.click(css("#map a", showing: book.title()))
+fn toggle_mark(tab: BrowserTab, book: Book) {
+  go_to_book(tab, book)
   tab.press("m")
 }
 
@@ -66,28 +66,26 @@ test "a detective whom she chose outlasts marking, unmarking, reloading and clea
   tab.press("m")
   expect tab.is_visible("The Wolf Note is off your history.")
   tab.reload()
-  toggle_at(tab, :empty_berth)
+  toggle_mark(tab, :empty_berth)
   expect tab.is_visible("The Empty Berth is marked as heard.")
   expect followed_in(tab) == "Ida Lark" and tab.texts(css("h1")) == ["Hear next: The Wolf Note"]
-  tab.press("h")
-  tab.click("Clear the history")
-  tab.click("Clear it")
-  toggle_at(tab, :salt_ledger)
+  clear_the_history(tab)
+  toggle_mark(tab, :salt_ledger)
   expect followed_in(tab) == "Ida Lark"
 }
 
 test "pressing Follow for the detective she already follows is a choice, until it's undone" {
   tab = open_tab("/")
-  toggle_at(tab, :wolf_note)
+  toggle_mark(tab, :wolf_note)
   expect followed_in(tab) == "Ida Lark"
-  toggle_at(tab, :wolf_note)
+  toggle_mark(tab, :wolf_note)
   expect followed_in(tab) == "Marian Teague"
   tab.visit("/#detective-teague")
   tab.click("Follow Marian Teague")
-  toggle_at(tab, :wolf_note)
+  toggle_mark(tab, :wolf_note)
   expect followed_in(tab) == "Marian Teague"
   for _ in 0..2 { tab.press("u") }
-  toggle_at(tab, :wolf_note)
+  toggle_mark(tab, :wolf_note)
   expect followed_in(tab) == "Ida Lark"
 }
 
@@ -97,7 +95,7 @@ test "setting a book aside keeps another tab's mark, and does nothing if that fi
   save_unnoticed(tab, [finished])
   tab.press("x")
   expect saved_titles(tab) == [finished.title()]
-  toggle_at(tab, finished)
+  toggle_mark(tab, finished)
   tab.press("a")
   expect tab.is_visible("The Salt Ledger, set aside") == (finished != :salt_ledger)
 }

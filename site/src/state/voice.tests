@@ -1,5 +1,7 @@
 import test_tabs { BrowserTab, css, open_tab }
-import ../helpers { FakeSpeech, open_having_heard }
+import ../helpers {
+  FakeSpeech, Way, clear_the_history, go_by, hold, hold_and_let_go, keys_of, open_having_heard,
+}
 import ./commands { Command }
 
 with test_tabs, Speech = FakeSpeech {}
@@ -56,10 +58,7 @@ test "N reads the suggestion again, if she cut it short before its warning" {
 test "a held N reads the suggestion and its warning once, until Tab cuts it short" {
   tab = open_late_in_the_harbor()
   _ = Speech.take_begun()
-  keys = if each(false, true) { "alt shift n" } else { "n" }
-  for key in keys.split(' ') { tab.key_down(key) }
-  for _ in 0..3 { tab.key_repeat("n") }
-  for key in keys.split(' ') { tab.key_up(key) }
+  hold_and_let_go(tab, each("n", "alt+shift+n"))
   expect Speech.queued.starts_with(
     "Hear next: | The Pilot's Widow | Spoiler warning: this book gives away the ending of A Bell Under Water"
   )
@@ -115,9 +114,9 @@ test "whichever shortcut is held, its repeats leave the voice talking, and so do
   set_time_limit(120s)
   tab = open_late_in_the_harbor()
   command = each(Command.all)
-  keys = if each(false, true) { "alt shift {command.letter}" } else { command.letter }
-  for key in keys.split(' ') { tab.key_down(key) }
-  for key in keys.split(' ').list().reversed() {
+  chord = "{each("", "alt+shift+")}{command.letter}"
+  hold(tab, chord, repeats: 0)
+  for key in keys_of(chord).reversed() {
     for _ in 0..2 { repeat_idly(tab, key) }
     tab.key_up(key)
   }
@@ -202,10 +201,7 @@ test "the voice says that a change is unsaved just when the screen does, whateve
     :check_story => tab.click("Heard A Ticket for the Dog")
     :follow => tab.type("Following", "Ida Lark")
     :set_aside => tab.click("Not for me")
-    :clear => {
-      tab.click("Clear the history")
-      tab.click("Clear it")
-    }
+    :clear => clear_the_history(tab)
     :undo => tab.click("Undo the last change")
   }
 
@@ -263,27 +259,21 @@ test "the switch for single letters says how it has been set" {
 // Opens each kind of screen and dialog with the voice on. Gives a selector for what can be reached.
 fn open_each_kind() -> (BrowserTab, Text) {
   tab = open_having_heard([:salt_ledger, :low_tide], "/")
-  match each(
-    "n",
-    "p",
-    "a",
-    "h",
-    "g",
-    "k",
-    "book-last_ferry",
-    "book-left_luggage",
-    "narrator-sato",
-  ) {
-    slug if slug.size > 1 => {
-      tab.visit("/#{slug}")
-      tab.press("r")
-    }
-    key => {
-      tab.press("r")
-      tab.press(key)
-    }
-  }
-
+  tab.press("r")
+  go_by(
+    tab,
+    each<Way>(
+      :key("n"),
+      :key("p"),
+      :key("a"),
+      :key("h"),
+      :key("g"),
+      :key("k"),
+      :address("/#book-last_ferry"),
+      :address("/#book-left_luggage"),
+      :address("/#narrator-sato"),
+    ),
+  )
   (tab, if tab.count(css("dialog")) > 0 { "dialog" } else { "#top" })
 }
 

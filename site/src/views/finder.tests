@@ -1,5 +1,5 @@
 import test_tabs { BrowserTab, css, open_tab, role }
-import ../helpers { open_having_heard }
+import ../helpers { hold, hold_and_let_go, keys_of, open_having_heard }
 
 with test_tabs
 
@@ -47,8 +47,7 @@ test "the arrows reach every name, and Enter goes to it" {
 test "a held Enter on the newcomer's button opens Find, and picks nothing" {
   tab = open_tab("/")
   tab.focus("Find a book you've finished")
-  tab.key_down("enter")
-  for _ in 0..3 { tab.key_repeat("enter") }
+  hold(tab, "enter")
   expect tab.is_focused(css("#finder")) and tab.value(css("#finder")) == ""
   expect tab.title().starts_with("Hear next")
   tab.key_up("enter")
@@ -68,14 +67,14 @@ test "whichever key opens Find does nothing more until she lets go, and then any
     ("Find", "enter"),
     ("Find a book you've finished", "enter"),
     ("Mark as heard", "g"),
-    ("Mark as heard", "alt shift g"),
-    ("Following", "alt shift g"),
+    ("Mark as heard", "alt+shift+g"),
+    ("Following", "alt+shift+g"),
   )
   tab = open_tab("/")
   tab.focus(control)
-  keys = chord.split(' ').list()
+  keys = keys_of(chord)
   opener = keys[keys.size - 1]
-  for key in keys { tab.key_down(key) }
+  hold(tab, chord, repeats: 0)
 
   // She may let go of Alt and Shift first, or brush another key meanwhile.
   is_brushed = each(false, true)
@@ -86,21 +85,16 @@ test "whichever key opens Find does nothing more until she lets go, and then any
     tab.key_up(key)
   }
 
-  tab.key_down("down")
-  tab.key_repeat("down")
-  tab.key_up("down")
+  hold_and_let_go(tab, "down", repeats: 1)
   expect finder_state(tab) == ("", ["The Empty Berth"])
-  tab.key_down("g")
-  tab.key_repeat("g")
+  hold(tab, "g", repeats: 1)
   expect finder_state(tab).0 == "gg"
 }
 
 test "a held Space opens Find as she lets go, and types nothing" {
   tab = open_tab("/")
   tab.focus(each("Find", "Find a book you've finished"))
-  tab.key_down("space")
-  for _ in 0..3 { tab.key_repeat("space") }
-  tab.key_up("space")
+  hold_and_let_go(tab, "space")
   expect finder_state(tab) == ("", ["The Salt Ledger"])
 }
 
@@ -108,7 +102,6 @@ test "a held Enter that closes Find doesn't open it again" {
   tab = open_tab("/")
   tab.press_in("Find", "enter")
   tab.focus("Close")
-  tab.key_down("enter")
-  for _ in 0..3 { tab.key_repeat("enter") }
+  hold(tab, "enter")
   expect tab.is_focused("Find") and tab.count(role(:dialog)) == 0
 }

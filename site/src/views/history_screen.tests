@@ -1,5 +1,5 @@
-import test_tabs { css, open_blank_tab, open_tab }
-import ../helpers { FakeSpeech, open_having_heard }
+import test_tabs { css, open_tab }
+import ../helpers { FakeSpeech, clear_the_history, open_having_heard, open_with_saved }
 import ../state/voice { Speech }
 
 with test_tabs, Speech = FakeSpeech {}
@@ -31,18 +31,14 @@ test "clearing asks first, and then the suggestions start from the beginning" {
   tab.click("Clear the history")
   tab.press("escape")
   expect tab.texts(css("#entries a")) == ["The Salt Ledger"]
-  tab.click("Clear the history")
-  tab.click("Clear it")
+  clear_the_history(tab)
   expect tab.is_focused(css("h1")) and tab.is_visible("Choose a book that you've heard")
   tab.visit("/")
   expect tab.texts(css("h1")) == ["Hear next: The Salt Ledger"]
 }
 
 test "saved data that can't be read doesn't stop the page" {
-  tab = open_blank_tab()
-  tab.store(:local, "listener", "torn")
-  tab.store(:session, "trail", `{"stops":[],"position":3}`)
-  tab.visit("/")
+  tab = open_with_saved("torn", "/", trail: `{"stops":[],"position":3}`)
   expect tab.texts(css("h1, #trail-position")) == ["Hear next: The Salt Ledger", "Stop 1 of 1."]
 }
 

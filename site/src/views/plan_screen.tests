@@ -1,5 +1,5 @@
 import test_tabs { BrowserTab, css, open_tab }
-import ../helpers { FakeSpeech, open_following, skip_to, usual_warning }
+import ../helpers { FakeSpeech, clear_the_history, open_following, skip_to, usual_warning }
 import ../rules/thread { all_threads }
 import ../state/copying { Copier }
 import ../state/voice { Speech }
@@ -119,9 +119,7 @@ test "an empty plan says so and has no button, until the history is cleared" {
   tab = open_following(:series(:constable), [:lamplighter])
   for key in ["x", "p"] { tab.press(key) }
   expect tab.texts(css("main")) == ["Your plan There's nothing left to plan."]
-  tab.press("h")
-  tab.click("Clear the history")
-  tab.click("Clear it")
+  clear_the_history(tab)
   tab.press("p")
   expect titles(tab) == ["The Lamplighter's Round"]
 }

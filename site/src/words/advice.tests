@@ -1,4 +1,4 @@
-import ../rules/helpers { follower_of }
+import ../rules/samples { follower_of }
 
 fn reason(thread: Thread, finished: [Book]) -> Text? {
   listener = follower_of(thread, finished)
