@@ -1,6 +1,6 @@
 // What the page's tests share. rules/samples.tests builds their listeners.
 import json
-import test_tabs { BrowserTab, css, open_blank_tab }
+import test_tabs { BrowserTab, css, open_blank_tab, open_tab }
 import ./catalog/books { Book }
 import ./rules/samples { follower_of }
 import ./rules/thread { Thread }
@@ -25,6 +25,12 @@ pub fn open_following(thread: Thread, finished: [Book], unwanted: [Book] = []) -
   var saved = follower_of(thread, finished, unwanted: unwanted)
   saved.choose(thread)
   open_with_saved(json.encode(saved), "/")
+}
+
+// A newcomer and someone with a history each have controls that the other doesn't.
+pub fn open_as_each_patron(address: Str) -> BrowserTab {
+  is_new = each(true, false)
+  if is_new { open_tab(address) } else { open_having_heard([:salt_ledger], address) }
 }
 
 // The ways to get somewhere: a shortcut, Enter on a link or a button, or an address.

@@ -1,7 +1,7 @@
 // What she can see in the windows that zooming in, or a phone, leaves her.
 import test_tabs { BoundingBox, BrowserTab, css, open_tab }
 import ./catalog/books { Book }
-import ./helpers { Way, go_by, open_following }
+import ./helpers { Way, go_by, open_as_each_patron, open_following }
 import ./rules/place { all_places }
 
 with test_tabs
@@ -217,4 +217,16 @@ test "so can every name that the arrows reach, with all of its tags, while a not
   // Typing takes the highlight from the end of the list back to its start.
   for key in ["up", "up", "a"] { tab.press(key) }
   check_highlighted_name(tab, window)
+}
+
+test "every kind of screen fits a small phone" {
+  set_time_limit(120s)
+  tab = open_as_each_patron("/")
+  tab.resize(320, 640)
+  for slug in [
+    "next", "plan", "books", "history", "book-low_tide", "book-table_for_three", "series-harbor",
+  ] {
+    tab.visit("/#{slug}")
+    expect not tab.overflows_horizontally(css("html"))
+  }
 }

@@ -1,5 +1,5 @@
 import test_tabs { css, open_tab }
-import ../helpers { FakeSpeech, hold_and_let_go, open_having_heard }
+import ../helpers { FakeSpeech, hold_and_let_go, open_having_heard, usual_warning }
 import ./voice { Speech }
 
 with test_tabs, Speech = FakeSpeech {}
@@ -84,4 +84,29 @@ test "once she has caught up, E, M and X each say why they can do nothing, and c
 
   tab.press("h")
   expect tab.has_text(css("main"), "You've heard 2 of 23") and tab.count(css("#aside")) == 0
+}
+
+test "a held X sets one book aside, which isn't heard, and the next is read with its warning" {
+  tab = open_tab("/")
+  tab.press("r")
+  hold_and_let_go(tab, each("x", "alt+shift+x"))
+  expect Speech.queued.starts_with(
+    "The Salt Ledger is set aside. | Hear next: | Low Tide at Noon | {usual_warning("The Salt Ledger")}"
+  )
+  expect tab.is_focused(css("h1", text: "Hear next: Low Tide at Noon"))
+  expect tab.texts(css("#map a:has(.tag-set_aside)")) == ["The Salt Ledger, set aside"]
+  expect tab.texts(css("#gaps li")).has("The Salt Ledger, set aside You set it aside.")
+  tab.press("e")
+  expect tab.texts(css("#warning, .recap")) == [usual_warning("The Salt Ledger")]
+  tab.press("h")
+  expect tab.has_text(css("main"), "You've heard 0 of 23")
+  tab.press("u")
+  tab.press("n")
+  expect tab.texts(css("h1")) == ["Hear next: The Salt Ledger"]
+}
+
+test "X says why it can do nothing where no book is shown" {
+  tab = open_tab("/#books")
+  tab.press("x")
+  expect tab.is_visible("Open a book first.")
 }

@@ -99,3 +99,23 @@ test "setting a book aside keeps another tab's mark, and does nothing if that fi
   tab.press("a")
   expect tab.is_visible("The Salt Ledger, set aside") == (finished != :salt_ledger)
 }
+
+test "there's one Undo, and it takes back the newest change" {
+  tab = open_having_heard([:salt_ledger], "/")
+  tab.click("Mark as heard")
+  tab.click("Mark as heard")
+  tab.click("Undo")
+  expect tab.texts(css("h1")) == ["Hear next: The Lamplighter's Round"]
+  expect tab.is_visible("Your last change is undone.")
+}
+
+test "two tabs share one history, and neither can undo the other's work" {
+  (first, second) = (open_having_heard([:salt_ledger], "/"), open_tab("/"))
+  first.click("Mark as heard")
+  expect first.is_visible("Undo")
+  second.click("Mark as heard")
+  expect first.texts(css("h1")) == ["Hear next: Nine Wet Footprints"]
+  expect not first.is_visible("Undo")
+  first.press("u")
+  expect first.is_visible("There's nothing to undo.")
+}

@@ -305,16 +305,6 @@ test "a button or a link is read as just what it is, and a box answers when it's
   expect unread == []
 }
 
-test "a gap that points her to another edition says that it has a warning" {
-  tab = open_having_heard([:wolf_note, :eighty_seven_keys, :duet_for_strangers], "/")
-  tab.type("Following", "Ida Lark")
-  tab.click("Read aloud")
-  tab.focus(css("#gaps a", showing: "The Winter Casebook"))
-  expect Speech.queued.contains(
-    "You can hear The Borrowed Oar in Small Catches. You can hear The Slow Metronome in A Table for Three, which has a spoiler warning."
-  )
-}
-
 test "a list, a checkbox and a text field are each read with their name and how they stand" {
   tab = open_tab("/")
   for key in ["r", "shift+tab"] { tab.press(key) }

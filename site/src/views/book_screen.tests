@@ -1,6 +1,6 @@
 import test_tabs { css, open_tab }
 import ../catalog/people { Detective }
-import ../helpers { open_having_heard }
+import ../helpers { open_following, open_having_heard }
 
 with test_tabs
 
@@ -170,4 +170,57 @@ test "a book says who reads it or why nobody does, and its sleeve has a disc to 
     "A collection of 3 stories, 2001. Not recorded. The publisher hasn't released the audio rights.",
   ]
   expect tab.count(css(".disc.missing")) == 1
+}
+
+test "on a book's screen the button keeps the focus, and she follows whom she did" {
+  (tab, other_tab) = (open_tab("/#book-wolf_note"), open_tab("/"))
+  tab.press_in("Not for me", "enter")
+  expect tab.is_visible("The Wolf Note is set aside.") and tab.is_focused("Bring it back")
+  expect tab.is_visible("You haven't heard this.")
+  expect other_tab.value("Following") == "Marian Teague"
+  other_tab.press("g")
+  expect other_tab.is_visible(css("[role=option]", text: "The Wolf Note, set aside"))
+  tab.press("x")
+  expect tab.is_visible("The Wolf Note is brought back.") and tab.is_focused("Not for me")
+  expect other_tab.is_visible(css("[role=option]", text: "The Wolf Note"))
+}
+
+test "wherever she is on a book's screen, X leaves the focus there" {
+  set_time_limit(120s)
+  tab = open_tab("/#book-{each(Book.low_tide, Book.table_for_three).name}")
+  tab.press_in("Skip to the content", "enter")
+  for _ in 0..tab.count(css("main :is(a, :enabled)")) {
+    tab.press("tab")
+    for _ in 0..2 {
+      tab.press("x")
+      expect tab.count(css("main :focus:not(h1)")) == 1
+    }
+  }
+}
+
+test "marking a set-aside book brings it back, and one Undo sets it aside again" {
+  tab = open_tab("/#book-low_tide")
+  tab.press_in("Not for me", "enter")
+  tab.press("m")
+  expect tab.texts(css(".intro button")) == ["Remove from history"] and tab.is_focused(css("h1"))
+  tab.press("u")
+  expect tab.texts(css(".intro button")) == ["Mark as heard", "Bring it back"]
+}
+
+test "a book that she finishes in a collection is no longer set aside, even once that's unmarked" {
+  tab = open_following(:series(:night_train), [:empty_berth, :signal_at_danger])
+  tab.visit("/#book-snow_on_the_line")
+  tab.press("x")
+  tab.click("Left Luggage")
+  tab.press("m")
+  tab.click("Snow on the Line, heard")
+  expect tab.texts(css(".intro button")) == ["Mark as heard"]
+  tab.press("x")
+  expect tab.is_visible("You've already heard Snow on the Line.")
+  tab.click("Left Luggage, heard")
+  tab.press("m")
+  tab.press("a")
+  expect tab.count(css(".tag-set_aside")) == 0
+  tab.press("n")
+  expect tab.texts(css("h1")) == ["Hear next: Left Luggage"]
 }

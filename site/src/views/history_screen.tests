@@ -1,5 +1,7 @@
 import test_tabs { css, open_tab }
-import ../helpers { FakeSpeech, clear_the_history, open_having_heard, open_with_saved }
+import ../helpers {
+  FakeSpeech, clear_the_history, open_following, open_having_heard, open_with_saved,
+}
 import ../state/voice { Speech }
 
 with test_tabs, Speech = FakeSpeech {}
@@ -52,4 +54,21 @@ test "Read aloud asks before clearing and then reads the screen, and U puts the 
   expect tab.is_focused(css("h1", text: "Your history"))
   tab.press("u")
   expect tab.texts(css("#entries a")) == ["The Salt Ledger"]
+}
+
+test "Your history lists what's set aside, and hands on the focus when one is brought back" {
+  tab = open_following(:detective(:teague), [], unwanted: [:wolf_note, :low_tide, :salt_ledger])
+  tab.press("h")
+  tab.press("r")
+  tab.focus(css("#aside a", showing: "The Wolf Note"))
+  expect Speech.queued.ends_with(" | The Wolf Note, set aside | Link | ")
+  tab.press("tab")
+  tab.press("enter")
+  expect tab.is_focused(css("h2", text: "Set aside"))
+  expect tab.texts(css("#aside li")) == [
+    "The Salt Ledger, set aside Bring it back",
+    "Low Tide at Noon, spoiler warning, set aside Bring it back",
+  ]
+  tab.click("Undo the last change")
+  expect tab.count(css("#aside li")) == 3
 }

@@ -1,10 +1,27 @@
-// Follows every link with Enter. Where a link should lead is judged by its words, and not by its
-// address. app.tests has the test that Tab reaches them all.
+// Reaches every link with Tab, and follows it with Enter. Where a link should lead is judged by its
+// words, and not by its address.
 import test_tabs { BrowserTab, css, open_tab }
-import ../helpers { open_following, open_having_heard }
-import ../rules/place { all_places }
+import ../helpers { open_as_each_patron, open_following, open_having_heard }
+import ../rules/place { all_places, read_address }
 
 with test_tabs
+
+test "on every screen, Tab reaches every link and control, and each link has somewhere to go" {
+  set_time_limit(120s)
+  tab = open_as_each_patron("/{each(all_places).address()}")
+  controls = tab.count(css("a, :is(button, input, select):enabled"))
+  tab.press("tab")
+  expect tab.is_focused("Skip to the content")
+  var links: List<Text> = ["Skip to the content"]
+  for _ in 1..controls {
+    tab.press("tab")
+    address = tab.attribute(css(":focus"), "href") else continue
+    expect address.starts_with("#") and read_address(address[1..]) is not none
+    links.extend(tab.texts(css(":focus")))
+  }
+
+  expect links == tab.texts(css("a"))
+}
 
 // No link is in one of these twice. The trail is first, since the other links add stops to it.
 const regions: List<Text> = [
