@@ -84,8 +84,13 @@ pub fn skip_to(number: Int, title: Str) -> Text {
   "You can skip to story {number}, {title}, and play on from there."
 }
 
+pub const find_button = "Find a book you've finished"
 pub const nothing_marked = "You haven't marked anything as heard."
 pub const unreadable = "Your saved history couldn't be read. Please mark your books again."
+
+// A save that can't be read, since it names a book that isn't in the catalog.
+pub const with_unknown_book =
+  `{"history":{"entries":[{"book":"moby_dick"}]},"following":{"detective":"obi"}}`
 
 // `queued` is what she'd hear if she pressed nothing more. `begun` also has what was cut short.
 pub shared type FakeSpeech { pub queued: Text = "", pub begun: Text = "" }

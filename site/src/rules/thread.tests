@@ -1,9 +1,7 @@
-import test_tabs { css, open_tab }
-import ./place { Place }
 import ./samples { follower_of }
 
 // Written out by hand from the catalog, in the order of publication.
-fn books_of(thread: Thread) -> List<Book> {
+pub fn books_of(thread: Thread) -> List<Book> {
   match thread {
     :detective(:teague) => [
       :salt_ledger, :bell_under_water, :pilots_widow, :signal_at_danger, :low_tide, :lamplighter,
@@ -43,14 +41,4 @@ test "each detective, narrator and series has just its own books, and all are to
   thread = each(all_threads)
   expect thread.books() == books_of(thread)
   expect follower_of(thread, []).books_to_come() == books_of(thread)
-}
-
-test "its screen lists just those, and so does Hear next once she follows it" with test_tabs {
-  thread = each(all_threads)
-  titles = books_of(thread).map(book => book.title()).sorted()
-  tab = open_tab("/{Place.thread(thread).address()}")
-  expect tab.texts(css("#map .book-title")).sorted() == titles
-  tab.click("Follow {thread.title()}")
-  expect tab.is_visible("All of {thread.title()}")
-  expect tab.texts(css("#map .book-title")).sorted() == titles
 }

@@ -1,7 +1,8 @@
 import test_tabs { BrowserTab, css, open_tab, role }
-import ../helpers { hold, hold_and_let_go, keys_of, open_having_heard }
+import ../helpers { FakeSpeech, hold, hold_and_let_go, keys_of, open_having_heard }
+import ../state/voice { Speech }
 
-with test_tabs
+with test_tabs, Speech = FakeSpeech {}
 
 test "a story's name leads to its collection" {
   tab = open_having_heard([:salt_ledger], "/")
@@ -104,4 +105,26 @@ test "a held Enter that closes Find doesn't open it again" {
   tab.focus("Close")
   hold(tab, "enter")
   expect tab.is_focused("Find") and tab.count(role(:dialog)) == 0
+}
+
+test "the finder's highlighted name is read" {
+  tab = open_having_heard([:salt_ledger], "/")
+  tab.press("r")
+  tab.press("g")
+  tab.press("down")
+  expect Speech.queued == "A Bell Under Water, not recorded | "
+}
+
+test "Find says its highlighted name once, however often it has been opened" {
+  tab = open_tab("/")
+  for key in ["r", "g", "escape", "g", "escape", "g", "down"] { tab.press(key) }
+  expect Speech.queued == "A Bell Under Water, not recorded, spoiler warning | "
+}
+
+test "the finder says aloud that nothing matches" {
+  tab = open_having_heard([], "/")
+  tab.press("r")
+  tab.press("g")
+  tab.type(css("#finder"), "moby")
+  expect Speech.queued == "Nothing in the catalog has that name. | "
 }

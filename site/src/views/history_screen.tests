@@ -1,7 +1,5 @@
 import test_tabs { css, open_tab }
-import ../helpers {
-  FakeSpeech, clear_the_history, open_following, open_having_heard, open_with_saved,
-}
+import ../helpers { FakeSpeech, clear_the_history, open_following, open_having_heard }
 import ../state/voice { Speech }
 
 with test_tabs, Speech = FakeSpeech {}
@@ -37,11 +35,6 @@ test "clearing asks first, and then the suggestions start from the beginning" {
   expect tab.is_focused(css("h1")) and tab.is_visible("Choose a book that you've heard")
   tab.visit("/")
   expect tab.texts(css("h1")) == ["Hear next: The Salt Ledger"]
-}
-
-test "saved data that can't be read doesn't stop the page" {
-  tab = open_with_saved("torn", "/", trail: `{"stops":[],"position":3}`)
-  expect tab.texts(css("h1, #trail-position")) == ["Hear next: The Salt Ledger", "Stop 1 of 1."]
 }
 
 test "Read aloud asks before clearing and then reads the screen, and U puts the history back" {

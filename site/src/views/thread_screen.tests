@@ -1,5 +1,6 @@
-import test_tabs { css }
+import test_tabs { css, open_tab }
 import ../helpers { open_having_heard }
+import ../rules/thread { all_threads, books_of }
 
 with test_tabs
 
@@ -37,4 +38,14 @@ test "the shelves have every book" {
   tab.click("All books")
   expect tab.count(css("#map li")) == 19
   expect tab.has_text(css("main"), "You've heard 1 of 19 books. 4 have no recording.")
+}
+
+test "a thread's screen lists just its own books, and so does Hear next once she follows it" {
+  thread = each(all_threads)
+  titles = books_of(thread).map(book => book.title()).sorted()
+  tab = open_tab("/{Place.thread(thread).address()}")
+  expect tab.texts(css("#map .book-title")).sorted() == titles
+  tab.click("Follow {thread.title()}")
+  expect tab.is_visible("All of {thread.title()}")
+  expect tab.texts(css("#map .book-title")).sorted() == titles
 }
