@@ -68,7 +68,7 @@ test "every screen's heading and warning are in view when she comes to it, and w
   }
 }
 
-test "so is the longest warning that Hear next can have, after the longest notice" {
+test "the longest warning that Hear next can have is in view, after the longest notice" {
   set_time_limit(120s)
   others = Book.all.filter(book => book != :midnight_connection)
   tab = open_following(:detective(:teague), [], unwanted: others)
@@ -81,7 +81,7 @@ test "so is the longest warning that Hear next can have, after the longest notic
   check_focused_heading(tab, window)
 }
 
-test "so is any heading that a key or a button takes her to, wherever she had scrolled" {
+test "any heading that a key or a button takes her to is in view, wherever she had scrolled" {
   set_time_limit(120s)
   tab = open_following(:detective(:teague), [:wolf_note, :empty_berth], unwanted: [:last_ferry])
   window = resized(tab, each(sizes))
@@ -124,7 +124,7 @@ test "so is any heading that a key or a button takes her to, wherever she had sc
   }
 }
 
-test "so is a heading that gets the focus back from a notice" {
+test "a heading that gets the focus back from a notice is in view" {
   tab = open_tab("/")
   window = resized(tab, (683, 330))
   tab.press("x")
@@ -135,7 +135,7 @@ test "so is a heading that gets the focus back from a notice" {
   check_focused_heading(tab, window)
 }
 
-test "so is a heading that gets the focus when a dialog closes" {
+test "a heading that gets the focus when a dialog closes is in view" {
   tab = open_tab("/")
   window = resized(tab, (683, 330))
   has_changed = each(true, false)
@@ -149,7 +149,7 @@ test "so is a heading that gets the focus when a dialog closes" {
   check_focused_heading(tab, window)
 }
 
-test "so is the heading of a name that she picks in Find" {
+test "the heading of a name that she picks in Find is in view" {
   tab = open_tab("/")
   window = resized(tab, (683, 330))
   go_by(tab, each<Way>(:key("g"), :control("Find")))
@@ -194,7 +194,7 @@ test "Find's field and its highlighted name can be read whole" {
   check_highlighted_name(tab, window)
 }
 
-test "so can every name that the arrows reach, with all of its tags, while a notice is up" {
+test "every name in Find can be read whole, with all of its tags, while a notice is up" {
   set_time_limit(120s)
 
   // Setting a book aside, or hearing part of it, gives its name another tag.

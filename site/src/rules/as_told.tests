@@ -28,7 +28,7 @@ test "whatever she follows or sets aside, doing as she's told never costs her a 
   catch_up(each(all_threads), edit listener, edit played)
 }
 
-test "nor does it after she has checked some stories, or when she goes on to follow another" (
+test "doing as she's told costs no warning after she checks stories, or changes what she follows" (
   checked: List<Story>,
   unwanted: List<Book>,
   threads: (Thread, Thread),

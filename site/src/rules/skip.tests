@@ -129,7 +129,7 @@ test "whatever she has marked or set aside, each skip is the plain one, and spoi
   check_each_row(having_marked(each(all_threads), marked, unwanted))
 }
 
-test "the same holds whichever of the collections' stories she has heard, once the novels are done" {
+test "once the novels are done, each skip is the plain one, whichever short stories she has heard" {
   set_time_limit(120s)
   thread = each(all_threads)
   unwanted = each<List<Book>>([], [:snow_on_the_line], [:small_catches])

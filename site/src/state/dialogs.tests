@@ -73,7 +73,7 @@ test "however a dialog is opened and closed, a changed screen is read, or else t
   }
 }
 
-test "so it is when she declines to clear her history" {
+test "when she declines to clear her history, a changed screen is read, or else the focus returns" {
   tab = open_after_a_mark("/#history")
   tab.press_in("Clear the history", "enter")
 

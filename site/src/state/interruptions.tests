@@ -50,7 +50,7 @@ test "whichever shortcut is held, its repeats leave the voice talking, and so do
   }
 }
 
-test "so do the repeats of Enter, which presses a link or a button only once" {
+test "a held Enter presses a link or a button only once, and its repeats leave the voice talking" {
   (address, control) = each(
     ("/", "Skip to the content"),
     ("/", "Mark as heard"),

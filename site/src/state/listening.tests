@@ -32,7 +32,7 @@ test "Undo doesn't bring back a book that another tab has just unmarked" {
   expect saved_titles(tab) == ["The Lamplighter's Round"]
 }
 
-test "nor does a second Undo, after a change of this tab's own" {
+test "a second Undo doesn't bring back what another tab unmarked before this tab's latest change" {
   tab = open_having_heard([:salt_ledger], "/#book-lamplighter")
   tab.press("m")
   save_unnoticed(tab, [:lamplighter])

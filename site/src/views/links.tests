@@ -36,18 +36,18 @@ test "on every screen, Enter on each link puts the focus on the heading that it 
   follow_every_link(open_having_heard(finished, "/{each(all_places).address()}"))
 }
 
-test "so it does on a screen that isn't in the catalog" {
+test "Enter on each link goes to the heading that it names, on a screen that isn't in the catalog" {
   follow_every_link(open_tab("/#book-moby_dick"))
 }
 
-test "so it does at the end of a thread" {
+test "Enter on each link goes to the heading that it names, at the end of a thread" {
   set_time_limit(120s)
   tab = open_having_heard(Book.all.filter(book => book.is_recorded()), "/")
   expect tab.is_visible("What's still unrecorded")
   follow_every_link(tab)
 }
 
-test "so it does in the lists of what she has set aside" {
+test "Enter on each link goes to the heading that it names, in the lists of what she has set aside" {
   set_time_limit(120s)
   tab = open_following(:series(:constable), [:lamplighter], unwanted: [:wet_footprints])
   tab.press(each("n", "h"))
