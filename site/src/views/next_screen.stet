@@ -3,15 +3,15 @@ import icons { Icon }
 import ../catalog/books { Book }
 import ../catalog/people { Detective }
 import ../rules/gaps { Gap, gaps_at_end, gaps_before }
-import ../rules/listener { Listener }
+import ../rules/outlook { outlook_for }
 import ../rules/place { Place }
-import ../rules/suggestion { Suggestion, suggest }
+import ../rules/suggestion { Suggestion }
 import ../rules/thread { all_threads }
 import ../state/commands
 import ../state/dialogs
 import ../state/focus
 import ../state/listening
-import ../words/advice { explain, outlook_at_end, reason_for, skip_advice }
+import ../words/advice { caught_up_advice, explain, reason_for, skip_advice }
 import ../words/progress { unreadable_notice }
 import ./book_summary { BookSummary }
 import ./heading { Heading }
@@ -108,9 +108,7 @@ view WayIn() {
 }
 
 view CaughtUp() {
-  others = Detective.all.filter(
-    it => suggest(Listener { ..listening.listener, following: :detective(it) }) is not none
-  )
+  outlook = outlook_for(listening.listener)
 
   fn follow(detective: Detective) {
     listening.follow(:detective(detective))
@@ -119,9 +117,9 @@ view CaughtUp() {
 
   <div class="intro">
     <Heading title="You've caught up with {listening.following.title()}"/>
-    <p class="blurb">{outlook_at_end(listening.listener, not others.is_empty())}</p>
+    <p class="blurb">{caught_up_advice(outlook.extent)}</p>
     <div class="row">
-      for detective in others {
+      for detective in outlook.other_detectives {
         <button class="primary" on.click={follow(detective)}>"Follow {detective.full_name}"</button>
       }
     </div>

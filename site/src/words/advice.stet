@@ -2,13 +2,13 @@
 import ../catalog/books { Book }
 import ../catalog/series { earlier_volumes, series_of }
 import ../catalog/stories { Story }
-import ../rules/aside { Aside }
 import ../rules/gaps { Gap }
 import ../rules/history { History }
 import ../rules/listener { Listener }
+import ../rules/outlook { Extent }
 import ../rules/skip { Skip }
 import ../rules/spoilers { spoils, warning_for }
-import ../rules/suggestion { Suggestion, suggest }
+import ../rules/suggestion { Suggestion }
 import ../rules/thread { Thread }
 import ../rules/waiting { awaited_by }
 import ./facts { titles_of }
@@ -58,22 +58,11 @@ pub fn skip_advice(skip: Skip) -> Text {
   "You can skip to story {skip.number}, {skip.story.title}, and play on from there."
 }
 
-// She can catch up by setting books aside, and mustn't then be told that she has heard them, or
-// that they have no recording.
-pub fn outlook_at_end(listener: Listener, has_other_cases: Bool) -> Text {
-  if has_other_cases {
-    if suggest(Listener { ..listener, aside: Aside() }) is none {
-      return "There's nothing more on record, but there are other cases to hear."
-    }
-
-    return "There's nothing more on record that you haven't set aside, but there are other cases to hear."
-  }
-
-  if Book.all.all(book => listener.history.has_finished(book) or not book.is_recorded()) {
-    return "In fact, you've heard every story that has been recorded."
-  }
-
-  "In fact, there's nothing more on record that you haven't set aside."
+pub table caught_up_advice(extent: Extent) -> Str {
+  :thread                => "There's nothing more on record, but there are other cases to hear."
+  :thread_but_for_aside  => "There's nothing more on record that you haven't set aside, but there are other cases to hear."
+  :catalog               => "In fact, you've heard every story that has been recorded."
+  :catalog_but_for_aside => "In fact, there's nothing more on record that you haven't set aside."
 }
 
 pub fn explain(gap: Gap, listener: Listener) -> Text {

@@ -1,4 +1,5 @@
 import ../rules/samples { follower_of }
+import ../rules/suggestion { suggest }
 
 fn reason(thread: Thread, finished: [Book]) -> Text? {
   listener = follower_of(thread, finished)
