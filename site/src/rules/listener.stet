@@ -139,6 +139,15 @@ pub fn Listener.take_back(edit self, entry: Entry) {
   }
 }
 
+pub fn Listener.clear_history(edit self) {
+  claim @history.entries.is_empty()
+
+  // She follows what she did, and nothing that she set aside comes back.
+  claim identical(self, Listener { ..old self, history: @history })
+
+  @history = History()
+}
+
 pub fn Listener.set_aside(edit self, book: Book) {
   claim every other: Book {
     @aside.has(other)

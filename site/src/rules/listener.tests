@@ -70,3 +70,13 @@ test "an earlier version's save opens with nothing set aside" {
   saved = `{"history":{"entries":[{"book":"salt_ledger"}]},"following":{"detective":"teague"}}`
   expect json.decode<Listener>(saved) == after_the_salt_ledger()
 }
+
+test "clearing the history keeps her choice, and what she has set aside" {
+  var listener = Listener()
+  listener.choose(:detective(:lark))
+  listener.set_aside(:low_tide)
+  before_marking = copy listener
+  listener.finish(:wolf_note)
+  listener.clear_history()
+  expect listener == before_marking
+}

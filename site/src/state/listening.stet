@@ -4,7 +4,7 @@ import extra/undo
 import widgets/toasts
 import ../catalog/books { Book }
 import ../catalog/stories { Story }
-import ../rules/history { Entry, History }
+import ../rules/history { Entry }
 import ../rules/listener { Listener }
 import ../rules/plan { plan_for }
 import ../rules/suggestion { suggest }
@@ -63,7 +63,7 @@ pub fn toggle_aside(book: Book) {
 }
 
 pub fn clear_history() {
-  if change(listener => listener.history = History()) is none { return }
+  if change(listener => listener.clear_history()) is none { return }
   announce("Your history is cleared.", offers_undo: true)
 }
 
