@@ -4,7 +4,6 @@ import ../catalog/books { Book }
 import ../catalog/stories { Story, endings_told_in }
 import ./history { History }
 import ./listener { Listener }
-import ./plan { having_finished }
 import ./spoilers { is_told_too_soon, spoils }
 import ./suggestion { Suggestion, suggest }
 
@@ -27,7 +26,7 @@ pub proof fn doing_as_told_costs_no_warning(listener: Listener, really_heard: [S
   require costs_no_warning(listener.history, really_heard)
   claim if suggest(listener) is some(next) {
     costs_no_warning(
-      having_finished(listener, next.leg.book).history,
+      listener.having_finished(next.leg.book).history,
       really_heard + told_to_play(next),
     )
   }

@@ -4,7 +4,7 @@ import ../catalog/series { comes_before, earlier_volumes }
 import ../catalog/stories { Story }
 import ./aside { Aside }
 import ./listener { Listener }
-import ./route { Leg, is_due_before, is_in_order, plan_route, serves_its_purpose }
+import ./route { Leg, is_due_before, is_in_order, route_for, serves_its_purpose }
 import ./suggestion { is_ready, passes_nothing_ready, suggest }
 import ./waiting { awaited_by, waits_for }
 
@@ -17,7 +17,7 @@ spec fn has_true_reason(gap: Gap, listener: Listener) -> Bool {
   match gap.reason {
     :unrecorded(absence) => gap.book.audio == :missing(absence)
     :would_spoil => gap.book.is_recorded()
-      and is_on(plan_route(listener), gap.book)
+      and is_on(route_for(listener), gap.book)
       and any story: Story { waits_for(gap.book, story, listener) }
     :off_thread => gap.book.is_recorded() and not listener.following.includes(gap.book)
     :set_aside => listener.aside.has(gap.book)
@@ -33,13 +33,13 @@ spec fn mentions(gaps: [Gap], book: Book) -> Bool {
 }
 
 // Whether she'd have expected to hear `book` before `next`, which is one of the thread's own.
-spec fn is_skipped(book: Book, next: Book, listener: Listener) -> Bool {
+spec fn was_expected_before(book: Book, next: Book, listener: Listener) -> Bool {
   (comes_before(book, next) and not listener.history.has_finished(book))
     or (listener.has_more_in(book) and is_due_before(book, next, listener.history))
 }
 
 pub fn gaps_before(next: Book, listener: Listener) -> List<Gap> {
-  // No volume is skipped in silence.
+  // No volume is passed over in silence.
   claim every book: Book {
     if comes_before(book, next) and not listener.history.has_finished(book) {
       mentions(result, book)
@@ -59,18 +59,20 @@ pub fn gaps_before(next: Book, listener: Listener) -> List<Gap> {
   }
 
   claim if listener.has_more_in(next) {
-    every book: Book { mentions(result, book) == is_skipped(book, next, listener) }
+    every book: Book {
+      mentions(result, book) == was_expected_before(book, next, listener)
+    }
   }
 
   claim if suggest(listener)?.leg.book == next {
     every gap in result { has_true_reason(gap, listener) }
   }
 
-  route = plan_route(listener)
+  route = route_for(listener)
   passed = passed_over(route, next, listener)
-  skipped = earlier_volumes(next)
+  other_volumes = earlier_volumes(next)
     .filter(book => not listener.history.has_finished(book) and not passed.has(book))
-  prove every book in skipped {
+  prove every book in other_volumes {
     if suggest(listener)?.leg.book == next
         and listener.following.includes(book)
         and not listener.aside.has(book) {
@@ -80,7 +82,7 @@ pub fn gaps_before(next: Book, listener: Listener) -> List<Gap> {
     an_earlier_volume_is_due(book, next, listener)
   }
 
-  prove every book in passed + skipped {
+  prove every book in passed + other_volumes {
     not listener.history.has_finished(book)
       and if suggest(listener)?.leg.book == next
           and listener.following.includes(book)
@@ -89,7 +91,7 @@ pub fn gaps_before(next: Book, listener: Listener) -> List<Gap> {
           }
   }
 
-  gaps_at(set_aside_first(passed + skipped, listener.aside), route, listener)
+  gaps_at(set_aside_first(passed + other_volumes, listener.aside), route, listener)
 }
 
 // A long list is cut short, which mustn't hide the volumes that she set aside.
@@ -151,7 +153,7 @@ pub fn gaps_at_end(listener: Listener) -> List<Gap> {
     }
   }
 
-  gaps_at(listener.books_to_come(), plan_route(listener), listener)
+  gaps_at(listener.books_to_come(), route_for(listener), listener)
 }
 
 fn gaps_at(books: [Book], route: [Leg], listener: Listener) -> List<Gap> {

@@ -12,6 +12,7 @@ const first_thread = Thread.detective(:teague)
 pub data Listener {
   history: History,
   following: Thread,
+  // This is saved, and only `has_chosen` reads it. An earlier version's save has no such field.
   is_detective_chosen: Bool = false,
   aside: Aside = Aside(),
 }
@@ -52,7 +53,9 @@ proof fn filter_keeps_order(books: [Book], is_kept: fn(Book) -> Bool) {
   if books.size > 0 { filter_keeps_order(books[..books.size - 1], is_kept) }
 }
 
-// Whether she chose what she follows. The page only ever guesses at a detective.
+// Whether she chose what she follows. The page only ever guesses at a detective, so only a
+// detective needs the saved flag. A narrator or a series is her choice, even in a save that has no
+// flag.
 fn Listener.has_chosen(self) -> Bool { @is_detective_chosen or @following is not :detective(_) }
 
 pub fn Listener.choose(edit self, thread: Thread) {
@@ -102,7 +105,14 @@ pub fn Listener.finish(edit self, book: Book) {
   }
 }
 
-// Nor is one story of a collection, even if it's also a book by itself.
+// How things would stand after Mark as heard.
+pub fn Listener.having_finished(take self, book: Book) -> Listener {
+  @finish(book)
+  self
+}
+
+// Checking or clearing one story of a collection never changes what she follows, even if that story
+// is also a book by itself.
 pub fn Listener.mark_story(edit self, story: Story, is_heard: Bool) {
   claim @following == old @following and respects_her_choice(old self, self)
   claim brings_back_the_finished(old self, self)

@@ -22,7 +22,7 @@ pub type Row {
 spec fn after_taking(listener: Listener, count: Int) -> Listener {
   if count <= 0 { return listener }
   before = after_taking(listener, count - 1)
-  if suggest(before) is some(next) { having_finished(before, next.leg.book) } else { before }
+  if suggest(before) is some(next) { before.having_finished(next.leg.book) } else { before }
 }
 
 // She never orders a book that she can't play, has turned down or has heard.
@@ -98,17 +98,11 @@ fn suggestions_in_turn(listener: Listener) -> List<Suggestion> {
     }
 
     next = suggest(ahead) else break
-    ahead = having_finished(ahead, next.leg.book)
+    ahead = ahead.having_finished(next.leg.book)
     coming.push(next)
   }
 
   coming
-}
-
-// This makes the same change as Mark as heard does.
-pub fn having_finished(take listener: Listener, book: Book) -> Listener {
-  listener.finish(book)
-  listener
 }
 
 fn warnings_after(earlier: [Book], book: Book, history: History) -> List<Text> {

@@ -75,7 +75,7 @@ pub spec fn has_detours_in_order(route: [Leg], listener: Listener) -> Bool {
   }
 }
 
-pub fn plan_route(listener: Listener) -> List<Leg> {
+pub fn route_for(listener: Listener) -> List<Leg> {
   claim every book: Book {
     if listener.has_more_in(book) { result.has(Leg { book, purpose: :on_thread }) }
   }

@@ -2,7 +2,7 @@ import ./samples { follower_of }
 import ./thread { Thread }
 
 fn books_on_route(thread: Thread, finished: [Book]) -> List<Book> {
-  plan_route(follower_of(thread, finished)).map(leg => leg.book)
+  route_for(follower_of(thread, finished)).map(leg => leg.book)
 }
 
 test "the series that was heard last comes first" {
@@ -13,7 +13,7 @@ test "the series that was heard last comes first" {
 }
 
 test "a collection stands in for an unrecorded volume, and a detour comes last" {
-  expect plan_route(follower_of(:series(:night_train), [:empty_berth, :signal_at_danger])) == [
+  expect route_for(follower_of(:series(:night_train), [:empty_berth, :signal_at_danger])) == [
     Leg { book: :snow_on_the_line, purpose: :on_thread },
     Leg { book: :left_luggage, purpose: :stands_in_for(:snow_on_the_line) },
     Leg { book: :midnight_connection, purpose: :on_thread },

@@ -4,7 +4,7 @@ import ../catalog/series { comes_before }
 import ../catalog/stories { Story }
 import ./history { History }
 import ./listener { Listener }
-import ./route { Leg, is_due_before, plan_route, serves_its_purpose }
+import ./route { Leg, is_due_before, route_for, serves_its_purpose }
 import ./skip { Skip, skip_for, spoils_from }
 import ./spoilers { spoils, warning_for }
 import ./waiting { awaited_by, waits_for }
@@ -77,7 +77,7 @@ pub fn suggest(listener: Listener) -> Suggestion? {
 
   // No detour goes to a later volume while an earlier one of its series is a safe detour too.
   claim if result is some(next) and next.leg.purpose is :clears_the_way_for(_) {
-    every leg in plan_route(listener) {
+    every leg in route_for(listener) {
       if leg.purpose is :clears_the_way_for(_) and is_ready(leg.book, listener) {
         not comes_before(leg.book, next.leg.book)
       }
@@ -86,10 +86,10 @@ pub fn suggest(listener: Listener) -> Suggestion? {
 
   // The reasons that gaps.stet gives rely on this.
   claim if result is some(next) {
-    passes_nothing_ready(plan_route(listener), next.leg.book, listener)
+    passes_nothing_ready(route_for(listener), next.leg.book, listener)
   }
 
-  leg = try choose(plan_route(listener), listener)
+  leg = try choose(route_for(listener), listener)
   Suggestion {
     leg,
     warning: warning_for(leg.book, listener.history),

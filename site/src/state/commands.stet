@@ -91,7 +91,7 @@ pub fn mark_shown_book() {
   match (navigation.here, listening.next) {
     (some(:book(book)), _) => {
       listening.toggle(book)
-      focus.keep()
+      focus.go_to_heading_if_lost()
     }
     (some(:next), some(next)) => {
       listening.finish(next.leg.book)

@@ -1,5 +1,5 @@
 // The clipboard is behind a port of the page's own, so that a test can have it refuse.
-import ../words/order { plain_text }
+import ../words/plan_words { plain_text }
 import ./listening
 
 pub port Copier {

@@ -17,7 +17,7 @@ pub fn go_to_section(id: Str) { move_to("{id}-heading") }
 pub fn go_to_link(section_id: Str, index: Int) { Window.focus_match("#{section_id} a", index) }
 
 // If the next drawing removes or disables what has the focus, this hands it on to the heading.
-pub action keep() {
+pub action go_to_heading_if_lost() {
   overlap if running
 
   focused = document.active_element else return

@@ -18,7 +18,7 @@ live saved = storage.slot("listener", Listener(), on.outside_change: forget_step
 var steps = undo.History<Listener>.new()
 
 pub live listener = @saved.value
-pub live heard = @saved.value.history
+pub live history = @saved.value.history
 pub live following = @saved.value.following
 pub live aside = @saved.value.aside
 pub live next = suggest(@saved.value)
@@ -39,7 +39,7 @@ pub fn take_back(entry: Entry) {
 }
 
 pub fn toggle(book: Book) {
-  if @heard.entries.has(:book(book)) { take_back(:book(book)) } else { finish(book) }
+  if @history.entries.has(:book(book)) { take_back(:book(book)) } else { finish(book) }
 }
 
 pub fn mark_story(story: Story, is_heard: Bool) {
@@ -58,7 +58,7 @@ pub fn bring_back(book: Book) {
 }
 
 pub fn toggle_aside(book: Book) {
-  if @heard.has_finished(book) { return announce("You've already heard {book.title()}.") }
+  if @history.has_finished(book) { return announce("You've already heard {book.title()}.") }
   if @aside.has(book) { bring_back(book) } else { set_aside(book) }
 }
 

@@ -13,20 +13,20 @@ import ./spoiler_links { GivenAwayBy, HearFirst, Recaps }
 import ./stories_inside { OtherEditions, StoriesInside }
 
 pub view BookScreen(book: Book) {
-  is_marked = listening.heard.entries.has(:book(book))
+  is_marked = listening.history.entries.has(:book(book))
 
-  <BookSummary book={book} warning={warning_for(book, listening.heard)}>
+  <BookSummary book={book} warning={warning_for(book, listening.history)}>
     <div class="row">
       <button class.primary={not is_marked} on.click={commands.mark_shown_book()}>
         <Icon name={if is_marked { icons.x } else { icons.check }}/>
         if is_marked { "Remove from history" } else { "Mark as heard" }
       </button>
-      if not listening.heard.has_finished(book) {
+      if not listening.history.has_finished(book) {
         <button on.click={commands.set_shown_book_aside()}>
           if listening.aside.has(book) { "Bring it back" } else { "Not for me" }
         </button>
       }
-      <p>{book_progress(book, listening.heard)}</p>
+      <p>{book_progress(book, listening.history)}</p>
     </div>
     <Recaps book={book}/>
   </BookSummary>

@@ -11,8 +11,8 @@ import ./heading { Heading }
 import ./links { BookLink, Listing }
 
 pub view HistoryScreen() {
-  entries = listening.heard.entries
-  count = Story.all.count(story => listening.heard.has_heard(story))
+  entries = listening.history.entries
+  count = Story.all.count(story => listening.history.has_heard(story))
 
   <div class="intro">
     <Heading title="Your history"/>

@@ -48,7 +48,7 @@ view StartingPoint() {
   }
 
   <div class="starting-point">
-    if listening.heard.entries.last() is some(last) {
+    if listening.history.entries.last() is some(last) {
       <p>
         "You last heard "
         <a href={Place.book(last.listed_under()).address()}>{last.title()}</a>"."
@@ -87,7 +87,7 @@ view Suggested(next: Suggestion) {
       <a class="button" href={Place.book(next.leg.book).address()}>"Explore this book"</a>
       <button on.click={commands.set_shown_book_aside()}>"Not for me"</button>
     </div>
-    if listening.heard.entries.is_empty() { <WayIn/> }
+    if listening.history.entries.is_empty() { <WayIn/> }
   </BookSummary>
 }
 
@@ -123,7 +123,7 @@ view CaughtUp() {
         <button class="primary" on.click={follow(detective)}>"Follow {detective.full_name}"</button>
       }
     </div>
-    if listening.heard.entries.is_empty() { <WayIn/> }
+    if listening.history.entries.is_empty() { <WayIn/> }
   </div>
 }
 

@@ -4,7 +4,7 @@ import ../rules/plan { Row }
 import ../state/copying
 import ../state/focus
 import ../state/listening
-import ../words/order { plan_summary, row_note }
+import ../words/plan_words { plan_summary, row_note }
 import ./book_summary { SpoilerWarning }
 import ./heading { Heading }
 import ./links { BookLink }

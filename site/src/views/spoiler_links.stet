@@ -7,7 +7,7 @@ import ../state/voice
 import ./links { BookRow, Listing }
 
 pub view HearFirst(book: Book) {
-  spoiled = spoiled_by(book, listening.heard)
+  spoiled = spoiled_by(book, listening.history)
 
   if spoiled.is_empty() { return }
 
@@ -23,7 +23,7 @@ pub view HearFirst(book: Book) {
 }
 
 pub view GivenAwayBy(book: Book) {
-  later = spoilers_of(book, listening.heard)
+  later = spoilers_of(book, listening.history)
 
   if later.is_empty() { return }
 
@@ -33,7 +33,7 @@ pub view GivenAwayBy(book: Book) {
 }
 
 pub view Recaps(book: Book) {
-  for recap in recaps_for(book, listening.heard) { <Reminder recap={recap}/> }
+  for recap in recaps_for(book, listening.history) { <Reminder recap={recap}/> }
 }
 
 // This starts closed, in case she has marked a book by mistake.

@@ -17,20 +17,20 @@ view StoryRow(story: Story) {
   entry = Entry.for_story(story)
 
   // Clearing the box couldn't make a story unheard while a collection that has it is still marked.
-  is_in_marked_book = listening.heard.sources([story]).any(source => source != entry)
+  is_in_marked_book = listening.history.sources([story]).any(source => source != entry)
 
   <li>
     <label>
       <input
         type="checkbox"
-        checked={listening.heard.has_heard(story)}
+        checked={listening.history.has_heard(story)}
         disabled={is_in_marked_book}
         aria-label="Heard {story.title}"
         on.change={listening.mark_story(story, checked)}
       />
       {story.title}
     </label>
-    <div class="note">{story_note(story, listening.heard)}</div>
+    <div class="note">{story_note(story, listening.history)}</div>
   </li>
 }
 

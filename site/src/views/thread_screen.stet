@@ -17,7 +17,7 @@ pub view ThreadScreen(subject: Thread) {
   <div class="intro">
     <Heading title={subject.title()} lead_in={subject.kind()}/>
     <p class="blurb">{subject.about()}</p>
-    <p>{shelf_progress(subject.books(), listening.heard)}</p>
+    <p>{shelf_progress(subject.books(), listening.history)}</p>
     <div class="row">
       <button class="primary" on.click={follow()}>"Follow {subject.title()}"</button>
     </div>
@@ -28,7 +28,7 @@ pub view ThreadScreen(subject: Thread) {
 pub view ShelvesScreen() {
   <div class="intro">
     <Heading title="All books"/>
-    <p>"{shelf_progress(Book.all, listening.heard)} Open a book to mark it as heard."</p>
+    <p>"{shelf_progress(Book.all, listening.history)} Open a book to mark it as heard."</p>
   </div>
   <SeriesMap heading="By series" shown={Book.all}/>
 }

@@ -26,7 +26,7 @@ test "an unrecorded collection points to the recordings of its unheard stories" 
     == "The publisher hasn't released the audio rights. You can hear The Slow Metronome in A Table for Three."
 }
 
-test "a volume that's skipped for its narrator says so" {
+test "a volume that's passed over for its narrator says so" {
   gap = Gap { book: :pilots_widow, reason: :off_thread }
   expect explain(gap, follower_of(:narrator(:brandt), []))
     == "It comes earlier in the series, but Colm Brandt doesn't read it."
