@@ -31,15 +31,6 @@ pub fn skip_for(leg: Leg, listener: Listener) -> Skip? {
     }
   }
 
-  // Skipping spoils nothing that the whole book wouldn't.
-  claim if result is some(skip) {
-    every story: Story {
-      if spoils_from(skip.number, leg.book, story, listener.history) {
-        spoils(leg.book, story, listener.history)
-      }
-    }
-  }
-
   // Nothing else keeps her from being sent to a later story, if it's the first that she's there
   // for.
   claim every place, track in leg.book.stories() {

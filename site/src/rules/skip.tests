@@ -56,7 +56,7 @@ test "a detour is there for the story that would be spoiled, and not for what sh
   expect sent_to(:narrator(:sato), heard) == (:small_catches, none)
 }
 
-test "she isn't told to skip a story whose ending she'd then be told with no warning" {
+test "she isn't told to skip The Herring Alibi unheard, even if she has heard what gives it away" {
   others = Book.all.filter(book => book != :small_catches)
   expect sent_to(:detective(:baptiste), [], unwanted: others) == (:small_catches, none)
   expect sent_to(:detective(:baptiste), [:story(:customs_house)], unwanted: others)

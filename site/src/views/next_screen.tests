@@ -276,7 +276,7 @@ test "a detour for a first story says nothing, and Mark as heard still marks a w
   expect tab.has_text(css("main"), "You've heard 8 of 23")
 }
 
-test "she's only told to skip The Herring Alibi once the story that gives it away can't spoil it" {
+test "she's only told to skip The Herring Alibi once she has heard it" {
   tab = open_following(:detective(:baptiste), [:salt_ledger, :low_tide])
   expect advice(tab) == ["Hear next: Small Catches"] and tab.count(css("#warning")) == 0
   check_story(tab, "The Herring Alibi")

@@ -237,7 +237,7 @@ test "each row and each copied line has the story that Hear next gives when its 
   }
 }
 
-test "neither a row nor its copy has her skip to a story that leads on to an unwarned spoiler" {
+test "neither a row nor its copy has her skip an unheard story that any story gives away" {
   tab = open_following(:detective(:baptiste), [:salt_ledger, :low_tide])
   tab.press("p")
   expect not rows_with_a_skip(tab)[0]
