@@ -120,3 +120,26 @@ test "unmarking her first book also takes back the change of detective" {
   tab.click("Remove from history")
   expect tab.is_visible("The Wolf Note is off your history. Now following Marian Teague.")
 }
+
+test "README.md's example goes from a finished book to a suggestion and a plan" {
+  tab = open_tab("/")
+  (is_read_aloud, modifiers) = (each(false, true), each("", "alt+shift+"))
+  if is_read_aloud { tab.press("{modifiers}r") }
+  for key in ["{modifiers}g", "w", "o", "l", "f", "enter"] { tab.press(key) }
+  expect tab.texts(css("h1")) == ["The Wolf Note"] and tab.is_visible("You haven't heard this.")
+  tab.press("{modifiers}m")
+  expect tab.is_visible("The Wolf Note is marked as heard. Now following Ida Lark.")
+  tab.press("{modifiers}n")
+  expect tab.texts(css("h1")) == ["Hear next: Eighty-Seven Keys"]
+  expect tab.is_visible("Ida Lark is on the case. It's the sequel to The Wolf Note.")
+  tab.press("{modifiers}p")
+  expect tab.is_visible("5 books, 33 hours 35 minutes.")
+  tab.press_in("Copy this list", "enter")
+  expect (tab.copied() else "").lines() == [
+    "1. Eighty-Seven Keys. Read by June Sato, in 7 hours 30 minutes.",
+    "2. A Duet for Strangers. Read by June Sato and Ruth Adeyemi, in 9 hours 40 minutes. Spoiler warning: hear this only after Eighty-Seven Keys.",
+    "3. Left Luggage. Read by Peter Varga, in 4 hours 45 minutes. This is a detour. You can skip to story 2, Snow on the Line, and play on from there.",
+    "4. The Midnight Connection. Read by Peter Varga, in 8 hours 50 minutes. Spoiler warning: hear this only after Left Luggage.",
+    "5. Small Catches. Read by Colm Brandt, in 2 hours 50 minutes. This is a detour.",
+  ]
+}
