@@ -1,8 +1,6 @@
 // What holds for the page as a whole, whichever screen it shows.
 import test_tabs { css, open_tab }
-import ./helpers {
-  open_as_each_patron, open_having_heard, open_with_saved, unreadable, with_unknown_book,
-}
+import ./helpers { open_as_each_patron, open_having_heard, open_with_saved, with_unknown_book }
 import ./rules/place { all_places }
 
 with test_tabs

@@ -1,5 +1,5 @@
 import test_tabs { BrowserTab, css, open_tab, role }
-import ../helpers { FakeSpeech, hold, hold_and_let_go, keys_of, open_having_heard }
+import ../helpers { FakeSpeech, find_button, hold, hold_and_let_go, keys_of, open_having_heard }
 import ../state/voice { Speech }
 
 with test_tabs, Speech = FakeSpeech {}
@@ -47,7 +47,7 @@ test "the arrows reach every name, and Enter goes to it" {
 
 test "a held Enter on the newcomer's button opens Find, and picks nothing" {
   tab = open_tab("/")
-  tab.focus("Find a book you've finished")
+  tab.focus(find_button)
   hold(tab, "enter")
   expect tab.is_focused(css("#finder")) and tab.value(css("#finder")) == ""
   expect tab.title().starts_with("Hear next")
@@ -66,7 +66,7 @@ test "whichever key opens Find does nothing more until she lets go, and then any
   set_time_limit(120s)
   (control, chord) = each(
     ("Find", "enter"),
-    ("Find a book you've finished", "enter"),
+    (find_button, "enter"),
     ("Mark as heard", "g"),
     ("Mark as heard", "alt+shift+g"),
     ("Following", "alt+shift+g"),
@@ -94,7 +94,7 @@ test "whichever key opens Find does nothing more until she lets go, and then any
 
 test "a held Space opens Find as she lets go, and types nothing" {
   tab = open_tab("/")
-  tab.focus(each("Find", "Find a book you've finished"))
+  tab.focus(each("Find", find_button))
   hold_and_let_go(tab, "space")
   expect finder_state(tab) == ("", ["The Salt Ledger"])
 }

@@ -1,7 +1,7 @@
 import test_tabs { BrowserTab, css, open_tab }
 import ../helpers {
-  FakeSpeech, clear_the_history, nothing_marked, open_following, open_having_heard, skip_to,
-  usual_warning,
+  FakeSpeech, clear_the_history, find_button, nothing_marked, open_following, open_having_heard,
+  skip_to, usual_warning,
 }
 import ../state/voice { Speech }
 
@@ -212,7 +212,7 @@ test "someone who turns down every suggestion has heard nothing, and still has t
   tab = open_tab("/")
   for _ in Book.all { tab.press("x") }
   expect tab.texts(css("h1")) == ["You've caught up with Marian Teague"]
-  expect tab.is_visible(nothing_marked) and tab.is_visible("Find a book you've finished")
+  expect tab.is_visible(nothing_marked) and tab.is_visible(find_button)
   expect tab.texts(css("#aside .book-title")).size == 10
 }
 
